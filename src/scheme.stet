@@ -1,0 +1,41 @@
+// What a part number scheme is.
+
+// Names a choice, as `finish=walnut` does. A choice keeps its label when its code is revised.
+pub data Label { segment: Text, choice: Text }
+
+pub Label is Shown {
+  fn text(self) -> Text { "{@segment}={@choice}" }
+}
+
+pub data Choice { label: Label, code: Text, description: Text }
+
+// Holds if the segment at this position has one of these choices.
+pub data Condition { position: Size, labels: List<Label> }
+
+// The choices that a segment offers when all of the conditions hold.
+pub data Menu { conditions: List<Condition>, choices: List<Choice>, default: Label? = none }
+
+// The first menu whose conditions hold is the one that applies. If none does, the segment is left
+// out of the part number.
+pub data Segment { name: Text, menus: List<Menu> }
+
+// A combination that meets all of the conditions can't be built.
+pub data Ban { conditions: List<Condition>, reason: Text }
+
+pub data Scheme { segments: List<Segment>, bans: List<Ban> }
+
+// Reads `segment=choice`, whether or not any scheme has it.
+pub fn Label.parse(text: Str) -> Label? {
+  (segment, some(choice)) = text.cut('=') else return none
+  if segment.is_empty() or choice.is_empty() { return none }
+  Label { segment, choice }
+}
+
+pub fn Menu.find(self, label: Label) -> read Choice? {
+  @choices.first_where(choice => choice.label == label)
+}
+
+// Whether any menu has this choice, under any conditions.
+pub fn Segment.lists(self, label: Label) -> Bool {
+  @menus.any(menu => menu.choices.any(choice => choice.label == label))
+}

@@ -1,0 +1,159 @@
+// Reads the text that the design team writes. README.md describes the format.
+import ./scheme { Ban, Choice, Condition, Label, Menu, Scheme, Segment }
+
+const spaces = ascii_set_where(c => c.is_space())
+
+pub data Mistake { line: Int, message: Text }
+
+type Line { number: Int, text: Str }
+
+// A `segment` or `forbid` line, and the lines below it as far as the next one.
+type Block { heading: Line, body: List<Line> }
+
+pub fn parse(text: Str) -> Scheme {
+  var scheme = Scheme { segments: [], bans: [] }
+  for block in blocks(text) {
+    if first_word(block.heading.text).0 == "segment" {
+      add_menu(edit scheme.segments, block)
+    } else {
+      scheme.bans.push(parse_ban(scheme.segments, block))
+    }
+  }
+
+  if scheme.segments.is_empty() {
+    fail Mistake { line: 1, message: "the scheme has no segments" }
+  }
+
+  scheme
+}
+
+fn blocks(text: Str) -> List<Block> {
+  var found = List<Block>()
+  for index, raw in text.trim_prefix("\u{feff}").lines() {
+    line = Line { number: index + 1, text: raw.trim() }
+    if line.text.is_empty() or line.text.starts_with("#") { continue }
+    if first_word(line.text).0 is "segment" | "forbid" {
+      found.push(Block { heading: line, body: [] })
+    } else {
+      edit block = found.last() else fail line.mistake("expected `segment NAME`")
+      block.body.push(line)
+    }
+  }
+
+  found
+}
+
+// Adds `segment NAME [when CONDITION...]`, as a new segment or as another menu of the last one.
+fn add_menu(edit segments: List<Segment>, block: Block) {
+  line = block.heading
+  (name, rest) = first_word(first_word(line.text).1)
+  check_name(name, line)
+  (keyword, tests) = first_word(rest)
+  if not rest.is_empty() and (keyword != "when" or tests.is_empty()) {
+    fail line.mistake("expected `segment {name}` or `segment {name} when SEGMENT=CHOICE`")
+  }
+
+  position = segments.find_where(segment => segment.name == name) else segments.size
+  if position < segments.size - 1 {
+    fail line.mistake("this has to come straight after the other `segment {name}`")
+  }
+
+  menu = parse_menu(name, parse_conditions(segments[..position], tests, line), block)
+  if position == segments.size { segments.push(Segment { name, menus: [] }) }
+  if segments[position].menus.any(above => above.conditions.is_empty()) {
+    fail line.mistake("this never applies, since a `segment {name}` above it has no `when`")
+  }
+
+  segments[position].menus.push(menu)
+}
+
+fn parse_menu(segment: Str, take conditions: List<Condition>, block: Block) -> Menu {
+  var menu = Menu { conditions, choices: [] }, names = Set<Text>(), defaults = List<Line>()
+  for line in block.body {
+    if first_word(line.text).0 == "default" {
+      defaults.push(line)
+      continue
+    }
+
+    choice = parse_choice(segment, line)
+    if names.has(choice.label.choice) { fail line.mistake("{choice.label} is listed twice") }
+    names.add(choice.label.choice)
+    menu.choices.push(choice)
+  }
+
+  if menu.choices.is_empty() { fail block.heading.mistake("{segment} has no choices") }
+  for line in defaults {
+    if menu.default is not none { fail line.mistake("{segment} already has a default") }
+    label = Label { segment, choice: first_word(line.text).1 }
+    if menu.find(label) is none { fail line.mistake("the default, {label}, isn't listed here") }
+    menu.default = label
+  }
+
+  menu
+}
+
+// Reads `CODE NAME [DESCRIPTION]`.
+fn parse_choice(segment: Str, line: Line) -> Choice {
+  (written, rest) = first_word(line.text)
+  (name, description) = first_word(rest)
+  code = if written == `""` { "" } else { written }
+  if not code.bytes.all(c => c is 'A'..='Z' | '0'..='9' | '-' | '.' | '/') {
+    fail line.mistake("`{code}` isn't a code, which has only capitals, digits and - . /")
+  }
+
+  check_name(name, line)
+  Choice { label: Label { segment, choice: name }, code, description }
+}
+
+// Reads `forbid CONDITION... [: REASON]`.
+fn parse_ban(segments: [Segment], block: Block) -> Ban {
+  line = block.heading
+  (tests, reason) = first_word(line.text).1.cut(':')
+  conditions = parse_conditions(segments, tests, line)
+  if conditions.is_empty() { fail line.mistake("expected `forbid SEGMENT=CHOICE`") }
+  if block.body.first() is some(stray) { fail stray.mistake("expected `segment` or `forbid`") }
+  Ban { conditions, reason: (reason else "").trim() }
+}
+
+// Reads words such as `top=glass legs=crank,electric`, which can name only the earlier segments.
+fn parse_conditions(earlier: [Segment], text: Str, line: Line) -> List<Condition> {
+  var conditions = List<Condition>()
+  for word in text.words() {
+    (segment, some(names)) =
+      word.cut('=') else fail line.mistake("expected SEGMENT=CHOICE, but found `{word}`")
+
+    position = earlier.find_where(each => each.name == segment)
+      else fail line.mistake("`{segment}` isn't an earlier segment")
+
+    if conditions.any(condition => condition.position == position) {
+      fail line.mistake("{segment} is named twice: to mean either, write {segment}=A,B")
+    }
+
+    labels = names.split(',').map(choice => Label { segment, choice })
+    if labels.first_where(label => not earlier[position].lists(label)) is some(unknown) {
+      fail line.mistake("{unknown} isn't a choice above this line")
+    }
+
+    conditions.push(Condition { position, labels })
+  }
+
+  conditions
+}
+
+fn check_name(name: Str, line: Line) {
+  if name.is_empty() { fail line.mistake("a name is missing") }
+  if name.starts_with("-")
+      or not name.bytes.all(c => c is 'a'..='z' | '0'..='9' | '-' | '.' | '_') {
+    fail line.mistake(
+      "`{name}` isn't a name, which has only small letters, digits and - . _, and no - at first"
+    )
+  }
+}
+
+// Splits trimmed text into its first word and the rest.
+fn first_word(text: Str) -> (Str, Str) {
+  end = text.find_in(spaces) else text.size
+  (text[..end], text[end..].trim())
+}
+
+fn Line.mistake(self, message: Str) -> Mistake { Mistake { line: @number, message } }
