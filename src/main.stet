@@ -1,9 +1,13 @@
 // The command line: reads the files, calls the other modules and prints what they say.
 import cli
 import io
+import printf
 import system
+import ./decoding
+import ./refusal { Refusal }
 import ./scheme { Scheme }
 import ./scheme_file
+import ./wording
 
 // Works with configurable part numbers.
 data Options { command: Command }
@@ -11,7 +15,8 @@ data Options { command: Command }
 Options is cli.Cli { command as "COMMAND" }
 
 type Command =
-  | check(scheme: cli.File)  // check a scheme
+  | check(scheme: cli.File)                      // check a scheme
+  | decode(scheme: cli.File, codes: List<Text>)  // explain codes, or else each line of input
 
 // The command couldn't be tried at all, as opposed to being refused by the scheme.
 type BadInput { message: Text }
@@ -23,6 +28,51 @@ fn load(file: cli.File) -> Scheme {
   }
 }
 
+// Schemes and codes are other people's text, which mustn't be able to control the terminal.
+fn print(line: Str) { Console.print(printf.replace_control_chars(line)) }
+
+fn print_details(lines: [Text]) {
+  for line in lines { print("  {line}") }
+}
+
+// Prints the answer for each code, or for each line of standard input if there are none. A refusal
+// doesn't stop the rest, but makes the exit code 1.
+fn answer_each(codes: [Text], answer: fn(Str) fails Refusal) -> u8 {
+  var refused = false
+  for code in codes {
+    if not answer_one(code, answer) { refused = true }
+  }
+
+  if codes.is_empty() {
+    io.each_stdin_line(line => {
+      if not line.trim().is_empty() and not answer_one(line.utf8_lossy(), answer) { refused = true }
+    }) catch e {
+      fail BadInput { message: e.unquoted() }
+    }
+  }
+
+  if refused { 1 } else { 0 }
+}
+
+fn answer_one(typed: Str, answer: fn(Str) fails Refusal) -> Bool {
+  code = typed.trim().upper_ascii()
+  answer(code) catch refusal {
+    print("{code} is refused")
+    print_details(refusal.problems.map(wording.problem))
+    return false
+  }
+
+  true
+}
+
+fn run_decode(scheme: Scheme, codes: [Text]) -> u8 {
+  answer_each(codes, code => {
+    picks = decoding.decode(scheme, code)
+    print(code)
+    print_details(wording.explanation(picks))
+  })
+}
+
 fn run_check(scheme: Scheme) -> u8 {
   Console.print("ok: {scheme.segments.size.with_noun("segment", "segments")}")
   0
@@ -31,6 +81,7 @@ fn run_check(scheme: Scheme) -> u8 {
 fn run(command: Command) -> u8 {
   match command {
     :check(file) => run_check(load(file))
+    :decode(file, codes) => run_decode(load(file), codes)
   }
 }
 

@@ -54,6 +54,15 @@ pub spec fn spelling(picks: [Pick]) -> [u8] {
   spelling(picks[..picks.size - 1]) + piece(last)
 }
 
+// A code begins with the spelling of its first picks, and goes on with the next pick's piece.
+pub proof fn next_piece(picks: [Pick], at: Int) {
+  claim if 0 <= at < picks.size {
+    spelling(picks).starts_with(spelling(picks[..at]) + piece(picks[at]))
+  }
+
+  if 0 <= at < picks.size - 1 { next_piece(picks[..picks.size - 1], at) }
+}
+
 // Whether the clash gives the ban's reason, and the choice made for each of its conditions.
 pub spec fn names_clash(clash: Clash, ban: Ban, picks: [Pick]) -> Bool {
   clash.reason == ban.reason

@@ -1,0 +1,143 @@
+// Finds the choices that a code stands for. It doesn't assume that the scheme passed its check,
+// since an old scheme's codes still have to be converted.
+import ./refusal { Ambiguity, DeadEnd, Refusal }
+import ./rules { Pick, is_allowed, is_beginning, is_combination, spelling }
+import ./scheme { Choice, Scheme }
+
+pub spec fn is_reading(scheme: Scheme, code: [u8], picks: [Pick]) -> Bool {
+  is_combination(scheme, picks) and spelling(picks) == code
+}
+
+pub spec fn is_only_reading(scheme: Scheme, code: [u8], picks: [Pick]) -> Bool {
+  is_reading(scheme, code, picks) and every other: List<Pick> {
+    if is_reading(scheme, code, other) { other == picks }
+  }
+}
+
+pub fn decode(scheme: Scheme, code: Str) -> List<Pick> {
+  claim if succeeds {
+    is_allowed(scheme, result) and is_only_reading(scheme, code, result)
+  }
+
+  claim every picks: List<Pick> {
+    if is_allowed(scheme, picks) and is_only_reading(scheme, code, picks) {
+      succeeds and result == picks
+    }
+  }
+
+  picks = only_reading(scheme, code)
+  clashes = rules.clashes(scheme, picks)
+  if not clashes.is_empty() {
+    fail Refusal { problems: clashes.map(clash => :banned(clash)) }
+  }
+
+  picks
+}
+
+// Bans play no part here: a code that reads two ways is refused even if one of them is banned.
+pub fn only_reading(scheme: Scheme, code: Str) -> List<Pick> {
+  claim if succeeds { is_only_reading(scheme, code, result) }
+  claim every picks: List<Pick> {
+    if is_only_reading(scheme, code, picks) { succeeds }
+  }
+
+  var picks = List<Pick>(), readings = List<List<Pick>>(), furthest = Progress {}
+  search(scheme, code, 0, edit picks, edit readings, edit furthest)
+  match readings {
+    [] => fail Refusal { problems: [:unreadable(dead_end(scheme, code, furthest))] }
+    [only] => only
+    [first, second, ..] => fail Refusal { problems: [:ambiguous(Ambiguity { first, second })] }
+  }
+}
+
+// Some picks, and how many bytes of the code they spell.
+type Progress { picks: List<Pick> = [], at: Size = 0 }
+
+// Tries each way to go on from the picks, which spell the code's first `at` bytes, until two
+// readings are known.
+fn search(
+  scheme: Scheme,
+  code: [u8],
+  at: Size,
+  edit picks: List<Pick>,
+  edit readings: List<List<Pick>>,
+  edit furthest: Progress,
+) {
+  proved require at <= code.size and is_beginning(scheme, picks) and spelling(picks) == code[..at]
+  proved require are_readings(scheme, code, readings)
+  claim picks == old picks
+  claim are_readings(scheme, code, readings)
+  claim readings.size >= (old readings).size and every known in old readings { readings.has(known) }
+  claim readings.size >= 2 or every whole: List<Pick> {
+    if completes(scheme, code, picks, whole) { readings.has(whole) }
+  }
+
+  if readings.size >= 2 { return }
+  segment = scheme.segments.get(picks.size) else {
+    if at == code.size { readings.push_unique(picks) } else { furthest.note(picks, at) }
+    return
+  }
+
+  menu = rules.menu_for(segment, picks) else {
+    picks.push(none)
+    search(scheme, code, at, edit picks, edit readings, edit furthest)
+    _ = picks.pop()
+    return
+  }
+
+  if not menu.choices.any(choice => code[at..].starts_with(choice.code)) {
+    furthest.note(picks, at)
+  }
+
+  for index, choice in menu.choices {
+    invariant picks == old picks and are_readings(scheme, code, readings)
+    invariant readings.size >= (old readings).size
+      and every known in old readings { readings.has(known) }
+    invariant readings.size >= 2 or every whole: List<Pick> {
+      if completes(scheme, code, picks, whole)
+          and whole[picks.size] is some(next)
+          and menu.choices[..index].has(next) {
+        readings.has(whole)
+      }
+    }
+
+    prove every whole: List<Pick> {
+      if completes(scheme, code, picks, whole) and whole[picks.size] == choice {
+        code[at..].starts_with(choice.code)
+      }
+    } by {
+      rules.next_piece(whole, picks.size)
+    }
+
+    if not code[at..].starts_with(choice.code) { continue }
+    picks.push(choice)
+    search(scheme, code, at + choice.code.size, edit picks, edit readings, edit furthest)
+    _ = picks.pop()
+  }
+}
+
+// Whether `whole` is a reading that begins with the picks.
+spec fn completes(scheme: Scheme, code: [u8], picks: [Pick], whole: [Pick]) -> Bool {
+  is_reading(scheme, code, whole) and picks.size <= whole.size and whole[..picks.size] == picks
+}
+
+// Whether each is a reading, and no two are the same.
+spec fn are_readings(scheme: Scheme, code: [u8], readings: [List<Pick>]) -> Bool {
+  every index, picks in readings {
+    is_reading(scheme, code, picks) and every above in 0..index { readings[above] != picks }
+  }
+}
+
+fn Progress.note(edit self, picks: [Pick], at: Size) {
+  if (at, picks.size) > (@at, @picks.size) { self = Progress { picks: copy picks, at } }
+}
+
+fn dead_end(scheme: Scheme, code: Str, furthest: Progress) -> DeadEnd {
+  var expected = List<Choice>()
+  if scheme.segments.get(furthest.picks.size) is some(segment)
+      and rules.menu_for(segment, furthest.picks) is some(menu) {
+    expected = menu.choices
+  }
+
+  DeadEnd { before: furthest.picks, rest: code[furthest.at..], expected }
+}

@@ -1,0 +1,55 @@
+// Puts the other modules' answers into words, as lines for a person to read.
+import unicode
+import ./refusal { Ambiguity, DeadEnd, Problem }
+import ./rules { Pick, chosen, spell }
+import ./scheme { Label }
+
+// Returns a line for each segment of the code, with its choice and description.
+pub fn explanation(picks: [Pick]) -> List<Text> {
+  rows = chosen(picks).map(choice => {
+    row: List<Text> = [shown_code(choice.code), "{choice.label}", choice.description]
+    row
+  })
+
+  unicode.format_table(rows, [:left, :left, :left]).lines().map(line => copy line.trim_end())
+}
+
+pub fn problem(problem: Problem) -> Text {
+  match problem {
+    :unreadable(dead_end) => unreadable(dead_end)
+    :ambiguous(both) => ambiguity(both)
+    :banned(clash) => {
+      reason = if clash.reason.is_empty() { "" } else { ": {clash.reason}" }
+      "{combined(clash.labels)} can't be built{reason}"
+    }
+  }
+}
+
+pub fn ambiguity(both: Ambiguity) -> Text {
+  "{shown_code(spell(both.first))} can be read two ways: "
+    + "{split_code(both.first, both.second)} or {split_code(both.second, both.first)}"
+}
+
+// Shows where this reading splits the code, and the choices that the other reading doesn't have.
+fn split_code(picks: [Pick], other: [Pick]) -> Text {
+  choices = chosen(picks)
+  pieces = choices.filter(choice => not choice.code.is_empty()).map(choice => choice.code)
+  own = choices.filter(choice => not other.has(choice)).map(choice => "{choice.label}")
+  "{shown_code(pieces.join("|"))} ({own.join(" ")})"
+}
+
+fn unreadable(dead_end: DeadEnd) -> Text {
+  done = spell(dead_end.before)
+  place = if done.is_empty() { "at the start" } else { "after {done}" }
+  found = if dead_end.rest.is_empty() { "the code ends" } else { "found {dead_end.rest}" }
+  first = dead_end.expected.first() else return "{place}, expected the end, but {found}"
+  codes = dead_end.expected.map(choice => choice.code).join(", ")
+  "{place}, expected {first.label.segment} ({codes}), but {found}"
+}
+
+fn combined(labels: [Label]) -> Text { labels.map(label => "{label}").join(" with ") }
+
+// An empty code is shown as it's written in a scheme.
+fn shown_code(code: Str) -> Str {
+  if code.is_empty() { `""` } else { code }
+}
