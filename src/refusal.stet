@@ -1,6 +1,6 @@
 // The reasons why a scheme may refuse a request.
 import ./rules { Clash, Pick }
-import ./scheme { Choice }
+import ./scheme { Choice, Label }
 
 // How far a code could be read, and the choices that could have come next. There are none if the
 // code should have ended there.
@@ -9,6 +9,16 @@ pub data DeadEnd { before: List<Pick>, rest: Text, expected: List<Choice> }
 // Two combinations that have the same code.
 pub data Ambiguity { first: List<Pick>, second: List<Pick> }
 
-pub type Problem = unreadable(DeadEnd) | ambiguous(Ambiguity) | banned(Clash)
+// A choice that isn't offered with these earlier choices, or when these segments are left out.
+pub data Mismatch { label: Label, clashing: List<Label>, lacking: List<Text>, offered: List<Text> }
+
+pub type Problem =
+  | unreadable(DeadEnd)
+  | ambiguous(Ambiguity)
+  | banned(Clash)
+  | unknown(Label)      // The scheme has no such choice anywhere.
+  | both(Label, Label)  // One segment was given two choices.
+  | not_offered(Mismatch)
+  | undecided(segment: Text, offered: List<Text>)  // It has no default, and no choice was named.
 
 pub data Refusal { problems: List<Problem> }

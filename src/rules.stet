@@ -88,6 +88,12 @@ pub fn menu_for(segment: Segment, before: [Pick]) -> read Menu? {
 
   claim (result is none) == is_offered(segment, before, none)
   claim if result is some(menu) {
+    any index in 0..segment.menus.size {
+      applies(segment, index, before) and segment.menus[index] == menu
+    }
+  }
+
+  claim if result is some(menu) {
     every choice: Choice {
       menu.choices.has(choice) == is_offered(segment, before, choice)
     }

@@ -39,3 +39,7 @@ pub fn Menu.find(self, label: Label) -> read Choice? {
 pub fn Segment.lists(self, label: Label) -> Bool {
   @menus.any(menu => menu.choices.any(choice => choice.label == label))
 }
+
+pub fn Scheme.lists(self, label: Label) -> Bool {
+  @segments.any(segment => segment.name == label.segment and segment.lists(label))
+}

@@ -1,6 +1,6 @@
 // Puts the other modules' answers into words, as lines for a person to read.
 import unicode
-import ./refusal { Ambiguity, DeadEnd, Problem }
+import ./refusal { Ambiguity, DeadEnd, Mismatch, Problem }
 import ./rules { Pick, chosen, spell }
 import ./scheme { Label }
 
@@ -22,6 +22,10 @@ pub fn problem(problem: Problem) -> Text {
       reason = if clash.reason.is_empty() { "" } else { ": {clash.reason}" }
       "{combined(clash.labels)} can't be built{reason}"
     }
+    :unknown(label) => "{label} isn't in this scheme"
+    :both(first, second) => "{first} and {second} can't both be chosen"
+    :not_offered(mismatch) => not_offered(mismatch)
+    :undecided(segment, offered) => "{segment} has no default: choose from {offered.join(", ")}"
   }
 }
 
@@ -45,6 +49,18 @@ fn unreadable(dead_end: DeadEnd) -> Text {
   first = dead_end.expected.first() else return "{place}, expected the end, but {found}"
   codes = dead_end.expected.map(choice => choice.code).join(", ")
   "{place}, expected {first.label.segment} ({codes}), but {found}"
+}
+
+fn not_offered(mismatch: Mismatch) -> Text {
+  causes =
+    mismatch.clashing.map(label => "{label}") + mismatch.lacking.map(segment => "no {segment}")
+  instead = if mismatch.offered.is_empty() {
+    "there's no {mismatch.label.segment} to choose"
+  } else {
+    "choose from {mismatch.offered.join(", ")}"
+  }
+
+  "{mismatch.label} isn't offered with {causes.join(" and ")}: {instead}"
 }
 
 fn combined(labels: [Label]) -> Text { labels.map(label => "{label}").join(" with ") }

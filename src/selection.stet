@@ -1,0 +1,154 @@
+// Turns named choices into a pick for each segment, filling in the defaults. It knows nothing of
+// bans.
+import ./refusal { Mismatch, Problem }
+import ./rules { Pick, applies, is_beginning, is_combination, is_offered }
+import ./scheme { Condition, Label, Menu, Scheme, Segment }
+
+// A segment that has a problem, or depends on one that has, is none in `picks`.
+pub data Selection { picks: List<Pick>, problems: List<Problem> }
+
+pub spec fn includes(picks: [Pick], label: Label) -> Bool {
+  any pick in picks { pick is some(choice) and choice.label == label }
+}
+
+pub spec fn is_default(segment: Segment, before: [Pick], label: Label) -> Bool {
+  any index in 0..segment.menus.size {
+    applies(segment, index, before) and segment.menus[index].default == label
+  }
+}
+
+// Whether the combination has every choice that's wanted, and otherwise only defaults.
+pub spec fn fulfills(scheme: Scheme, wanted: [Label], picks: [Pick]) -> Bool {
+  is_combination(scheme, picks)
+    and (every label in wanted { includes(picks, label) })
+    and adds_only_defaults(scheme, wanted, picks)
+}
+
+spec fn adds_only_defaults(scheme: Scheme, wanted: [Label], picks: [Pick]) -> Bool {
+  picks.size <= scheme.segments.size and every at in 0..picks.size {
+    if picks[at] is some(choice) {
+      wanted.has(choice.label) or is_default(scheme.segments[at], picks[..at], choice.label)
+    }
+  }
+}
+
+// It goes on past a problem, so that one refusal can list them all.
+pub fn select(scheme: Scheme, wanted: [Label]) -> Selection {
+  claim if result.problems.is_empty() { fulfills(scheme, wanted, result.picks) }
+  claim every label in wanted {
+    if not scheme.lists(label) { result.problems.has(:unknown(label)) }
+  }
+
+  var picks = List<Pick>(), unsettled = List<Size>()
+  var problems: List<Problem> =
+    wanted.filter(label => not scheme.lists(label)).map(label => :unknown(label))
+  for position, segment in scheme.segments {
+    invariant picks.size == position
+    invariant every label in wanted {
+      if not scheme.lists(label) { problems.has(:unknown(label)) }
+    }
+
+    invariant if problems.is_empty() {
+      unsettled.is_empty()
+        and is_beginning(scheme, picks)
+        and adds_only_defaults(scheme, wanted, picks)
+        and every label in wanted {
+          if scheme.segments[..position].any(done => done.name == label.segment) {
+            includes(picks, label)
+          }
+        }
+    }
+
+    asked = wanted.filter(label => label.segment == segment.name)
+    if asked.any(label => not scheme.lists(label)) or is_in_doubt(segment, picks, unsettled) {
+      unsettled.push(position)
+      picks.push(none)
+      continue
+    }
+
+    pick = pick_for(scheme, segment, asked, picks, unsettled) catch problem {
+      problems.push(problem)
+      unsettled.push(position)
+      none
+    }
+
+    picks.push(pick)
+  }
+
+  Selection { picks, problems }
+}
+
+fn pick_for(
+  scheme: Scheme,
+  segment: Segment,
+  asked: [Label],
+  before: [Pick],
+  unsettled: [Size],
+) -> Pick {
+  claim if succeeds { is_offered(segment, before, result) }
+  claim if succeeds {
+    every label in asked { result is some(choice) and choice.label == label }
+  }
+
+  claim if succeeds and result is some(choice) {
+    asked.has(choice.label) or is_default(segment, before, choice.label)
+  }
+
+  menu = rules.menu_for(segment, before)
+  if asked.first() is some(label) {
+    if asked.first_where(other => other != label) is some(other) { fail Problem.both(label, other) }
+    if menu is some(offered) and offered.find(label) is some(choice) { return choice }
+    fail Problem.not_offered(mismatch(scheme, segment, label, before, unsettled))
+  }
+
+  offered = try menu
+  label = offered.default else fail Problem.undecided(segment.name, names(offered))
+  offered.find(label) else panic("a menu lists its default")
+}
+
+// Whether the menu that applies could depend on a segment that's unsettled.
+fn is_in_doubt(segment: Segment, before: [Pick], unsettled: [Size]) -> Bool {
+  claim if unsettled.is_empty() { not result }
+
+  possible =
+    segment.menus.first_where(menu => unmet(menu, before, unsettled).is_empty()) else return false
+  possible.conditions.any(condition => unsettled.has(condition.position))
+}
+
+// Returns the menu's conditions that are known not to hold.
+fn unmet(menu: Menu, before: [Pick], unsettled: [Size]) -> List<Condition> {
+  menu.conditions.filter(condition => {
+    not unsettled.has(condition.position) and not rules.holds(condition, before)
+  })
+}
+
+// Finds the earlier choices that rule a label out. Each menu that lists it either has a condition
+// that isn't met, or loses to a menu above it.
+fn mismatch(
+  scheme: Scheme,
+  segment: Segment,
+  label: Label,
+  before: [Pick],
+  unsettled: [Size],
+) -> Mismatch {
+  applying = rules.menu_for(segment, before)
+  var positions = List<Size>()
+  for menu in segment.menus {
+    if menu.find(label) is none { continue }
+    var causes = unmet(menu, before, unsettled)
+    if causes.is_empty() and applying is some(winner) { causes = winner.conditions }
+    for cause in causes { positions.push_unique(cause.position) }
+  }
+
+  positions.sort()
+  Mismatch {
+    label,
+    clashing: positions.filter_map(position => before[position]?.label),
+    lacking: positions
+      .filter(position => before[position] is none)
+      .map(position => scheme.segments[position].name),
+    offered: if applying is some(menu) { names(menu) } else { [] },
+  }
+}
+
+fn names(menu: Menu) -> List<Text> { menu.choices.map(choice => choice.label.choice) }

@@ -1,0 +1,76 @@
+import ./scheme_file
+
+const text = """
+  segment top
+    L laminate
+    V veneer
+    G glass
+    default laminate
+  segment finish when top=laminate
+    WH white
+    WN walnut
+    default white
+  segment finish when top=laminate,veneer
+    OK oak
+    W  walnut
+  segment coat when finish=oak
+    M matte
+  segment legs
+    F fixed
+    E electric
+    default fixed
+  """
+
+fn label(words: Str) -> Label {
+  Label.parse(words) else panic("a test's label is well formed")
+}
+
+fn selected(words: Str) -> Selection { select(scheme_file.parse(text), words.words().map(label)) }
+
+test "a choice's code and a segment's default depend on the earlier choices" {
+  for (words, code) in [
+    ("", "LWHF"),
+    ("legs=electric finish=walnut", "LWNE"),
+    ("finish=walnut top=veneer top=veneer", "VWF"),
+    ("top=glass", "GF"),
+  ] {
+    expect selected(words).problems.is_empty() and rules.spell(selected(words).picks) == code
+  }
+}
+
+test "a choice that isn't offered is refused with what rules it out" {
+  // The menu with oak would apply, but it loses to laminate's own.
+  expect selected("finish=oak").problems == [
+    :not_offered(Mismatch {
+      label: label("finish=oak"),
+      clashing: [label("top=laminate")],
+      lacking: [],
+      offered: ["white", "walnut"],
+    }),
+  ]
+  expect selected("top=glass finish=oak").problems == [
+    :not_offered(Mismatch {
+      label: label("finish=oak"),
+      clashing: [label("top=glass")],
+      lacking: [],
+      offered: [],
+    }),
+  ]
+  expect selected("top=glass coat=matte").problems == [
+    :not_offered(Mismatch {
+      label: label("coat=matte"),
+      clashing: [],
+      lacking: ["finish"],
+      offered: [],
+    }),
+  ]
+}
+
+test "separate problems are all listed, but not the ones that only follow from them" {
+  expect selected("top=veneer legs=fixed legs=electric size=big").problems == [
+    :unknown(label("size=big")),
+    :undecided("finish", ["oak", "walnut"]),
+    :both(label("legs=fixed"), label("legs=electric")),
+  ]
+  expect selected("top=vener finish=oak coat=matte").problems == [:unknown(label("top=vener"))]
+}
