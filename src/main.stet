@@ -3,9 +3,10 @@ import cli
 import io
 import printf
 import system
+import ./building
 import ./decoding
 import ./refusal { Refusal }
-import ./scheme { Scheme }
+import ./scheme { Label, Scheme }
 import ./scheme_file
 import ./wording
 
@@ -15,8 +16,9 @@ data Options { command: Command }
 Options is cli.Cli { command as "COMMAND" }
 
 type Command =
-  | check(scheme: cli.File)                      // check a scheme
-  | decode(scheme: cli.File, codes: List<Text>)  // explain codes, or else each line of input
+  | check(scheme: cli.File)                       // check a scheme
+  | decode(scheme: cli.File, codes: List<Text>)   // explain codes, or else each line of input
+  | build(scheme: cli.File, choices: List<Text>)  // make a code from choices such as top=glass
 
 // The command couldn't be tried at all, as opposed to being refused by the scheme.
 type BadInput { message: Text }
@@ -30,6 +32,8 @@ fn load(file: cli.File) -> Scheme {
 
 // Schemes and codes are other people's text, which mustn't be able to control the terminal.
 fn print(line: Str) { Console.print(printf.replace_control_chars(line)) }
+
+fn complain(message: Str) { Log.line("partno: {system.unquoted_line(message)}") }
 
 fn print_details(lines: [Text]) {
   for line in lines { print("  {line}") }
@@ -58,7 +62,7 @@ fn answer_one(typed: Str, answer: fn(Str) fails Refusal) -> Bool {
   code = typed.trim().upper_ascii()
   answer(code) catch refusal {
     print("{code} is refused")
-    print_details(refusal.problems.map(wording.problem))
+    print_details(wording.reasons(refusal))
     return false
   }
 
@@ -73,6 +77,22 @@ fn run_decode(scheme: Scheme, codes: [Text]) -> u8 {
   })
 }
 
+fn parse_label(text: Str) -> Label {
+  Label.parse(text) else fail BadInput { message: "expected SEGMENT=CHOICE, but found `{text}`" }
+}
+
+// Only a code goes to standard output, so a script can't take a refusal for one.
+fn run_build(scheme: Scheme, choices: [Text]) -> u8 {
+  wanted = choices.map(choice => parse_label(choice))
+  part = building.build(scheme, wanted) catch refusal {
+    for reason in wording.reasons(refusal) { complain(reason) }
+    return 1
+  }
+
+  print(part.code)
+  0
+}
+
 fn run_check(scheme: Scheme) -> u8 {
   Console.print("ok: {scheme.segments.size.with_noun("segment", "segments")}")
   0
@@ -82,10 +102,14 @@ fn run(command: Command) -> u8 {
   match command {
     :check(file) => run_check(load(file))
     :decode(file, codes) => run_decode(load(file), codes)
+    :build(file, choices) => run_build(load(file), choices)
   }
 }
 
 fn main() -> u8 {
   options = cli.read<Options>("partno") catch e { return cli.report(e) }
-  run(options.command) catch e { io.report(2, "partno: {system.unquoted_line(e.message)}") }
+  run(options.command) catch e {
+    complain(e.message)
+    2
+  }
 }

@@ -21,4 +21,5 @@ pub type Problem =
   | not_offered(Mismatch)
   | undecided(segment: Text, offered: List<Text>)  // It has no default, and no choice was named.
 
-pub data Refusal { problems: List<Problem> }
+// `defaults` are the choices that nobody named, so that a clash with one of them can say so.
+pub data Refusal { problems: List<Problem>, defaults: List<Label> = [] }

@@ -1,6 +1,6 @@
 // Puts the other modules' answers into words, as lines for a person to read.
 import unicode
-import ./refusal { Ambiguity, DeadEnd, Mismatch, Problem }
+import ./refusal { Ambiguity, DeadEnd, Mismatch, Problem, Refusal }
 import ./rules { Pick, chosen, spell }
 import ./scheme { Label }
 
@@ -14,17 +14,21 @@ pub fn explanation(picks: [Pick]) -> List<Text> {
   unicode.format_table(rows, [:left, :left, :left]).lines().map(line => copy line.trim_end())
 }
 
-pub fn problem(problem: Problem) -> Text {
+pub fn reasons(refusal: Refusal) -> List<Text> {
+  refusal.problems.map(problem => reason(problem, refusal.defaults))
+}
+
+fn reason(problem: Problem, defaults: [Label]) -> Text {
   match problem {
     :unreadable(dead_end) => unreadable(dead_end)
     :ambiguous(both) => ambiguity(both)
     :banned(clash) => {
-      reason = if clash.reason.is_empty() { "" } else { ": {clash.reason}" }
-      "{combined(clash.labels)} can't be built{reason}"
+      why = if clash.reason.is_empty() { "" } else { ": {clash.reason}" }
+      "{marked(clash.labels, defaults).join(" with ")} can't be built{why}"
     }
     :unknown(label) => "{label} isn't in this scheme"
     :both(first, second) => "{first} and {second} can't both be chosen"
-    :not_offered(mismatch) => not_offered(mismatch)
+    :not_offered(mismatch) => not_offered(mismatch, defaults)
     :undecided(segment, offered) => "{segment} has no default: choose from {offered.join(", ")}"
   }
 }
@@ -51,9 +55,8 @@ fn unreadable(dead_end: DeadEnd) -> Text {
   "{place}, expected {first.label.segment} ({codes}), but {found}"
 }
 
-fn not_offered(mismatch: Mismatch) -> Text {
-  causes =
-    mismatch.clashing.map(label => "{label}") + mismatch.lacking.map(segment => "no {segment}")
+fn not_offered(mismatch: Mismatch, defaults: [Label]) -> Text {
+  causes = marked(mismatch.clashing, defaults) + mismatch.lacking.map(segment => "no {segment}")
   instead = if mismatch.offered.is_empty() {
     "there's no {mismatch.label.segment} to choose"
   } else {
@@ -63,7 +66,9 @@ fn not_offered(mismatch: Mismatch) -> Text {
   "{mismatch.label} isn't offered with {causes.join(" and ")}: {instead}"
 }
 
-fn combined(labels: [Label]) -> Text { labels.map(label => "{label}").join(" with ") }
+fn marked(labels: [Label], defaults: [Label]) -> List<Text> {
+  labels.map(label => if defaults.has(label) { "{label} (the default)" } else { "{label}" })
+}
 
 // An empty code is shown as it's written in a scheme.
 fn shown_code(code: Str) -> Str {

@@ -34,3 +34,5 @@ expect 2 'no such file or folder' check missing
 expect 0 'ok: 3 segments' check old
 expect 0 'finish=walnut' decode old LWN-E
 expect 1 "top=glass with legs=electric can't be built" decode old G-E
+expect 0 'LCH-F' build old top=laminate finish=cherry
+expect 1 "finish=cherry isn't offered with top=glass" build old top=glass finish=cherry

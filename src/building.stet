@@ -1,0 +1,52 @@
+// Issues codes. Every code that the program hands out comes from `build`.
+import ./decoding { is_only_reading }
+import ./refusal { Problem, Refusal }
+import ./rules { Pick, is_allowed, meets, names_clash }
+import ./scheme { Label, Scheme }
+import ./selection { fulfills, select }
+
+pub data Part { code: Text, picks: List<Pick> }
+
+pub fn build(scheme: Scheme, wanted: [Label]) -> Part {
+  claim if succeeds {
+    is_allowed(scheme, result.picks) and fulfills(scheme, wanted, result.picks)
+  }
+
+  // No other desk has this code.
+  claim if succeeds { is_only_reading(scheme, result.code, result.picks) }
+
+  // A refusal names the choices that break each ban, and each choice that the scheme doesn't have.
+  claim every ban in scheme.bans {
+    if meets(select(scheme, wanted).picks, ban.conditions) {
+      fails Refusal { problems, .. } and any problem in problems {
+        problem is :banned(clash) and names_clash(clash, ban, select(scheme, wanted).picks)
+      }
+    }
+  }
+
+  claim every label in wanted {
+    if not scheme.lists(label) {
+      fails Refusal { problems, .. } and problems.has(:unknown(label))
+    }
+  }
+
+  selection = select(scheme, wanted)
+  picks = selection.picks
+  banned: List<Problem> = rules.clashes(scheme, picks).map(clash => :banned(clash))
+  problems = selection.problems + banned
+  if not problems.is_empty() {
+    labels = rules.chosen(picks).map(choice => choice.label)
+    fail Refusal { problems, defaults: labels.filter(label => not wanted.has(label)) }
+  }
+
+  code = rules.spell(picks)
+  _ = decoding.only_reading(scheme, code)  // This fails if another combination has the same code.
+  Part { code, picks }
+}
+
+pub proof fn decoding_undoes_building(scheme: Scheme, wanted: [Label]) {
+  claim if build(scheme, wanted) returns part { not (decoding.decode(scheme, part.code) fails) }
+  claim if build(scheme, wanted) returns part {
+    if decoding.decode(scheme, part.code) returns picks { picks == part.picks }
+  }
+}
