@@ -1,0 +1,122 @@
+// Small random schemes, and what they mean, worked out by listing every combination. This shares no
+// code with the program, which only sees a scheme's text.
+import random
+
+// A label is text here, such as "s0=a". A condition holds if the desk has one of its labels.
+type Conditions = List<List<Text>>
+type Option { label: Text, code: Text }
+type Menu { conditions: Conditions, options: List<Option>, default: Text? }
+
+pub type Sketch { segments: List<List<Menu>>, bans: List<Conditions> }
+
+pub data Desk { code: Text = "", labels: List<Text> = [], defaults: List<Text> = [] }
+
+// The codes overlap in every way, so that many schemes are ambiguous and many only nearly so.
+const codes: List<Text> = ["", "A", "B", "C", "AA", "AB", "BA", "BC", "CA", "ABC", "CAB"]
+
+pub fn sketch(seed: u32) -> Sketch {
+  var rng = random.new(seed), segments = List<List<Menu>>(), bans = List<Conditions>()
+  for position in 0..=rng.below(4) {
+    var menus = List<Menu>()
+    loop {
+      conditions = some_conditions(edit rng, segments)
+      var options = List<Option>()
+      for name in ["a", "b", "c"] {
+        if rng.below(3) == 0 and not (name == "c" and options.is_empty()) { continue }
+        options.push(Option { label: "s{position}={name}", code: codes[rng.below(codes.size)] })
+      }
+
+      menus.push(Menu { conditions, options, default: options.get(rng.below(3))?.label })
+      if conditions.is_empty() or rng.below(3) == 0 { break }
+    }
+
+    segments.push(menus)
+  }
+
+  for _ in 0..rng.below(3) { bans.push(some_conditions(edit rng, segments)) }
+  Sketch { segments, bans: bans.filter(ban => not ban.is_empty()) }
+}
+
+fn some_conditions(edit rng: random.Rng, segments: [List<Menu>]) -> Conditions {
+  var conditions = Conditions()
+  for menus in segments {
+    var labels = List<Text>()
+    for menu in menus {
+      for option in menu.options {
+        if rng.below(3) == 0 { labels.push_unique(option.label) }
+      }
+    }
+
+    if not labels.is_empty() { conditions.push(labels) }
+  }
+
+  conditions
+}
+
+pub fn Sketch.text(self) -> Text {
+  var text = ""
+  for position, menus in @segments {
+    for menu in menus {
+      when = if menu.conditions.is_empty() { "" } else { " when {written(menu.conditions)}" }
+      text.add("segment s{position}{when}\n")
+      for option in menu.options {
+        text.add("{if option.code.is_empty() { `""` } else { option.code }} {option.label[3..]}\n")
+      }
+
+      if menu.default is some(label) { text.add("default {label[3..]}\n") }
+    }
+  }
+
+  for ban in @bans { text.add("forbid {written(ban)}\n") }
+  text
+}
+
+fn written(conditions: Conditions) -> Text {
+  conditions.map(labels => labels[0][..3] + labels.map(label => label[3..]).join(",")).join(" ")
+}
+
+// Returns every combination, including the banned ones.
+pub fn Sketch.desks(self) -> List<Desk> {
+  var desks: List<Desk> = [Desk {}]
+  for menus in @segments {
+    var longer = List<Desk>()
+    for desk in desks {
+      menu = menus.first_where(each => desk.meets(each.conditions)) else {
+        longer.push(desk)
+        continue
+      }
+
+      for option in menu.options {
+        var next = copy desk
+        next.code.add(option.code)
+        next.labels.push(option.label)
+        if menu.default == option.label { next.defaults.push(option.label) }
+        longer.push(next)
+      }
+    }
+
+    desks = longer
+  }
+
+  desks
+}
+
+fn Desk.meets(self, conditions: Conditions) -> Bool {
+  conditions.all(labels => labels.any(label => @labels.has(label)))
+}
+
+// Returns the desk that has this code, if there's just one and it can be built.
+pub fn Sketch.desk_with(self, code: Str) -> Desk? {
+  [desk] = @desks().filter(each => each.code == code) else return none
+  if @bans.any(ban => desk.meets(ban)) { none } else { desk }
+}
+
+// Returns the desk that someone gets by naming these choices, if they get one.
+pub fn Sketch.desk_for(self, wanted: [Text]) -> Desk? {
+  desk = try @desks().first_where(each => {
+    wanted.all(label => each.labels.has(label))
+      and each.labels.all(label => wanted.has(label) or each.defaults.has(label))
+  })
+
+  @desk_with(desk.code)
+}
