@@ -3,6 +3,7 @@ import cli
 import io
 import printf
 import system
+import ./ambiguity
 import ./building
 import ./decoding
 import ./refusal { Refusal }
@@ -16,7 +17,7 @@ data Options { command: Command }
 Options is cli.Cli { command as "COMMAND" }
 
 type Command =
-  | check(scheme: cli.File)                       // check a scheme
+  | check(scheme: cli.File)                       // check that no code can be read two ways
   | decode(scheme: cli.File, codes: List<Text>)   // explain codes, or else each line of input
   | build(scheme: cli.File, choices: List<Text>)  // make a code from choices such as top=glass
 
@@ -94,7 +95,10 @@ fn run_build(scheme: Scheme, choices: [Text]) -> u8 {
 }
 
 fn run_check(scheme: Scheme) -> u8 {
-  Console.print("ok: {scheme.segments.size.with_noun("segment", "segments")}")
+  found = ambiguity.find(scheme)
+  for example in found { print(wording.ambiguity(example)) }
+  if not found.is_empty() { return 1 }
+  print("ok: no code can be read two ways")
   0
 }
 

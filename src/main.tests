@@ -24,7 +24,8 @@ test "a scheme that can't be read stops the command" with scenarios {
 
 test "check passes the example scheme" with scenarios {
   with_tool(() => {
-    expect run_command("check 2026") == CommandResult { stdout: "ok: 7 segments\n" }
+    expect run_command("check 2026")
+      == CommandResult { stdout: "ok: no code can be read two ways\n" }
   })
 }
 
@@ -138,5 +139,15 @@ test "build doesn't issue a code that reads two ways" with scenarios {
     expect run_command("build two top=laminate finish=walnut") == refused([
       "LWN can be read two ways: L|WN (top=laminate finish=walnut) or LW|N (top=linoleum finish=natural)",
     ])
+  })
+}
+
+test "check shows a code that reads two ways, even if one way is banned" with scenarios {
+  with_tool(() => {
+    write_file("two", two_ways)
+    expect run_command("check two") == prints(
+      1,
+      "LWN can be read two ways: L|WN (top=laminate finish=walnut) or LW|N (top=linoleum finish=natural)",
+    )
   })
 }

@@ -31,7 +31,7 @@ END
 
 expect 0 usage --help
 expect 2 'no such file or folder' check missing
-expect 0 'ok: 3 segments' check old
+expect 0 'ok: no code can be read two ways' check old
 expect 0 'finish=walnut' decode old LWN-E
 expect 1 "top=glass with legs=electric can't be built" decode old G-E
 expect 0 'LCH-F' build old top=laminate finish=cherry

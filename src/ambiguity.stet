@@ -1,0 +1,183 @@
+// Looks for a code that a scheme lets you read two ways, without listing every combination.
+//
+// Two readings of one code agree up to some segment, and there take two choices from one menu,
+// where one's code begins with the other's. That's only a fault if the later segments can make up
+// the difference, so E and E2 are fine unless something after E can begin with 2.
+import ./refusal { Ambiguity }
+import ./rules { Pick, is_beginning, is_combination, is_offered, spelling }
+import ./scheme { Choice, Menu, Scheme, Segment }
+
+// The beginnings of two readings, where `ahead` spells what `behind` does and then the overhang.
+type Pair { behind: List<Pick>, ahead: List<Pick>, overhang: List<u8> }
+
+// All that matters about some picks for what can follow them: how many there are, and which of the
+// later menus they leave open. The search visits just one beginning for each outlook.
+type Outlook { size: Size, open: List<Bool> }
+
+type Visited = Set<(Outlook, Outlook, List<u8>)>
+
+spec fn is_real(scheme: Scheme, example: Ambiguity) -> Bool {
+  is_combination(scheme, example.first)
+    and is_combination(scheme, example.second)
+    and spelling(example.first) == spelling(example.second)
+    and example.first != example.second
+}
+
+// Returns an example for each segment at which two readings of a code can first differ.
+pub fn find(scheme: Scheme) -> List<Ambiguity> {
+  claim every example in result { is_real(scheme, example) }
+
+  var found = List<Ambiguity>(), beginnings: List<List<Pick>> = [[]]
+  for position in 0..scheme.segments.size {
+    invariant are_beginnings(scheme, position, beginnings)
+      and every example in found { is_real(scheme, example) }
+
+    if fork_at(scheme, position, beginnings) is some(example) { found.push(example) }
+    beginnings = extended(scheme, position, beginnings)
+  }
+
+  found
+}
+
+fn fork_at(scheme: Scheme, position: Size, beginnings: [List<Pick>]) -> Ambiguity? {
+  proved require position < scheme.segments.size and are_beginnings(scheme, position, beginnings)
+  claim if result is some(example) { is_real(scheme, example) }
+
+  var visited = Visited()
+  for before in beginnings {
+    menu = rules.menu_for(scheme.segments[position], before) else continue
+    for (short, long) in overlaps(menu) {
+      both = rejoin(scheme, fork(before, short, long), edit visited) else continue
+      if both.first[position] == short { return both }
+      return Ambiguity { first: both.second, second: both.first }
+    }
+  }
+
+  none
+}
+
+// Returns each two choices where the second's code begins with the first's.
+fn overlaps(menu: Menu) -> List<(Choice, Choice)> {
+  claim every (short, long) in result {
+    menu.choices.has(short)
+      and menu.choices.has(long)
+      and short != long
+      and long.code.starts_with(short.code)
+  }
+
+  sorted = menu.choices.sorted_by(choice => choice.code[..])
+  var pairs = List<(Choice, Choice)>()
+  for index, short in sorted {
+    for long in sorted[index + 1..] {
+      if not long.code.starts_with(short.code) { break }
+      if long != short { pairs.push((short, long)) }
+    }
+  }
+
+  pairs
+}
+
+fn fork(before: [Pick], short: Choice, long: Choice) -> Pair {
+  Pair {
+    behind: with_pick(before, short),
+    ahead: with_pick(before, long),
+    overhang: copy long.code.bytes[short.code.size..],
+  }
+}
+
+// Looks for a way to finish both readings with the same code.
+fn rejoin(scheme: Scheme, take start: Pair, edit visited: Visited) -> Ambiguity? {
+  proved require is_fork(scheme, start)
+  claim if result is some(example) { is_real(scheme, example) }
+
+  var waiting: List<Pair> = [start]
+  while waiting.pop() is some(pair) {
+    invariant every each in waiting { is_fork(scheme, each) }
+
+    key = (outlook(scheme, pair.behind), outlook(scheme, pair.ahead), copy pair.overhang)
+    if visited.has(key) { continue }
+    visited.add(key)
+
+    if scheme.segments.get(pair.behind.size) is some(segment) {
+      // The last one in is tried first, and examples are plainest with a menu's first choices.
+      for pick in reverse offers(segment, pair.behind) {
+        if pair.advanced(pick) is some(next) { waiting.push(next) }
+      }
+    } else if pair.overhang.is_empty() {
+      if pair.ahead.size == pair.behind.size {
+        return Ambiguity { first: pair.behind, second: pair.ahead }
+      }
+
+      waiting.push(Pair { behind: pair.ahead, ahead: pair.behind, overhang: [] })
+    }
+  }
+
+  none
+}
+
+// Adds a pick to the reading that's behind, or returns none if their codes would then differ.
+fn Pair.advanced(self, pick: Pick) -> Pair? {
+  code = (pick?.code[..] else "").bytes
+  if @overhang.strip_prefix(code) is some(rest) {
+    return Pair { behind: with_pick(@behind, pick), ahead: @ahead, overhang: copy rest }
+  }
+
+  rest = try code.strip_prefix(@overhang)
+  Pair { behind: @ahead, ahead: with_pick(@behind, pick), overhang: copy rest }
+}
+
+// Returns a beginning for each outlook that's possible after one more segment.
+fn extended(scheme: Scheme, position: Size, beginnings: [List<Pick>]) -> List<List<Pick>> {
+  proved require position < scheme.segments.size and are_beginnings(scheme, position, beginnings)
+  claim are_beginnings(scheme, position + 1, result)
+
+  var longer = List<List<Pick>>(), seen = Set<Outlook>()
+  for before in beginnings {
+    for pick in offers(scheme.segments[position], before) {
+      picks = with_pick(before, pick)
+      key = outlook(scheme, picks)
+      if seen.has(key) { continue }
+      seen.add(key)
+      longer.push(picks)
+    }
+  }
+
+  longer
+}
+
+fn outlook(scheme: Scheme, picks: [Pick]) -> Outlook {
+  var open = List<Bool>()
+  for segment in scheme.segments[picks.size..] {
+    for menu in segment.menus {
+      open.push(
+        menu.conditions.all(each => each.position >= picks.size or rules.holds(each, picks))
+      )
+    }
+  }
+
+  Outlook { size: picks.size, open }
+}
+
+fn offers(segment: Segment, before: [Pick]) -> List<Pick> {
+  claim every pick in result { is_offered(segment, before, pick) }
+
+  menu = rules.menu_for(segment, before) else return [none]
+  menu.choices.map(choice => some(choice))
+}
+
+fn with_pick(before: [Pick], pick: Pick) -> List<Pick> {
+  var picks = copy before
+  picks.push(pick)
+  picks
+}
+
+spec fn are_beginnings(scheme: Scheme, size: Int, beginnings: [List<Pick>]) -> Bool {
+  every picks in beginnings { picks.size == size and is_beginning(scheme, picks) }
+}
+
+spec fn is_fork(scheme: Scheme, pair: Pair) -> Bool {
+  is_beginning(scheme, pair.behind)
+    and is_beginning(scheme, pair.ahead)
+    and spelling(pair.ahead) == spelling(pair.behind) + pair.overhang
+    and any at in 0..min(pair.behind.size, pair.ahead.size) { pair.behind[at] != pair.ahead[at] }
+}
