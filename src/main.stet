@@ -5,6 +5,7 @@ import printf
 import system
 import ./ambiguity
 import ./building
+import ./conversion
 import ./decoding
 import ./refusal { Refusal }
 import ./scheme { Label, Scheme }
@@ -20,6 +21,8 @@ type Command =
   | check(scheme: cli.File)                       // check that no code can be read two ways
   | decode(scheme: cli.File, codes: List<Text>)   // explain codes, or else each line of input
   | build(scheme: cli.File, choices: List<Text>)  // make a code from choices such as top=glass
+  // carry codes over to a revised scheme
+  | convert(old_scheme: cli.File, new_scheme: cli.File, codes: List<Text>)
 
 // The command couldn't be tried at all, as opposed to being refused by the scheme.
 type BadInput { message: Text }
@@ -94,6 +97,14 @@ fn run_build(scheme: Scheme, choices: [Text]) -> u8 {
   0
 }
 
+fn run_convert(old_scheme: Scheme, new_scheme: Scheme, codes: [Text]) -> u8 {
+  answer_each(codes, code => {
+    converted = conversion.convert(old_scheme, new_scheme, code)
+    print("{code} -> {converted.part.code}")
+    print_details(converted.changes.map(wording.change))
+  })
+}
+
 fn run_check(scheme: Scheme) -> u8 {
   found = ambiguity.find(scheme)
   for example in found { print(wording.ambiguity(example)) }
@@ -107,6 +118,7 @@ fn run(command: Command) -> u8 {
     :check(file) => run_check(load(file))
     :decode(file, codes) => run_decode(load(file), codes)
     :build(file, choices) => run_build(load(file), choices)
+    :convert(old_file, new_file, codes) => run_convert(load(old_file), load(new_file), codes)
   }
 }
 

@@ -2,10 +2,12 @@
 import server/scenarios { CommandResult, run_command, write_file }
 
 const desks_2026: [u8] = embed "../examples/desks-2026.scheme"
+const desks_2027: [u8] = embed "../examples/desks-2027.scheme"
 
 fn with_tool(scene: fn()) {
   scenarios.run(main, autostart: false, () => {
     write_file("2026", desks_2026)
+    write_file("2027", desks_2027)
     scene()
   })
 }
@@ -22,9 +24,9 @@ test "a scheme that can't be read stops the command" with scenarios {
   })
 }
 
-test "check passes the example scheme" with scenarios {
+test "check passes the example schemes" with scenarios {
   with_tool(() => {
-    expect run_command("check 2026")
+    expect run_command(each("check 2026", "check 2027"))
       == CommandResult { stdout: "ok: no code can be read two ways\n" }
   })
 }
@@ -149,5 +151,41 @@ test "check shows a code that reads two ways, even if one way is banned" with sc
       1,
       "LWN can be read two ways: L|WN (top=laminate finish=walnut) or LW|N (top=linoleum finish=natural)",
     )
+  })
+}
+
+test "convert keeps each choice under its new code, and says what else differs" with scenarios {
+  with_tool(() => {
+    expect run_command("convert 2026 2027 DK4824VCH-FG DK6030LWN-E2 RD36GF-P") == prints(0, """
+      DK4824VCH-FG -> DK-48X24-VCH-F-G
+      DK6030LWN-E2 -> DK-60X30-LWA-E2B
+        added handset=basic (Up and down buttons), the new scheme's default
+      RD36GF-P -> RD-36-GFR-P
+        finish=frosted was "Frosted" and is now "Acid etched"
+      """)
+  })
+}
+
+test "convert lists every discontinued choice, and doesn't take CH for charcoal" with scenarios {
+  with_tool(() => {
+    input = "DK4230LCH-C\nCN6030LWH-E\nDK6030GC-E\nDK6030LWH-F\n"
+    expect run_command("convert 2026 2027", input: input) == prints(1, """
+      DK4230LCH-C is refused
+        width=42in is discontinued
+        legs=crank is discontinued
+        finish=cherry is discontinued with top=laminate: choose from white, walnut, charcoal
+      CN6030LWH-E is refused
+        family=corner with legs=electric can't be built: a corner frame needs two motors
+      DK6030GC-E is refused
+        in the old scheme, top=glass with legs=electric can't be built: a lifting frame can't be screwed to glass
+      DK6030LWH-F -> DK-60X30-LWH-F
+      """)
+  })
+}
+
+test "convert doesn't drop a choice whose whole segment is gone" with scenarios {
+  with_tool(() => {
+    expect run_command("convert 2027 2026 DK-60X30-LWA-E2M")
+      == prints(1, "DK-60X30-LWA-E2M is refused\n  handset=memory is discontinued")
   })
 }

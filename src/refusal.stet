@@ -20,6 +20,9 @@ pub type Problem =
   | both(Label, Label)  // One segment was given two choices.
   | not_offered(Mismatch)
   | undecided(segment: Text, offered: List<Text>)  // It has no default, and no choice was named.
+  | discontinued(Label)  // The revised scheme doesn't have this choice at all.
+  | discontinued_with(Mismatch)  // It has it only with other earlier choices.
+  | in_old_scheme(Problem)  // The code to convert was never a good one.
 
 // `defaults` are the choices that nobody named, so that a clash with one of them can say so.
 pub data Refusal { problems: List<Problem>, defaults: List<Label> = [] }

@@ -1,5 +1,6 @@
 // Puts the other modules' answers into words, as lines for a person to read.
 import unicode
+import ./conversion { Change }
 import ./refusal { Ambiguity, DeadEnd, Mismatch, Problem, Refusal }
 import ./rules { Pick, chosen, spell }
 import ./scheme { Label }
@@ -28,8 +29,24 @@ fn reason(problem: Problem, defaults: [Label]) -> Text {
     }
     :unknown(label) => "{label} isn't in this scheme"
     :both(first, second) => "{first} and {second} can't both be chosen"
-    :not_offered(mismatch) => not_offered(mismatch, defaults)
+    :not_offered(mismatch) =>
+      "{mismatch.label} isn't offered with {circumstances(mismatch, defaults)}"
     :undecided(segment, offered) => "{segment} has no default: choose from {offered.join(", ")}"
+    :discontinued(label) => "{label} is discontinued"
+    :discontinued_with(mismatch) =>
+      "{mismatch.label} is discontinued with {circumstances(mismatch, defaults)}"
+    :in_old_scheme(inner) => "in the old scheme, {reason(inner, defaults)}"
+  }
+}
+
+pub fn change(change: Change) -> Text {
+  match change {
+    :added(choice) => {
+      description = if choice.description.is_empty() { "" } else { " ({choice.description})" }
+      "added {choice.label}{description}, the new scheme's default"
+    }
+    :redescribed(was, now) =>
+      "{now.label} was \"{was.description}\" and is now \"{now.description}\""
   }
 }
 
@@ -55,7 +72,8 @@ fn unreadable(dead_end: DeadEnd) -> Text {
   "{place}, expected {first.label.segment} ({codes}), but {found}"
 }
 
-fn not_offered(mismatch: Mismatch, defaults: [Label]) -> Text {
+// Says what rules a choice out, and what could be chosen instead.
+fn circumstances(mismatch: Mismatch, defaults: [Label]) -> Text {
   causes = marked(mismatch.clashing, defaults) + mismatch.lacking.map(segment => "no {segment}")
   instead = if mismatch.offered.is_empty() {
     "there's no {mismatch.label.segment} to choose"
@@ -63,7 +81,7 @@ fn not_offered(mismatch: Mismatch, defaults: [Label]) -> Text {
     "choose from {mismatch.offered.join(", ")}"
   }
 
-  "{mismatch.label} isn't offered with {causes.join(" and ")}: {instead}"
+  "{causes.join(" and ")}: {instead}"
 }
 
 fn marked(labels: [Label], defaults: [Label]) -> List<Text> {

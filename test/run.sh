@@ -36,3 +36,7 @@ expect 0 'finish=walnut' decode old LWN-E
 expect 1 "top=glass with legs=electric can't be built" decode old G-E
 expect 0 'LCH-F' build old top=laminate finish=cherry
 expect 1 "finish=cherry isn't offered with top=glass" build old top=glass finish=cherry
+
+sed -e 's/WN walnut/WA walnut/' -e 's/CH cherry/CH charcoal/' old > new
+expect 0 'LWN-E -> LWA-E' convert old new LWN-E
+expect 1 'finish=cherry is discontinued' convert old new LCH-E
