@@ -5,27 +5,51 @@ import ./decoding { decode, is_only_reading }
 import ./refusal { Problem, Refusal }
 import ./rules { Pick, chosen, is_allowed }
 import ./scheme { Choice, Label, Scheme }
+import ./selection { includes }
+
+// The user's instruction to put other choices, or none, in place of an old one.
+pub data Replacement { outgoing: Label, incoming: List<Label> }
 
 // A way in which the new desk differs from the old one.
 pub type Change =
-  | added(Choice)  // This is a default, for a segment that the old code had no choice in.
+  | replaced(Replacement)
+  | added(Choice)  // This is a default, for a segment that had no choice to carry over.
   | redescribed(was: Choice, now: Choice)
 
 pub data Conversion { part: Part, changes: List<Change> }
 
-pub fn convert(old_scheme: Scheme, new_scheme: Scheme, code: Str) -> Conversion {
+// Reads `OLD:NEW`, where NEW is any number of labels with commas between them.
+pub fn Replacement.parse(text: Str) -> Replacement? {
+  (before, some(after)) = text.cut(':') else return none
+  var incoming = List<Label>()
+  if not after.is_empty() {
+    for each in after.split(',') { incoming.push(try Label.parse(each)) }
+  }
+
+  Replacement { outgoing: try Label.parse(before), incoming }
+}
+
+pub fn convert(
+  old_scheme: Scheme,
+  new_scheme: Scheme,
+  replacements: [Replacement],
+  code: Str,
+) -> Conversion {
   claim if succeeds {
     is_allowed(new_scheme, result.part.picks)
       and is_only_reading(new_scheme, result.part.code, result.part.picks)
   }
 
-  // Nothing is lost, and nothing is changed or added without being reported.
+  // Each old choice is kept, unless the user asked to replace it and is told that it was.
   claim if succeeds {
     every was in chosen(decode(old_scheme, code)) {
-      any now in chosen(result.part.picks) { now.label == was.label }
+      includes(result.part.picks, was.label) or any replacement in replacements {
+        replacement.outgoing == was.label and result.changes.has(:replaced(replacement))
+      }
     }
   }
 
+  // Nothing is changed or added without being reported.
   claim if succeeds {
     every now in chosen(result.part.picks) {
       is_accounted_for(now, chosen(decode(old_scheme, code)), result.changes)
@@ -35,7 +59,8 @@ pub fn convert(old_scheme: Scheme, new_scheme: Scheme, code: Str) -> Conversion 
   // Each choice that the new scheme doesn't have is listed, and no code is issued.
   claim if decode(old_scheme, code) returns picks {
     every was in chosen(picks) {
-      if not new_scheme.lists(was.label) {
+      if not new_scheme.lists(was.label)
+          and every each in replacements { each.outgoing != was.label } {
         fails Refusal { problems, .. } and problems.has(:discontinued(was.label))
       }
     }
@@ -45,27 +70,56 @@ pub fn convert(old_scheme: Scheme, new_scheme: Scheme, code: Str) -> Conversion 
     fail Refusal { problems: refusal.problems.map(problem => :in_old_scheme(problem)) }
   }
 
-  kept = old_choices.map(choice => choice.label)
-  part = build(new_scheme, kept) catch refusal {
+  old_labels = old_choices.map(choice => choice.label)
+  used = replacements.filter(replacement => old_labels.has(replacement.outgoing))
+  kept = old_labels.filter(label => not used.any(replacement => replacement.outgoing == label))
+  part = rebuild(new_scheme, kept, used.flat_map(replacement => replacement.incoming))
+  replaced: List<Change> = used.map(replacement => :replaced(replacement))
+  others = chosen(part.picks).filter_map(now => change_in(now, old_choices, used))
+  Conversion { part, changes: replaced + others }
+}
+
+fn rebuild(scheme: Scheme, kept: [Label], incoming: [Label]) -> Part {
+  claim if succeeds {
+    is_allowed(scheme, result.picks) and is_only_reading(scheme, result.code, result.picks)
+  }
+
+  claim if succeeds {
+    every label in kept + incoming { includes(result.picks, label) }
+  }
+
+  claim every label in kept {
+    if not scheme.lists(label) {
+      fails Refusal { problems, .. } and problems.has(:discontinued(label))
+    }
+  }
+
+  build(scheme, kept + incoming) catch refusal {
     fail Refusal {
       ..refusal,
       problems: refusal.problems.map(problem => as_discontinued(problem, kept)),
     }
   }
-
-  Conversion { part, changes: chosen(part.picks).filter_map(now => change_in(now, old_choices)) }
 }
 
-// Whether the old desk had this very choice, or the changes say how it differs.
+// Whether the old desk had this very choice, or the changes say how it came to be there.
 spec fn is_accounted_for(now: Choice, old_choices: [Choice], changes: [Change]) -> Bool {
-  changes.has(:added(now)) or any was in old_choices {
-    was.label == now.label
-      and (was.description == now.description or changes.has(:redescribed(was, now)))
-  }
+  changes.has(:added(now))
+    or (any change in changes {
+      change is :replaced(replacement) and replacement.incoming.has(now.label)
+    })
+    or any was in old_choices {
+      was.label == now.label
+        and (was.description == now.description or changes.has(:redescribed(was, now)))
+    }
 }
 
-fn change_in(now: Choice, old_choices: [Choice]) -> Change? {
-  was = old_choices.first_where(choice => choice.label == now.label) else return :added(now)
+fn change_in(now: Choice, old_choices: [Choice], used: [Replacement]) -> Change? {
+  was = old_choices.first_where(choice => choice.label == now.label) else {
+    is_asked_for = used.any(replacement => replacement.incoming.has(now.label))
+    return if is_asked_for { none } else { :added(now) }
+  }
+
   if was.description == now.description { none } else { :redescribed(was, now) }
 }
 

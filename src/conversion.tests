@@ -14,11 +14,11 @@ fn compare_with_model(old_seed: u32, new_seed: u32) -> Int {
   for desk in before.desks() {
     expected = if before.desk_with(desk.code) is none { none } else { after.desk_for(desk.labels) }
     new_desk = expected else {
-      expect convert(old_scheme, new_scheme, desk.code) fails Refusal { .. }
+      expect convert(old_scheme, new_scheme, [], desk.code) fails Refusal { .. }
       continue
     }
 
-    conversion = convert(old_scheme, new_scheme, desk.code)
+    conversion = convert(old_scheme, new_scheme, [], desk.code)
     added =
       conversion.changes.filter_map(change => if change is :added(choice) { choice } else { none })
     expect conversion.part.code == new_desk.code

@@ -5,7 +5,7 @@ import printf
 import system
 import ./ambiguity
 import ./building
-import ./conversion
+import ./conversion { Replacement }
 import ./decoding
 import ./refusal { Refusal }
 import ./scheme { Label, Scheme }
@@ -22,7 +22,14 @@ type Command =
   | decode(scheme: cli.File, codes: List<Text>)   // explain codes, or else each line of input
   | build(scheme: cli.File, choices: List<Text>)  // make a code from choices such as top=glass
   // carry codes over to a revised scheme
-  | convert(old_scheme: cli.File, new_scheme: cli.File, codes: List<Text>)
+  | convert(old_scheme: cli.File, new_scheme: cli.File, codes: List<Text>, Convert)
+
+data Convert {
+  // swap a choice, as in finish=cherry:finish=walnut, or drop it if NEW is empty
+  replace: List<Text>,
+}
+
+Convert is cli.Cli { replace as "--replace OLD:NEW" }
 
 // The command couldn't be tried at all, as opposed to being refused by the scheme.
 type BadInput { message: Text }
@@ -97,9 +104,38 @@ fn run_build(scheme: Scheme, choices: [Text]) -> u8 {
   0
 }
 
-fn run_convert(old_scheme: Scheme, new_scheme: Scheme, codes: [Text]) -> u8 {
+// Checks the names here, since a mistyped one might otherwise never be used or noticed.
+fn parse_replacements(old_scheme: Scheme, new_scheme: Scheme, texts: [Text]) -> List<Replacement> {
+  var replacements = List<Replacement>()
+  for text in texts {
+    replacement = Replacement.parse(text)
+      else fail BadInput { message: "expected SEGMENT=CHOICE:SEGMENT=CHOICE, but found `{text}`" }
+
+    outgoing = replacement.outgoing
+    if not old_scheme.lists(outgoing) {
+      fail BadInput { message: "{outgoing} isn't in the old scheme" }
+    }
+
+    if replacements.any(other => other.outgoing == outgoing) {
+      fail BadInput { message: "{outgoing} is replaced twice" }
+    }
+
+    for label in replacement.incoming {
+      if not new_scheme.lists(label) {
+        fail BadInput { message: "{label} isn't in the new scheme" }
+      }
+    }
+
+    replacements.push(replacement)
+  }
+
+  replacements
+}
+
+fn run_convert(old_scheme: Scheme, new_scheme: Scheme, codes: [Text], options: Convert) -> u8 {
+  replacements = parse_replacements(old_scheme, new_scheme, options.replace)
   answer_each(codes, code => {
-    converted = conversion.convert(old_scheme, new_scheme, code)
+    converted = conversion.convert(old_scheme, new_scheme, replacements, code)
     print("{code} -> {converted.part.code}")
     print_details(converted.changes.map(wording.change))
   })
@@ -118,7 +154,8 @@ fn run(command: Command) -> u8 {
     :check(file) => run_check(load(file))
     :decode(file, codes) => run_decode(load(file), codes)
     :build(file, choices) => run_build(load(file), choices)
-    :convert(old_file, new_file, codes) => run_convert(load(old_file), load(new_file), codes)
+    :convert(old_file, new_file, codes, options) =>
+      run_convert(load(old_file), load(new_file), codes, options)
   }
 }
 

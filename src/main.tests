@@ -189,3 +189,55 @@ test "convert doesn't drop a choice whose whole segment is gone" with scenarios 
       == prints(1, "DK-60X30-LWA-E2M is refused\n  handset=memory is discontinued")
   })
 }
+
+test "a replacement is reported on each code that it's used for" with scenarios {
+  with_tool(() => {
+    options =
+      "--replace finish=cherry:finish=walnut --replace legs=crank:legs=electric2,handset=memory"
+    expect run_command("convert 2026 2027 {options} DK6030LCH-C DK6030LWH-F DK4230LCH-F DK6030GC-F")
+      == prints(1, """
+        DK6030LCH-C -> DK-60X30-LWA-E2M
+          replaced finish=cherry with finish=walnut, as asked
+          replaced legs=crank with legs=electric2 and handset=memory, as asked
+        DK6030LWH-F -> DK-60X30-LWH-F
+        DK4230LCH-F is refused
+          width=42in is discontinued
+        DK6030GC-F -> DK-60X30-GCL-F
+        """)
+  })
+}
+
+test "a default that fills in for a dropped choice is reported too" with scenarios {
+  with_tool(() => {
+    expect run_command("convert 2026 2027 --replace width=42in: DK4230LWH-F") == prints(0, """
+      DK4230LWH-F -> DK-60X30-LWH-F
+        dropped width=42in, as asked
+        added width=60in (60 inches wide), the new scheme's default
+      """)
+  })
+}
+
+test "a replacement can't override a choice that's kept, or break a ban" with scenarios {
+  with_tool(() => {
+    expect run_command("convert 2026 2027 --replace legs=crank:width=48in DK6030LWH-C")
+      == prints(1, "DK6030LWH-C is refused\n  width=60in and width=48in can't both be chosen")
+    expect run_command("convert 2026 2027 --replace legs=crank:legs=electric DK7230LWH-C")
+      == prints(1, """
+        DK7230LWH-C is refused
+          width=72in with legs=electric can't be built: one motor can't lift a 72 inch top
+        """)
+  })
+}
+
+test "a mistyped replacement stops the command" with scenarios {
+  with_tool(() => {
+    for (option, message) in [
+      ("legs=crank:fixed", "expected SEGMENT=CHOICE:SEGMENT=CHOICE, but found `legs=crank:fixed`"),
+      ("legs=crnk:legs=fixed", "legs=crnk isn't in the old scheme"),
+      ("legs=fixed:legs=crank", "legs=crank isn't in the new scheme"),
+      ("legs=crank: --replace legs=crank:legs=fixed", "legs=crank is replaced twice"),
+    ] {
+      expect run_command("convert 2026 2027 DK6030LWH-F --replace {option}") == bad_input(message)
+    }
+  })
+}

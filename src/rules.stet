@@ -148,4 +148,8 @@ pub fn spell(picks: [Pick]) -> Text {
 }
 
 // Returns the choices, without the segments that are left out.
-pub fn chosen(picks: [Pick]) -> List<Choice> { picks.filter_map(pick => pick) }
+pub fn chosen(picks: [Pick]) -> List<Choice> {
+  claim every choice: Choice { result.has(choice) == picks.has(choice) }
+
+  picks.filter_map(pick => pick)
+}

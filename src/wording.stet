@@ -41,6 +41,14 @@ fn reason(problem: Problem, defaults: [Label]) -> Text {
 
 pub fn change(change: Change) -> Text {
   match change {
+    :replaced(replacement) => {
+      incoming = replacement.incoming.map(label => "{label}").join(" and ")
+      if incoming.is_empty() {
+        "dropped {replacement.outgoing}, as asked"
+      } else {
+        "replaced {replacement.outgoing} with {incoming}, as asked"
+      }
+    }
     :added(choice) => {
       description = if choice.description.is_empty() { "" } else { " ({choice.description})" }
       "added {choice.label}{description}, the new scheme's default"

@@ -40,3 +40,4 @@ expect 1 "finish=cherry isn't offered with top=glass" build old top=glass finish
 sed -e 's/WN walnut/WA walnut/' -e 's/CH cherry/CH charcoal/' old > new
 expect 0 'LWN-E -> LWA-E' convert old new LWN-E
 expect 1 'finish=cherry is discontinued' convert old new LCH-E
+expect 0 'replaced finish=cherry' convert old new LCH-E --replace finish=cherry:finish=walnut
