@@ -5,7 +5,7 @@
 // the difference, so E and E2 are fine unless something after E can begin with 2.
 import ./refusal { Ambiguity }
 import ./rules { Pick, is_beginning, is_combination, is_offered, spelling }
-import ./scheme { Choice, Menu, Scheme, Segment }
+import ./scheme { Choice, Label, Menu, Scheme, Segment }
 
 // The beginnings of two readings, where `ahead` spells what `behind` does and then the overhang.
 type Pair { behind: List<Pick>, ahead: List<Pick>, overhang: List<u8> }
@@ -28,7 +28,7 @@ pub fn find(scheme: Scheme) -> List<Ambiguity> {
   claim every example in result { is_real(scheme, example) }
 
   var found = List<Ambiguity>(), beginnings: List<List<Pick>> = [[]]
-  for position in 0..scheme.segments.size {
+  for position in 0..segments_at_risk(scheme) {
     invariant are_beginnings(scheme, position, beginnings)
       and every example in found { is_real(scheme, example) }
 
@@ -37,6 +37,42 @@ pub fn find(scheme: Scheme) -> List<Ambiguity> {
   }
 
   found
+}
+
+// Returns how many segments, from the first, have to be searched. The number of outlooks can double
+// with each segment that a later one depends on, so this first rules out the forks that couldn't
+// rejoin even if every later choice were always on offer. In most schemes that's all of them.
+fn segments_at_risk(scheme: Scheme) -> Size {
+  claim result <= scheme.segments.size
+
+  loose = Scheme { segments: scheme.segments.map(without_conditions), bans: [] }
+  var visited = Visited()
+  for position, segment in reverse scheme.segments {
+    before = List<Pick>.filled(position, none)
+    for menu in segment.menus {
+      for (short, long) in overlaps(menu) {
+        if rejoin(loose, fork(before, short, long), edit visited) is not none {
+          return position + 1
+        }
+      }
+    }
+  }
+
+  0
+}
+
+// Returns a segment with one menu, which has every code that this one could ever spell.
+fn without_conditions(segment: Segment) -> Segment {
+  var codes = Set<Text>()
+  for menu in segment.menus {
+    for choice in menu.choices { codes.add(choice.code) }
+  }
+
+  // It may be left out.
+  if segment.menus.all(menu => not menu.conditions.is_empty()) { codes.add("") }
+  label = Label { segment: segment.name, choice: "" }
+  choices = codes.map(code => Choice { label, code, description: "" })
+  Segment { name: segment.name, menus: [Menu { conditions: [], choices }] }
 }
 
 fn fork_at(scheme: Scheme, position: Size, beginnings: [List<Pick>]) -> Ambiguity? {
@@ -86,13 +122,15 @@ fn fork(before: [Pick], short: Choice, long: Choice) -> Pair {
 }
 
 // Looks for a way to finish both readings with the same code.
-fn rejoin(scheme: Scheme, take start: Pair, edit visited: Visited) -> Ambiguity? {
-  proved require is_fork(scheme, start)
-  claim if result is some(example) { is_real(scheme, example) }
+fn rejoin(scheme: Scheme, start: Pair, edit visited: Visited) -> Ambiguity? {
+  spec is_true_fork = is_fork(scheme, start)
+  claim if is_true_fork and result is some(example) { is_real(scheme, example) }
 
   var waiting: List<Pair> = [start]
   while waiting.pop() is some(pair) {
-    invariant every each in waiting { is_fork(scheme, each) }
+    invariant if is_true_fork {
+      every each in waiting { is_fork(scheme, each) }
+    }
 
     key = (outlook(scheme, pair.behind), outlook(scheme, pair.ahead), copy pair.overhang)
     if visited.has(key) { continue }

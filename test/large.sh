@@ -1,0 +1,32 @@
+#!/bin/sh
+# Runs each command of the built program, $PROGRAM, on far more than a real catalog would have.
+set -eu
+
+# 100 families, each with its own 50 choices in each of 20 segments. Codes such as -1 and -10 overlap.
+awk 'BEGIN {
+  print "segment family"
+  for (f = 0; f < 100; f++) printf "F%03d f%d\n", f, f
+  for (s = 0; s < 20; s++) for (f = 0; f < 100; f++) {
+    print "segment s" s " when family=f" f
+    for (c = 0; c < 50; c++) print "-" c " c" c
+    print "default c1"
+  }
+}' > wide
+timeout 60 "$PROGRAM" check wide
+code=$(timeout 60 "$PROGRAM" build wide family=f99 s19=c10)
+test "$code" = F099-1-1-1-1-1-1-1-1-1-1-1-1-1-1-1-1-1-1-1-10
+
+yes "$code" | head -n 10000 > codes
+timeout 60 "$PROGRAM" decode wide < codes > decoded
+test "$(grep -c 's19=c10$' decoded)" = 10000
+
+sed 's/^-/./' wide > revised
+timeout 60 "$PROGRAM" convert wide revised < codes > converted
+test "$(grep -cxF "$code -> $(echo "$code" | tr - .)" converted)" = 10000
+
+# 40 accessories, and then a color for each one that was chosen: 2^40 different things can follow.
+awk 'BEGIN {
+  for (s = 0; s < 40; s++) printf "segment a%d\n\"\" no\n-A%02d yes\n", s, s
+  for (s = 0; s < 40; s++) printf "segment c%d when a%d=yes\n-R%02d red\n-B%02d blue\n", s, s, s, s
+}' > accessories
+timeout 60 "$PROGRAM" check accessories
