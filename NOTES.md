@@ -18,3 +18,16 @@
 5. If `check` passes a scheme, none of its codes can be read two ways.
 6. Converting a code never changes my size, my finish or any other choice without telling me.
 7. If a choice of mine is discontinued, I'm told which, and I get no code unless I replace it.
+
+## Other rules that a user would notice
+- A code may be typed in small letters or with spaces around it. Blank lines of input are skipped.
+- A default that clashes is refused and marked "(the default)". Another choice is never tried for it.
+- A refusal lists every separate problem, but none for a segment that depends on one with a problem.
+- Naming the same choice twice is fine. Naming two for one segment is refused.
+- A scheme that fails `check` can still be used. Only its ambiguous codes are refused.
+- `build` prints a refusal on standard error. `decode` and `convert` print it on standard output, in
+  its place among the other answers, and go on to the next code.
+- A code that the old scheme forbids isn't converted, even if the new one would allow it.
+- If a revision renames or removes a segment, each of its choices counts as discontinued.
+- `--replace` applies to every code that has the old choice, even where that's still on offer. It
+  can't override a choice that's being kept.

@@ -1,3 +1,106 @@
 # partno
 
-Decodes and builds furniture part numbers. SPEC.md says what it will do.
+Explains and builds furniture part numbers such as `DK6030LWN-E2`, checks that a scheme can't be read
+two ways, and converts old numbers to a revised scheme.
+
+`stet build` writes the program to tmp/main. The examples below call it `partno`, and run in examples/.
+
+## Commands
+
+`decode SCHEME [CODE...]` explains codes.
+
+    $ partno decode desks-2026.scheme DK6030LWN-E2
+    DK6030LWN-E2
+      DK   family=desk     Straight desk
+      60   width=60in      60 inches wide
+      30   depth=30in      30 inches deep
+      L    top=laminate    Laminate
+      WN   finish=walnut   Walnut print
+      -E2  legs=electric2  Electric, two motors
+      ""   grommet=none    No cable hole
+
+`build SCHEME [SEGMENT=CHOICE...]` makes a code, with defaults for what you don't name.
+
+    $ partno build desks-2026.scheme finish=walnut legs=electric2
+    DK6030LWN-E2
+    $ partno build desks-2026.scheme top=glass legs=crank
+    partno: top=glass with legs=crank can't be built: a lifting frame can't be screwed to glass
+
+`check SCHEME` looks for codes that can be read two ways, and shows one for each segment where that begins.
+
+    $ partno check desks-2026.scheme
+    ok: no code can be read two ways
+    $ partno check ambiguous.scheme
+    LWN can be read two ways: L|WN (top=laminate finish=walnut) or LW|N (top=linoleum finish=natural)
+
+`convert OLD NEW [CODE...]` carries each choice over by its name, and reports whatever differs. A
+discontinued choice gets no code unless you give `--replace OLD:NEW`. NEW may be several choices with
+commas between them, or nothing, to drop the old one.
+
+    $ partno convert desks-2026.scheme desks-2027.scheme DK6030LWN-E2 DK4230LCH-F
+    DK6030LWN-E2 -> DK-60X30-LWA-E2B
+      added handset=basic (Up and down buttons), the new scheme's default
+    DK4230LCH-F is refused
+      width=42in is discontinued
+      finish=cherry is discontinued with top=laminate: choose from white, walnut, charcoal
+    $ partno convert desks-2026.scheme desks-2027.scheme DK6030LCH-F --replace finish=cherry:finish=walnut
+    DK6030LCH-F -> DK-60X30-LWA-F
+      replaced finish=cherry with finish=walnut, as asked
+
+With no codes, `decode` and `convert` read one from each line of standard input. The exit code is 0 if
+all went well, 1 if anything was refused or ambiguous, and 2 for a bad command line or scheme file.
+
+## Writing a scheme
+
+    # A comment has a line to itself. Indenting is optional.
+    segment top
+      L   laminate  Laminate
+      G   glass     Tempered glass
+      default laminate
+
+    segment finish when top=laminate
+      WN  walnut    Walnut print
+
+    segment legs
+      ""  fixed
+      -C  crank
+      -E  electric
+      default fixed
+
+    forbid top=glass legs=crank,electric: a lifting frame can't be screwed to glass
+
+- A part number is one code from each segment, in order, with nothing between them. So a separator
+  is part of a code, as in `-E`, and `""` is a choice that adds nothing.
+- A choice is a code (capitals, digits and `- . /`), a name (small letters, digits and `- . _`) and an
+  optional description. A segment with no `default` has to be named in `build`.
+- `when` makes a segment depend on earlier ones. Repeat the segment straight away to give it other
+  choices under other conditions. The first that applies is used, and if none does, it's left out.
+- `forbid` bans a combination of the choices above it, with an optional reason.
+- After `when` or `forbid`, every condition has to hold, and a comma means "or".
+
+## What's proved, and what's only tested
+
+Proved for every scheme, once it has been read, and for every call that finishes:
+
+- A code is built or converted only for a combination that the scheme allows. A built code has every
+  choice that you named, and only defaults besides.
+- A refusal to build names the choices that break each `forbid` rule.
+- Decoding a built code gives exactly the choices that it was built from.
+- A code with two readings is never issued or explained, even if the scheme was never checked. That's
+  checked on every call, by a search that's proved to miss no second reading.
+- Each example that `check` finds really has two readings.
+- A conversion keeps each choice unless you asked to replace it, and reports each replacement, added
+  choice and changed description. Any other choice that the new scheme doesn't have at all is listed
+  as discontinued, and no code is issued.
+
+Only tested:
+
+- That `check` misses no ambiguity, and that `build` and `convert` accept all that they should. These
+  are compared with a model that lists every combination of small random schemes.
+- Which earlier choices are blamed when a choice isn't offered, or is discontinued, only with them.
+- Reading scheme files and the command line, and the wording and printing of every answer.
+
+A scheme of 100,000 choices is checked in under a second. Two unusual kinds can take far longer, since
+the time doubles with each segment: decoding a bad code when some 25 optional segments share one code
+(which `check` rejects at once), and checking a near ambiguity that comes between some 20 segments
+and the later ones that depend on each.
