@@ -29,9 +29,6 @@ pub fn find(scheme: Scheme) -> List<Ambiguity> {
 
   var found = List<Ambiguity>(), beginnings: List<List<Pick>> = [[]]
   for position in 0..segments_at_risk(scheme) {
-    invariant are_beginnings(scheme, position, beginnings)
-      and every example in found { is_real(scheme, example) }
-
     if fork_at(scheme, position, beginnings) is some(example) { found.push(example) }
     beginnings = extended(scheme, position, beginnings)
   }

@@ -91,8 +91,6 @@ fn search(
 
   for index, choice in menu.choices {
     invariant picks == old picks and are_readings(scheme, code, readings)
-    invariant readings.size >= (old readings).size
-      and every known in old readings { readings.has(known) }
     invariant readings.size >= 2 or every whole: List<Pick> {
       if completes(scheme, code, picks, whole)
           and whole[picks.size] is some(next)

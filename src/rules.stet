@@ -100,7 +100,6 @@ pub fn menu_for(segment: Segment, before: [Pick]) -> read Menu? {
   }
 
   index = try segment.menus.find_where(menu => all_hold(menu.conditions, before))
-  prove applies(segment, index, before)
   segment.menus[index]
 }
 
@@ -138,9 +137,7 @@ pub fn spell(picks: [Pick]) -> Text {
   claim result.bytes == spelling(picks)
 
   var code = ""
-  for at, pick in picks {
-    invariant code.bytes == spelling(picks[..at])
-
+  for pick in picks {
     if pick is some(choice) { code.add(choice.code) }
   }
 

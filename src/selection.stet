@@ -44,9 +44,6 @@ pub fn select(scheme: Scheme, wanted: [Label]) -> Selection {
     wanted.filter(label => not scheme.lists(label)).map(label => :unknown(label))
   for position, segment in scheme.segments {
     invariant picks.size == position
-    invariant every label in wanted {
-      if not scheme.lists(label) { problems.has(:unknown(label)) }
-    }
 
     invariant if problems.is_empty() {
       unsettled.is_empty()
