@@ -97,6 +97,7 @@ Only tested:
 
 - That `check` misses no ambiguity, and that `build` and `convert` accept all that they should. These
   are compared with a model that lists every combination of small random schemes.
+- That a broken `forbid` rule is still named when the same request has some other problem too.
 - Which earlier choices are blamed when a choice isn't offered, or is discontinued, only with them.
 - Reading scheme files and the command line, and the wording and printing of every answer.
 

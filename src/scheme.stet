@@ -41,5 +41,12 @@ pub fn Segment.lists(self, label: Label) -> Bool {
 }
 
 pub fn Scheme.lists(self, label: Label) -> Bool {
+  // The claims about discontinued choices rest on this.
+  claim result == any segment in @segments {
+    segment.name == label.segment and any menu in segment.menus {
+      any choice in menu.choices { choice.label == label }
+    }
+  }
+
   @segments.any(segment => segment.name == label.segment and segment.lists(label))
 }
