@@ -31,3 +31,5 @@
 - If a revision renames or removes a segment, each of its choices counts as discontinued.
 - `--replace` applies to every code that has the old choice, even where that's still on offer. It
   can't override a choice that's being kept.
+- Dropping a choice leaves its segment to the new scheme's default. That's reported as added, even
+  if it's the very choice that was dropped.

@@ -73,9 +73,11 @@ pub fn convert(
   old_labels = old_choices.map(choice => choice.label)
   used = replacements.filter(replacement => old_labels.has(replacement.outgoing))
   kept = old_labels.filter(label => not used.any(replacement => replacement.outgoing == label))
-  part = rebuild(new_scheme, kept, used.flat_map(replacement => replacement.incoming))
+  incoming = used.flat_map(replacement => replacement.incoming)
+  part = rebuild(new_scheme, kept, incoming)
+  wanted = kept + incoming
   replaced: List<Change> = used.map(replacement => :replaced(replacement))
-  others = chosen(part.picks).filter_map(now => change_in(now, old_choices, used))
+  others = chosen(part.picks).flat_map(now => changes_in(now, old_choices, wanted))
   Conversion { part, changes: replaced + others }
 }
 
@@ -114,13 +116,16 @@ spec fn is_accounted_for(now: Choice, old_choices: [Choice], changes: [Change]) 
     }
 }
 
-fn change_in(now: Choice, old_choices: [Choice], used: [Replacement]) -> Change? {
-  was = old_choices.first_where(choice => choice.label == now.label) else {
-    is_asked_for = used.any(replacement => replacement.incoming.has(now.label))
-    return if is_asked_for { none } else { :added(now) }
+// A choice that isn't wanted is a default, even if the old desk had it before it was dropped.
+fn changes_in(now: Choice, old_choices: [Choice], wanted: [Label]) -> List<Change> {
+  var changes = List<Change>()
+  if not wanted.has(now.label) { changes.push(:added(now)) }
+  if old_choices.first_where(choice => choice.label == now.label) is some(was)
+      and was.description != now.description {
+    changes.push(:redescribed(was, now))
   }
 
-  if was.description == now.description { none } else { :redescribed(was, now) }
+  changes
 }
 
 // A choice that's kept from the old code was once on offer, so if it's not now, it's discontinued.

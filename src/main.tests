@@ -217,6 +217,23 @@ test "a default that fills in for a dropped choice is reported too" with scenari
   })
 }
 
+test "a choice that's dropped or replaced, and comes back as the default, says so" with scenarios {
+  with_tool(() => {
+    expect run_command("convert 2026 2027 DK6030LWH-F --replace finish=white:") == prints(0, """
+      DK6030LWH-F -> DK-60X30-LWH-F
+        dropped finish=white, as asked
+        added finish=white (White), the new scheme's default
+      """)
+    options = "--replace finish=white:grommet=center --replace grommet=none:"
+    expect run_command("convert 2026 2027 DK6030LWH-F {options}") == prints(0, """
+      DK6030LWH-F -> DK-60X30-LWH-F-G
+        replaced finish=white with grommet=center, as asked
+        dropped grommet=none, as asked
+        added finish=white (White), the new scheme's default
+      """)
+  })
+}
+
 test "a replacement can't override a choice that's kept, or break a ban" with scenarios {
   with_tool(() => {
     expect run_command("convert 2026 2027 --replace legs=crank:width=48in DK6030LWH-C")
