@@ -33,3 +33,5 @@
   can't override a choice that's being kept.
 - Dropping a choice leaves its segment to the new scheme's default. That's reported as added, even
   if it's the very choice that was dropped.
+- A kept choice that only a replacement rules out "isn't offered" with it, and isn't called
+  discontinued.

@@ -5,7 +5,7 @@ import ./decoding { decode, is_only_reading }
 import ./refusal { Problem, Refusal }
 import ./rules { Pick, chosen, is_allowed }
 import ./scheme { Choice, Label, Scheme }
-import ./selection { includes }
+import ./selection { includes, select }
 
 // The user's instruction to put other choices, or none, in place of an old one.
 pub data Replacement { outgoing: Label, incoming: List<Label> }
@@ -74,14 +74,14 @@ pub fn convert(
   used = replacements.filter(replacement => old_labels.has(replacement.outgoing))
   kept = old_labels.filter(label => not used.any(replacement => replacement.outgoing == label))
   incoming = used.flat_map(replacement => replacement.incoming)
-  part = rebuild(new_scheme, kept, incoming)
+  part = rebuild(new_scheme, old_labels, kept, incoming)
   wanted = kept + incoming
   replaced: List<Change> = used.map(replacement => :replaced(replacement))
   others = chosen(part.picks).flat_map(now => changes_in(now, old_choices, wanted))
   Conversion { part, changes: replaced + others }
 }
 
-fn rebuild(scheme: Scheme, kept: [Label], incoming: [Label]) -> Part {
+fn rebuild(scheme: Scheme, old_labels: [Label], kept: [Label], incoming: [Label]) -> Part {
   claim if succeeds {
     is_allowed(scheme, result.picks) and is_only_reading(scheme, result.code, result.picks)
   }
@@ -97,9 +97,10 @@ fn rebuild(scheme: Scheme, kept: [Label], incoming: [Label]) -> Part {
   }
 
   build(scheme, kept + incoming) catch refusal {
+    unreplaced = select(scheme, old_labels).problems
     fail Refusal {
       ..refusal,
-      problems: refusal.problems.map(problem => as_discontinued(problem, kept)),
+      problems: refusal.problems.map(problem => as_discontinued(problem, kept, unreplaced)),
     }
   }
 }
@@ -129,10 +130,13 @@ fn changes_in(now: Choice, old_choices: [Choice], wanted: [Label]) -> List<Chang
 }
 
 // A choice that's kept from the old code was once on offer, so if it's not now, it's discontinued.
-fn as_discontinued(problem: Problem, kept: [Label]) -> Problem {
+// But it may never have been offered with a replacement, so a mismatch only counts if it's among
+// the problems that the code has with nothing replaced.
+fn as_discontinued(problem: Problem, kept: [Label], unreplaced: [Problem]) -> Problem {
   match problem {
     :unknown(label) if kept.has(label) => :discontinued(label)
-    :not_offered(mismatch) if kept.has(mismatch.label) => :discontinued_with(mismatch)
+    :not_offered(mismatch) if kept.has(mismatch.label) and unreplaced.has(problem) =>
+      :discontinued_with(mismatch)
     else => problem
   }
 }

@@ -246,6 +246,26 @@ test "a replacement can't override a choice that's kept, or break a ban" with sc
   })
 }
 
+test "a choice that only a replacement rules out isn't called discontinued" with scenarios {
+  with_tool(() => {
+    expect run_command("convert 2026 2027 DK6030VOK-F --replace top=veneer:") == prints(1, """
+      DK6030VOK-F is refused
+        finish=oak isn't offered with top=laminate (the default): choose from white, walnut, charcoal
+      """)
+    expect run_command("convert 2026 2027 DK6030LWH-F --replace top=laminate:top=glass")
+      == prints(1, """
+        DK6030LWH-F is refused
+          finish=white isn't offered with top=glass: choose from clear, frosted
+          grommet=none isn't offered with top=glass: there's no grommet to choose
+        """)
+    expect run_command("convert 2026 2027 DK4230LCH-F --replace width=42in:width=48in")
+      == prints(1, """
+        DK4230LCH-F is refused
+          finish=cherry is discontinued with top=laminate: choose from white, walnut, charcoal
+        """)
+  })
+}
+
 test "a mistyped replacement stops the command" with scenarios {
   with_tool(() => {
     for (option, message) in [
