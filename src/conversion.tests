@@ -1,41 +1,157 @@
-import ./model
+import random
+import ./model { Desk, Sketch }
 import ./scheme_file
 
-fn labels(choices: [Choice]) -> List<Text> { choices.map(choice => "{choice.label}") }
+// A replacement, in the model's terms.
+type Swap { outgoing: Text, incoming: List<Text> }
 
-// Two random schemes use the same labels with other codes, so one stands for a revision of the
-// other.
-fn compare_with_model(old_seed: u32, new_seed: u32) -> Int {
-  before = model.sketch(old_seed)
-  after = model.sketch(new_seed)
+fn Swap.text(self) -> Text { "{@outgoing}:{@incoming.join(",")}" }
+
+// Returns up to three replacements, each by up to two choices from any segments. The command
+// refuses names that the schemes don't have, and a choice that's replaced twice.
+fn some_swaps(edit rng: random.Rng, before: Sketch, after: Sketch) -> List<Swap> {
+  old_labels = before.labels()
+  new_labels = after.labels()
+  var swaps = List<Swap>()
+  for _ in 0..=rng.below(3) {
+    var swap = Swap { outgoing: old_labels[rng.below(old_labels.size)], incoming: [] }
+    for _ in 0..rng.below(3) { swap.incoming.push(new_labels[rng.below(new_labels.size)]) }
+    if swaps.all(other => other.outgoing != swap.outgoing) { swaps.push(swap) }
+  }
+
+  swaps
+}
+
+// Returns the desk's choices that no replacement is for.
+fn kept_by(swaps: [Swap], desk: Desk) -> List<Text> {
+  desk.labels.filter(label => swaps.all(swap => swap.outgoing != label))
+}
+
+fn expected_report(desk: Desk, new_desk: Desk, used: [Swap]) -> List<Text> {
+  var lines = used.map(swap => "replaced {swap.text()}")
+  for label, now in new_desk.descriptions {
+    if not kept_by(used, desk).has(label) and used.all(swap => not swap.incoming.has(label)) {
+      expect new_desk.defaults.has(label)
+      lines.push("added {label} ({now})")
+    }
+
+    if desk.descriptions.get(label) is some(was) and was != now {
+      lines.push("redescribed {label} ({was}) as {label} ({now})")
+    }
+  }
+
+  lines
+}
+
+fn reported(change: Change) -> Text {
+  match change {
+    :replaced(replacement) =>
+      "replaced {replacement.outgoing}:{replacement.incoming.map(label => "{label}").join(",")}"
+    :added(now) => "added {now.label} ({now.description})"
+    :redescribed(was, now) =>
+      "redescribed {was.label} ({was.description}) as {now.label} ({now.description})"
+  }
+}
+
+// Returns the desk that someone would expect from reading the changes, as its labels.
+fn as_reported(desk: Desk, changes: [Change]) -> Set<Text> {
+  var labels = Set.of(desk.labels), arriving = List<Label>()
+  for change in changes {
+    match change {
+      :replaced(replacement) => {
+        labels.retain(label => label != "{replacement.outgoing}")
+        arriving.extend(replacement.incoming)
+      }
+      :added(now) => arriving.push(now.label)
+      :redescribed(_, _) => {}
+    }
+  }
+
+  labels.union(Set.of(arriving.map(label => "{label}")))
+}
+
+// Converts every code of a random scheme, and counts each kind of answer in `seen`.
+fn compare(before: Sketch, after: Sketch, swaps: [Swap], edit seen: Map<Text, Int>) {
   old_scheme = scheme_file.parse(before.text())
   new_scheme = scheme_file.parse(after.text())
-  var converted = 0
+  replacements = swaps.map(swap => Replacement.parse(swap.text()) else panic("it's well formed"))
   for desk in before.desks() {
-    expected = if before.desk_with(desk.code) is none { none } else { after.desk_for(desk.labels) }
-    new_desk = expected else {
-      expect convert(old_scheme, new_scheme, [], desk.code) fails Refusal { .. }
+    if before.desk_with(desk.code) is none {
+      expect convert(old_scheme, new_scheme, replacements, desk.code) fails Refusal {
+        problems: [:in_old_scheme(_), ..],
+        ..,
+      }
+
       continue
     }
 
-    conversion = convert(old_scheme, new_scheme, [], desk.code)
-    added =
-      conversion.changes.filter_map(change => if change is :added(choice) { choice } else { none })
+    used = swaps.filter(swap => desk.labels.has(swap.outgoing))
+    kept = kept_by(used, desk)
+    expected = after.desk_for(kept + used.flat_map(swap => swap.incoming))
+    conversion = convert(old_scheme, new_scheme, replacements, desk.code) catch refusal {
+      expect expected is none and not refusal.problems.is_empty()
+      discontinued = refusal.problems.filter_map(problem => {
+        if problem is :discontinued(label) { "{label}" } else { none }
+      })
+
+      expect discontinued == kept.filter(label => not after.labels().has(label))
+      for problem in refusal.problems {
+        if problem is :not_offered(_) { expect not used.is_empty() }
+        if problem is :discontinued_with(mismatch) {
+          expect kept.has("{mismatch.label}") and after.desk_for(desk.labels) is none
+          seen.increment("discontinued with")
+        }
+      }
+
+      continue
+    }
+
+    new_desk = expected else panic("the model refuses {desk.code}")
+    report = conversion.changes.map(reported)
     expect conversion.part.code == new_desk.code
-    expect labels(added) == new_desk.labels.filter(label => not desk.labels.has(label))
-    expect conversion.changes.size == added.size
-    converted += 1
+    expect report == expected_report(desk, new_desk, used)
+    expect as_reported(desk, conversion.changes) == Set.of(new_desk.labels)
+    seen.increment("converted")
+    for line in report { seen.increment(line.cut(' ').0) }
+    for swap in used {
+      if swap.incoming.is_empty() { seen.increment("dropped") }
+      if swap.incoming.size > 1 { seen.increment("replaced by two") }
+      if report.any(line => line.starts_with("added {swap.outgoing} ")) {
+        seen.increment("came back")
+      }
+    }
   }
-
-  converted
 }
 
-test "converts as the model does" (old_seed: u32, new_seed: u32) {
-  _ = compare_with_model(old_seed, new_seed)
+// Any two random schemes use the same labels with other codes, so one can stand for a thorough
+// revision of the other. A light revision lets more codes through.
+fn compare_with_model(old_seed: u32, new_seed: u32, edit seen: Map<Text, Int>) {
+  before = model.sketch(old_seed)
+  var rng = random.new(new_seed)
+  for after in [model.sketch(new_seed), before.revised(new_seed)] {
+    compare(before, after, [], edit seen)
+    compare(before, after, some_swaps(edit rng, before, after), edit seen)
+  }
 }
 
-test "plenty of the random codes can be converted" {
-  var converted = 0
-  for seed in 0..1000 { converted += compare_with_model(u32(seed), u32(seed + 1)) }
-  expect converted > 100
+test "converts and reports as the model does" (old_seed: u32, new_seed: u32) {
+  var seen = Map<Text, Int>()
+  compare_with_model(old_seed, new_seed, edit seen)
+}
+
+test "the random conversions include plenty of each kind" {
+  var seen = Map<Text, Int>()
+  for seed in 0..1000 { compare_with_model(u32(seed), u32(seed + 1), edit seen) }
+  for kind in [
+    "converted",
+    "replaced",
+    "replaced by two",
+    "dropped",
+    "came back",
+    "added",
+    "redescribed",
+    "discontinued with",
+  ] {
+    expect seen[kind] > 100
+  }
 }

@@ -4,18 +4,25 @@ import random
 
 // A label is text here, such as "s0=a". A condition holds if the desk has one of its labels.
 type Conditions = List<List<Text>>
-type Option { label: Text, code: Text }
+type Option { label: Text, code: Text, description: Text }
 type Menu { conditions: Conditions, options: List<Option>, default: Text? }
 
 pub type Sketch { segments: List<List<Menu>>, bans: List<Conditions> }
 
-pub data Desk { code: Text = "", labels: List<Text> = [], defaults: List<Text> = [] }
+pub data Desk {
+  code: Text = "",
+  labels: List<Text> = [],
+  defaults: List<Text> = [],
+  descriptions: Map<Text, Text> = Map(),
+}
 
 // The codes overlap in every way, so that many schemes are ambiguous and many only nearly so.
 const codes: List<Text> = ["", "A", "B", "C", "AA", "AB", "BA", "BC", "CA", "ABC", "CAB"]
 
+const descriptions: List<Text> = ["", "Plain", "Extra wide"]
+
 pub fn sketch(seed: u32) -> Sketch {
-  var rng = random.new(seed), segments = List<List<Menu>>(), bans = List<Conditions>()
+  var rng = random.new(seed), segments = List<List<Menu>>()
   for position in 0..=rng.below(4) {
     var menus = List<Menu>()
     loop {
@@ -23,7 +30,7 @@ pub fn sketch(seed: u32) -> Sketch {
       var options = List<Option>()
       for name in ["a", "b", "c"] {
         if rng.below(3) == 0 and not (name == "c" and options.is_empty()) { continue }
-        options.push(Option { label: "s{position}={name}", code: codes[rng.below(codes.size)] })
+        options.push(some_option(edit rng, "s{position}={name}"))
       }
 
       menus.push(Menu { conditions, options, default: options.get(rng.below(3))?.label })
@@ -33,8 +40,31 @@ pub fn sketch(seed: u32) -> Sketch {
     segments.push(menus)
   }
 
+  Sketch { bans: some_bans(edit rng, segments), segments }
+}
+
+// Returns a scheme with the same choices, but other codes, descriptions, defaults and bans.
+pub fn Sketch.revised(self, seed: u32) -> Sketch {
+  var rng = random.new(seed), segments = @segments
+  for edit menus in segments {
+    for edit menu in menus {
+      for edit option in menu.options { option = some_option(edit rng, copy option.label) }
+      menu.default = menu.options.get(rng.below(3))?.label
+    }
+  }
+
+  Sketch { bans: some_bans(edit rng, segments), segments }
+}
+
+fn some_option(edit rng: random.Rng, label: Str) -> Option {
+  code = codes[rng.below(codes.size)]
+  Option { label, code, description: descriptions[rng.below(descriptions.size)] }
+}
+
+fn some_bans(edit rng: random.Rng, segments: [List<Menu>]) -> List<Conditions> {
+  var bans = List<Conditions>()
   for _ in 0..rng.below(3) { bans.push(some_conditions(edit rng, segments)) }
-  Sketch { segments, bans: bans.filter(ban => not ban.is_empty()) }
+  bans.filter(ban => not ban.is_empty())
 }
 
 fn some_conditions(edit rng: random.Rng, segments: [List<Menu>]) -> Conditions {
@@ -60,7 +90,8 @@ pub fn Sketch.text(self) -> Text {
       when = if menu.conditions.is_empty() { "" } else { " when {written(menu.conditions)}" }
       text.add("segment s{position}{when}\n")
       for option in menu.options {
-        text.add("{if option.code.is_empty() { `""` } else { option.code }} {option.label[3..]}\n")
+        code = if option.code.is_empty() { `""` } else { option.code }
+        text.add("{code} {option.label[3..]} {option.description}\n")
       }
 
       if menu.default is some(label) { text.add("default {label[3..]}\n") }
@@ -73,6 +104,11 @@ pub fn Sketch.text(self) -> Text {
 
 fn written(conditions: Conditions) -> Text {
   conditions.map(labels => labels[0][..3] + labels.map(label => label[3..]).join(",")).join(" ")
+}
+
+// Returns every label that's in a menu, even one that never applies.
+pub fn Sketch.labels(self) -> List<Text> {
+  @segments.flat_map(menus => menus.flat_map(menu => menu.options.map(option => option.label)))
 }
 
 // Returns every combination, including the banned ones.
@@ -90,6 +126,7 @@ pub fn Sketch.desks(self) -> List<Desk> {
         var next = copy desk
         next.code.add(option.code)
         next.labels.push(option.label)
+        next.descriptions[option.label] = option.description
         if menu.default == option.label { next.defaults.push(option.label) }
         longer.push(next)
       }
