@@ -5,7 +5,7 @@ import ./decoding { decode, is_only_reading }
 import ./refusal { Problem, Refusal }
 import ./rules { Pick, chosen, is_allowed }
 import ./scheme { Choice, Label, Scheme }
-import ./selection { includes, select }
+import ./selection { fulfills, includes, is_default, select }
 
 // The user's instruction to put other choices, or none, in place of an old one.
 pub data Replacement { outgoing: Label, incoming: List<Label> }
@@ -29,6 +29,61 @@ pub fn Replacement.parse(text: Str) -> Replacement? {
   Replacement { outgoing: try Label.parse(before), incoming }
 }
 
+spec fn is_kept(label: Label, old_picks: [Pick], replacements: [Replacement]) -> Bool {
+  includes(old_picks, label) and every each in replacements { each.outgoing != label }
+}
+
+// Whether the new desk is meant to have this choice: it's kept, or it replaces one of the old
+// desk's.
+spec fn is_carried(label: Label, old_picks: [Pick], replacements: [Replacement]) -> Bool {
+  is_kept(label, old_picks, replacements) or any each in replacements {
+    includes(old_picks, each.outgoing) and each.incoming.has(label)
+  }
+}
+
+// Whether what a change says about the two desks is so.
+spec fn is_true(
+  change: Change,
+  old_picks: [Pick],
+  replacements: [Replacement],
+  new_scheme: Scheme,
+  new_picks: [Pick],
+) -> Bool {
+  match change {
+    :replaced(replacement) => replacements.has(replacement)
+      and includes(old_picks, replacement.outgoing)
+      and every label in replacement.incoming { includes(new_picks, label) }
+    :added(now) => not is_carried(now.label, old_picks, replacements)
+      and any at in 0..min(new_picks.size, new_scheme.segments.size) {
+        new_picks[at] == now and is_default(new_scheme.segments[at], new_picks[..at], now.label)
+      }
+    :redescribed(was, now) => is_redescribed(was, now, old_picks, new_picks)
+  }
+}
+
+spec fn is_redescribed(was: Choice, now: Choice, old_picks: [Pick], new_picks: [Pick]) -> Bool {
+  old_picks.has(was)
+    and new_picks.has(now)
+    and was.label == now.label
+    and was.description != now.description
+}
+
+// Whether the old desk had this choice with the same description, or the changes show both.
+spec fn is_compared(now: Choice, old_picks: [Pick], changes: [Change]) -> Bool {
+  any pick in old_picks {
+    pick is some(was)
+      and was.label == now.label
+      and (was.description == now.description or changes.has(:redescribed(was, now)))
+  }
+}
+
+// Whether the changes say that the new desk was given this choice.
+spec fn announces(changes: [Change], now: Choice) -> Bool {
+  changes.has(:added(now)) or any change in changes {
+    change is :replaced(replacement) and replacement.incoming.has(now.label)
+  }
+}
+
 pub fn convert(
   old_scheme: Scheme,
   new_scheme: Scheme,
@@ -49,10 +104,41 @@ pub fn convert(
     }
   }
 
-  // Nothing is changed or added without being reported.
+  // Each replacement of a choice that the old desk has is reported.
+  claim if succeeds {
+    every replacement in replacements {
+      if includes(decode(old_scheme, code), replacement.outgoing) {
+        result.changes.has(:replaced(replacement))
+      }
+    }
+  }
+
+  // Nothing is added, or described differently, without being reported.
   claim if succeeds {
     every now in chosen(result.part.picks) {
-      is_accounted_for(now, chosen(decode(old_scheme, code)), result.changes)
+      if includes(decode(old_scheme, code), now.label) {
+        is_compared(now, decode(old_scheme, code), result.changes)
+      } else {
+        announces(result.changes, now)
+      }
+    }
+  }
+
+  // All that's reported is true.
+  claim if succeeds {
+    every change in result.changes {
+      is_true(change, decode(old_scheme, code), replacements, new_scheme, result.part.picks)
+    }
+  }
+
+  // Nobody is left believing that a choice has gone, while the new desk has it.
+  claim if succeeds {
+    every change in result.changes {
+      every now in chosen(result.part.picks) {
+        if change is :replaced(replacement) and replacement.outgoing == now.label {
+          announces(result.changes, now)
+        }
+      }
     }
   }
 
@@ -66,55 +152,82 @@ pub fn convert(
     }
   }
 
-  old_choices = chosen(decode(old_scheme, code)) catch refusal {
+  old_picks = decode(old_scheme, code) catch refusal {
     fail Refusal { problems: refusal.problems.map(problem => :in_old_scheme(problem)) }
   }
 
-  old_labels = old_choices.map(choice => choice.label)
-  used = replacements.filter(replacement => old_labels.has(replacement.outgoing))
-  kept = old_labels.filter(label => not used.any(replacement => replacement.outgoing == label))
-  incoming = used.flat_map(replacement => replacement.incoming)
-  part = rebuild(new_scheme, old_labels, kept, incoming)
-  wanted = kept + incoming
-  replaced: List<Change> = used.map(replacement => :replaced(replacement))
-  others = chosen(part.picks).flat_map(now => changes_in(now, old_choices, wanted))
-  Conversion { part, changes: replaced + others }
+  request = Request(old_picks, replacements)
+  part = rebuild(new_scheme, request)
+  Conversion { changes: report(request, old_picks, part.picks), part }
 }
 
-fn rebuild(scheme: Scheme, old_labels: [Label], kept: [Label], incoming: [Label]) -> Part {
+// What to ask the new scheme for. `wanted` has the kept choices, and then the incoming ones.
+type Request {
+  old_labels: List<Label>,
+  used: List<Replacement>,
+  kept: List<Label>,
+  wanted: List<Label>,
+}
+
+fn Request.new(old_picks: [Pick], replacements: [Replacement]) -> Request {
+  claim every each: Replacement {
+    result.used.has(each) == (replacements.has(each) and includes(old_picks, each.outgoing))
+  }
+
+  claim every label: Label {
+    result.kept.has(label) == is_kept(label, old_picks, replacements)
+  }
+
+  claim every label: Label {
+    result.wanted.has(label) == is_carried(label, old_picks, replacements)
+  }
+
+  old_labels = chosen(old_picks).map(choice => choice.label)
+  prove every label: Label { old_labels.has(label) == includes(old_picks, label) }
+  used = replacements.filter(replacement => old_labels.has(replacement.outgoing))
+  kept = old_labels.filter(label => not used.any(replacement => replacement.outgoing == label))
+  wanted = kept + used.flat_map(replacement => replacement.incoming)
+  Request { old_labels, used, kept, wanted }
+}
+
+fn rebuild(scheme: Scheme, request: Request) -> Part {
   claim if succeeds {
     is_allowed(scheme, result.picks) and is_only_reading(scheme, result.code, result.picks)
   }
 
-  claim if succeeds {
-    every label in kept + incoming { includes(result.picks, label) }
-  }
-
-  claim every label in kept {
-    if not scheme.lists(label) {
+  claim if succeeds { fulfills(scheme, request.wanted, result.picks) }
+  claim every label in request.kept {
+    if request.wanted.has(label) and not scheme.lists(label) {
       fails Refusal { problems, .. } and problems.has(:discontinued(label))
     }
   }
 
-  build(scheme, kept + incoming) catch refusal {
-    unreplaced = select(scheme, old_labels).problems
+  build(scheme, request.wanted) catch refusal {
+    unreplaced = select(scheme, request.old_labels).problems
     fail Refusal {
       ..refusal,
-      problems: refusal.problems.map(problem => as_discontinued(problem, kept, unreplaced)),
+      problems: refusal.problems.map(problem => as_discontinued(problem, request.kept, unreplaced)),
     }
   }
 }
 
-// Whether the old desk had this very choice, or the changes say how it came to be there.
-spec fn is_accounted_for(now: Choice, old_choices: [Choice], changes: [Change]) -> Bool {
-  changes.has(:added(now))
-    or (any change in changes {
-      change is :replaced(replacement) and replacement.incoming.has(now.label)
-    })
-    or any was in old_choices {
-      was.label == now.label
-        and (was.description == now.description or changes.has(:redescribed(was, now)))
-    }
+fn report(request: Request, old_picks: [Pick], new_picks: [Pick]) -> List<Change> {
+  claim every each: Replacement { result.has(:replaced(each)) == request.used.has(each) }
+  claim every now: Choice {
+    result.has(:added(now)) == (new_picks.has(now) and not request.wanted.has(now.label))
+  }
+
+  claim every change in result {
+    if change is :redescribed(was, now) { is_redescribed(was, now, old_picks, new_picks) }
+  }
+
+  claim every now in chosen(new_picks) {
+    if includes(old_picks, now.label) { is_compared(now, old_picks, result) }
+  }
+
+  old_choices = chosen(old_picks)
+  replaced: List<Change> = request.used.map(replacement => :replaced(replacement))
+  replaced + chosen(new_picks).flat_map(now => changes_in(now, old_choices, request.wanted))
 }
 
 // A choice that isn't wanted is a default, even if the old desk had it before it was dropped.
