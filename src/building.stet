@@ -1,11 +1,15 @@
 // Issues codes. Every code that the program hands out comes from `build`.
 import ./decoding { is_only_reading }
 import ./refusal { Problem, Refusal }
-import ./rules { Pick, is_allowed, meets, names_clash }
-import ./scheme { Label, Scheme }
+import ./rules { Pick, is_allowed, meets, names_clash, spelling }
+import ./scheme { Label, Scheme, has_clear_names }
 import ./selection { fulfills, select }
 
 pub data Part { code: Text, picks: List<Pick> }
+
+pub spec fn can_be_issued(scheme: Scheme, picks: [Pick]) -> Bool {
+  is_allowed(scheme, picks) and is_only_reading(scheme, spelling(picks), picks)
+}
 
 pub fn build(scheme: Scheme, wanted: [Label]) -> Part {
   claim if succeeds {
@@ -14,6 +18,15 @@ pub fn build(scheme: Scheme, wanted: [Label]) -> Part {
 
   // No other desk has this code.
   claim if succeeds { is_only_reading(scheme, result.code, result.picks) }
+
+  // Any desk that's allowed, and has a code of its own, can be had by asking for it.
+  claim every picks: List<Pick> {
+    if has_clear_names(scheme.segments)
+        and fulfills(scheme, wanted, picks)
+        and can_be_issued(scheme, picks) {
+      succeeds and result.picks == picks
+    }
+  }
 
   // A refusal names the choices that break each ban, and each choice that the scheme doesn't have.
   claim every ban in scheme.bans {

@@ -24,6 +24,23 @@ pub data Ban { conditions: List<Condition>, reason: Text }
 
 pub data Scheme { segments: List<Segment>, bans: List<Ban> }
 
+// Whether a label names just one segment, and just one choice in any menu. Without that, the same
+// request could stand for two desks.
+pub spec fn has_clear_names(segments: [Segment]) -> Bool {
+  every at, segment in segments {
+    (every above in 0..at { segments[above].name != segment.name })
+      and every menu in segment.menus { are_named_for(segment.name, menu.choices) }
+  }
+}
+
+// Whether each choice is labeled with this segment, and no two have the same label.
+pub spec fn are_named_for(segment: Str, choices: [Choice]) -> Bool {
+  every at, choice in choices {
+    choice.label.segment == segment
+      and every above in 0..at { choices[above].label != choice.label }
+  }
+}
+
 // Reads `segment=choice`, whether or not any scheme has it.
 pub fn Label.parse(text: Str) -> Label? {
   (segment, some(choice)) = text.cut('=') else return none

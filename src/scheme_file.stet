@@ -1,5 +1,7 @@
 // Reads the text that the design team writes. README.md describes the format.
-import ./scheme { Ban, Choice, Condition, Label, Menu, Scheme, Segment }
+import ./scheme {
+  Ban, Choice, Condition, Label, Menu, Scheme, Segment, are_named_for, has_clear_names,
+}
 
 const spaces = ascii_set_where(c => c.is_space())
 
@@ -11,8 +13,12 @@ type Line { number: Int, text: Str }
 type Block { heading: Line, body: List<Line> }
 
 pub fn parse(text: Str) -> Scheme {
+  claim if succeeds { has_clear_names(result.segments) }
+
   var scheme = Scheme { segments: [], bans: [] }
   for block in blocks(text) {
+    invariant has_clear_names(scheme.segments)
+
     if first_word(block.heading.text).0 == "segment" {
       add_menu(edit scheme.segments, block)
     } else {
@@ -45,6 +51,8 @@ fn blocks(text: Str) -> List<Block> {
 
 // Adds `segment NAME [when CONDITION...]`, as a new segment or as another menu of the last one.
 fn add_menu(edit segments: List<Segment>, block: Block) {
+  claim if succeeds and has_clear_names(old segments) { has_clear_names(segments) }
+
   line = block.heading
   (name, rest) = first_word(first_word(line.text).1)
   check_name(name, line)
@@ -68,8 +76,13 @@ fn add_menu(edit segments: List<Segment>, block: Block) {
 }
 
 fn parse_menu(segment: Str, take conditions: List<Condition>, block: Block) -> Menu {
+  claim if succeeds { are_named_for(segment, result.choices) }
+
   var menu = Menu { conditions, choices: [] }, names = Set<Text>(), defaults = List<Line>()
   for line in block.body {
+    invariant are_named_for(segment, menu.choices)
+    invariant every choice in menu.choices { names.has(choice.label.choice) }
+
     if first_word(line.text).0 == "default" {
       defaults.push(line)
       continue

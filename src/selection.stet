@@ -2,7 +2,7 @@
 // bans.
 import ./refusal { Mismatch, Problem }
 import ./rules { Pick, applies, is_beginning, is_combination, is_offered }
-import ./scheme { Condition, Label, Menu, Scheme, Segment }
+import ./scheme { Condition, Label, Menu, Scheme, Segment, are_named_for, has_clear_names }
 
 // A segment that has a problem, or depends on one that has, is none in `picks`.
 pub data Selection { picks: List<Pick>, problems: List<Problem> }
@@ -39,6 +39,21 @@ pub fn select(scheme: Scheme, wanted: [Label]) -> Selection {
     if not scheme.lists(label) { result.problems.has(:unknown(label)) }
   }
 
+  // If some combination fulfills the request, it's the one that's selected.
+  claim every whole: List<Pick> {
+    if has_clear_names(scheme.segments) and fulfills(scheme, wanted, whole) {
+      result.problems.is_empty() and result.picks == whole
+    }
+  }
+
+  prove every whole: List<Pick> {
+    if has_clear_names(scheme.segments) and fulfills(scheme, wanted, whole) {
+      every label in wanted { scheme.lists(label) }
+    }
+  } by {
+    wanted_are_listed(scheme, wanted, whole)
+  }
+
   var picks = List<Pick>(), unsettled = List<Size>()
   var problems: List<Problem> =
     wanted.filter(label => not scheme.lists(label)).map(label => :unknown(label))
@@ -56,7 +71,21 @@ pub fn select(scheme: Scheme, wanted: [Label]) -> Selection {
         }
     }
 
+    invariant every whole: List<Pick> {
+      if has_clear_names(scheme.segments) and fulfills(scheme, wanted, whole) {
+        problems.is_empty() and picks == whole[..position]
+      }
+    }
+
     asked = wanted.filter(label => label.segment == segment.name)
+    prove every whole: List<Pick> {
+      if has_clear_names(scheme.segments) and fulfills(scheme, wanted, whole) {
+        answers(segment, asked, picks, whole[position])
+      }
+    } by {
+      each_pick_answers(scheme, wanted, whole, position, asked)
+    }
+
     if asked.any(label => not scheme.lists(label)) or is_in_doubt(segment, picks, unsettled) {
       unsettled.push(position)
       picks.push(none)
@@ -75,6 +104,15 @@ pub fn select(scheme: Scheme, wanted: [Label]) -> Selection {
   Selection { picks, problems }
 }
 
+// Whether the pick is on offer, and is what's asked of its segment, or else the default.
+spec fn answers(segment: Segment, asked: [Label], before: [Pick], pick: Pick) -> Bool {
+  is_offered(segment, before, pick)
+    and (every label in asked { pick is some(choice) and choice.label == label })
+    and if pick is some(choice) {
+      asked.has(choice.label) or is_default(segment, before, choice.label)
+    }
+}
+
 fn pick_for(
   scheme: Scheme,
   segment: Segment,
@@ -82,13 +120,12 @@ fn pick_for(
   before: [Pick],
   unsettled: [Size],
 ) -> Pick {
-  claim if succeeds { is_offered(segment, before, result) }
-  claim if succeeds {
-    every label in asked { result is some(choice) and choice.label == label }
-  }
-
-  claim if succeeds and result is some(choice) {
-    asked.has(choice.label) or is_default(segment, before, choice.label)
+  claim if succeeds { answers(segment, asked, before, result) }
+  claim every pick: Pick {
+    if answers(segment, asked, before, pick)
+        and every menu in segment.menus { are_named_for(segment.name, menu.choices) } {
+      succeeds and result == pick
+    }
   }
 
   menu = rules.menu_for(segment, before)
@@ -149,3 +186,27 @@ fn mismatch(
 }
 
 fn names(menu: Menu) -> List<Text> { menu.choices.map(choice => choice.label.choice) }
+
+proof fn wanted_are_listed(scheme: Scheme, wanted: [Label], whole: [Pick]) {
+  require has_clear_names(scheme.segments), fulfills(scheme, wanted, whole)
+  claim every label in wanted { scheme.lists(label) }
+}
+
+proof fn each_pick_answers(
+  scheme: Scheme,
+  wanted: [Label],
+  whole: [Pick],
+  at: Int,
+  asked: [Label],
+) {
+  require has_clear_names(scheme.segments), fulfills(scheme, wanted, whole), 0 <= at < whole.size
+  require every label: Label {
+    asked.has(label) == (wanted.has(label) and label.segment == scheme.segments[at].name)
+  }
+
+  claim answers(scheme.segments[at], asked, whole[..at], whole[at])
+
+  prove every i in 0..whole.size {
+    if whole[i] is some(choice) { choice.label.segment == scheme.segments[i].name }
+  }
+}
