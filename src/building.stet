@@ -1,6 +1,6 @@
 // Issues codes. Every code that the program hands out comes from `build`.
 import ./decoding { is_only_reading }
-import ./refusal { Problem, Refusal }
+import ./refusal { Problem, Refusal, names_broken_bans }
 import ./rules { Pick, is_allowed, meets, names_clash, spelling }
 import ./scheme { Label, Scheme, has_clear_names }
 import ./selection { fulfills, select }
@@ -28,7 +28,17 @@ pub fn build(scheme: Scheme, wanted: [Label]) -> Part {
     }
   }
 
-  // A refusal names the choices that break each ban, and each choice that the scheme doesn't have.
+  // A request for a banned desk is refused with the choices that clash.
+  claim every picks: List<Pick> {
+    if has_clear_names(scheme.segments)
+        and fulfills(scheme, wanted, picks)
+        and not is_allowed(scheme, picks) {
+      fails Refusal { problems, .. } and names_broken_bans(problems, scheme, picks)
+    }
+  }
+
+  // Whatever else is wrong, a refusal names the bans that the settled segments break, and each
+  // choice that the scheme doesn't have.
   claim every ban in scheme.bans {
     if meets(select(scheme, wanted).picks, ban.conditions) {
       fails Refusal { problems, .. } and any problem in problems {

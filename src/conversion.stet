@@ -1,10 +1,10 @@
 // Carries a code over to a revised scheme. Choices are matched by their labels and never by their
 // codes, since a revision may give an old code to a different size or finish.
-import ./building { Part, build }
+import ./building { Part, build, can_be_issued }
 import ./decoding { decode, is_only_reading }
-import ./refusal { Problem, Refusal }
-import ./rules { Pick, chosen, is_allowed }
-import ./scheme { Choice, Label, Scheme }
+import ./refusal { Problem, Refusal, names_broken_bans }
+import ./rules { Pick, chosen, is_allowed, is_combination }
+import ./scheme { Choice, Label, Scheme, has_clear_names }
 import ./selection { fulfills, includes, is_default, select }
 
 // The user's instruction to put other choices, or none, in place of an old one.
@@ -39,6 +39,25 @@ spec fn is_carried(label: Label, old_picks: [Pick], replacements: [Replacement])
   is_kept(label, old_picks, replacements) or any each in replacements {
     includes(old_picks, each.outgoing) and each.incoming.has(label)
   }
+}
+
+// Whether the new desk has every choice that it's meant to have, and otherwise only defaults.
+spec fn is_successor(
+  old_picks: [Pick],
+  replacements: [Replacement],
+  new_scheme: Scheme,
+  new_picks: [Pick],
+) -> Bool {
+  is_combination(new_scheme, new_picks)
+    and (every label: Label {
+      if is_carried(label, old_picks, replacements) { includes(new_picks, label) }
+    })
+    and every at in 0..new_picks.size {
+      if new_picks[at] is some(now) {
+        is_carried(now.label, old_picks, replacements)
+          or is_default(new_scheme.segments[at], new_picks[..at], now.label)
+      }
+    }
 }
 
 // Whether what a change says about the two desks is so.
@@ -84,6 +103,10 @@ spec fn announces(changes: [Change], now: Choice) -> Bool {
   }
 }
 
+spec fn about_old_scheme(problems: [Problem]) -> [Problem] {
+  problems.filter_map(problem => if problem is :in_old_scheme(inner) { inner } else { none })
+}
+
 pub fn convert(
   old_scheme: Scheme,
   new_scheme: Scheme,
@@ -93,6 +116,32 @@ pub fn convert(
   claim if succeeds {
     is_allowed(new_scheme, result.part.picks)
       and is_only_reading(new_scheme, result.part.code, result.part.picks)
+  }
+
+  claim if succeeds {
+    is_successor(decode(old_scheme, code), replacements, new_scheme, result.part.picks)
+  }
+
+  // A good code is converted if the new scheme can issue its successor. If that's banned, the code
+  // is refused with the choices that clash.
+  claim if decode(old_scheme, code) returns old_picks {
+    every picks: List<Pick> {
+      if has_clear_names(new_scheme.segments)
+          and is_successor(old_picks, replacements, new_scheme, picks) {
+        (if can_be_issued(new_scheme, picks) { succeeds and result.part.picks == picks })
+          and if not is_allowed(new_scheme, picks) {
+            fails Refusal { problems, .. } and names_broken_bans(problems, new_scheme, picks)
+          }
+      }
+    }
+  }
+
+  // A code that the old scheme bans is refused with the choices that clash there.
+  claim every picks: List<Pick> {
+    if is_only_reading(old_scheme, code, picks) and not is_allowed(old_scheme, picks) {
+      fails Refusal { problems, .. }
+        and names_broken_bans(about_old_scheme(problems), old_scheme, picks)
+    }
   }
 
   // Each old choice is kept, unless the user asked to replace it and is told that it was.
@@ -196,6 +245,15 @@ fn rebuild(scheme: Scheme, request: Request) -> Part {
   }
 
   claim if succeeds { fulfills(scheme, request.wanted, result.picks) }
+  claim every picks: List<Pick> {
+    if has_clear_names(scheme.segments) and fulfills(scheme, request.wanted, picks) {
+      (if can_be_issued(scheme, picks) { succeeds and result.picks == picks })
+        and if not is_allowed(scheme, picks) {
+          fails Refusal { problems, .. } and names_broken_bans(problems, scheme, picks)
+        }
+    }
+  }
+
   claim every label in request.kept {
     if request.wanted.has(label) and not scheme.lists(label) {
       fails Refusal { problems, .. } and problems.has(:discontinued(label))

@@ -1,6 +1,6 @@
 // Finds the choices that a code stands for. It doesn't assume that the scheme passed its check,
 // since an old scheme's codes still have to be converted.
-import ./refusal { Ambiguity, DeadEnd, Refusal }
+import ./refusal { Ambiguity, DeadEnd, Refusal, names_broken_bans }
 import ./rules { Pick, is_allowed, is_beginning, is_combination, spelling }
 import ./scheme { Choice, Scheme }
 
@@ -22,6 +22,13 @@ pub fn decode(scheme: Scheme, code: Str) -> List<Pick> {
   claim every picks: List<Pick> {
     if is_allowed(scheme, picks) and is_only_reading(scheme, code, picks) {
       succeeds and result == picks
+    }
+  }
+
+  // The code of a banned desk is refused with the choices that clash.
+  claim every picks: List<Pick> {
+    if is_only_reading(scheme, code, picks) and not is_allowed(scheme, picks) {
+      fails Refusal { problems, .. } and names_broken_bans(problems, scheme, picks)
     }
   }
 

@@ -1,6 +1,6 @@
 // The reasons why a scheme may refuse a request.
-import ./rules { Clash, Pick }
-import ./scheme { Choice, Label }
+import ./rules { Clash, Pick, meets, names_clash }
+import ./scheme { Choice, Label, Scheme }
 
 // How far a code could be read, and the choices that could have come next. There are none if the
 // code should have ended there.
@@ -26,3 +26,17 @@ pub type Problem =
 
 // `defaults` are the choices that nobody named, so that a clash with one of them can say so.
 pub data Refusal { problems: List<Problem>, defaults: List<Label> = [] }
+
+// Whether the problems name the choices that break each ban that's broken, and say nothing else.
+pub spec fn names_broken_bans(problems: [Problem], scheme: Scheme, picks: [Pick]) -> Bool {
+  (every ban in scheme.bans {
+    if meets(picks, ban.conditions) {
+      any problem in problems { problem is :banned(clash) and names_clash(clash, ban, picks) }
+    }
+  })
+    and every problem in problems {
+      problem is :banned(clash) and any ban in scheme.bans {
+        meets(picks, ban.conditions) and names_clash(clash, ban, picks)
+      }
+    }
+}
