@@ -201,6 +201,18 @@ pub fn convert(
     }
   }
 
+  // A choice is only called discontinued if it's the old desk's, and wasn't replaced. If that's
+  // said without naming other choices, the new scheme doesn't have it at all.
+  claim if decode(old_scheme, code) returns picks and fails Refusal { problems, .. } {
+    every problem in problems {
+      match problem {
+        :discontinued(label) => is_kept(label, picks, replacements) and not new_scheme.lists(label)
+        :discontinued_with(mismatch) => is_kept(mismatch.label, picks, replacements)
+        else => true
+      }
+    }
+  }
+
   old_picks = decode(old_scheme, code) catch refusal {
     fail Refusal { problems: refusal.problems.map(problem => :in_old_scheme(problem)) }
   }
@@ -257,6 +269,16 @@ fn rebuild(scheme: Scheme, request: Request) -> Part {
   claim every label in request.kept {
     if request.wanted.has(label) and not scheme.lists(label) {
       fails Refusal { problems, .. } and problems.has(:discontinued(label))
+    }
+  }
+
+  claim if fails Refusal { problems, .. } {
+    every problem in problems {
+      match problem {
+        :discontinued(label) => request.kept.has(label) and not scheme.lists(label)
+        :discontinued_with(mismatch) => request.kept.has(mismatch.label)
+        else => true
+      }
     }
   }
 

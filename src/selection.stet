@@ -32,12 +32,23 @@ spec fn adds_only_defaults(scheme: Scheme, wanted: [Label], picks: [Pick]) -> Bo
   }
 }
 
+// Whether it's a problem with the choices that were named, and an unknown one really is unknown.
+pub spec fn is_about_request(scheme: Scheme, problem: Problem) -> Bool {
+  match problem {
+    :unknown(label) => not scheme.lists(label)
+    :both(_, _) | :not_offered(_) | :undecided(_, _) => true
+    else => false
+  }
+}
+
 // It goes on past a problem, so that one refusal can list them all.
 pub fn select(scheme: Scheme, wanted: [Label]) -> Selection {
   claim if result.problems.is_empty() { fulfills(scheme, wanted, result.picks) }
   claim every label in wanted {
     if not scheme.lists(label) { result.problems.has(:unknown(label)) }
   }
+
+  claim every problem in result.problems { is_about_request(scheme, problem) }
 
   // If some combination fulfills the request, it's the one that's selected.
   claim every whole: List<Pick> {
@@ -59,6 +70,7 @@ pub fn select(scheme: Scheme, wanted: [Label]) -> Selection {
     wanted.filter(label => not scheme.lists(label)).map(label => :unknown(label))
   for position, segment in scheme.segments {
     invariant picks.size == position
+    invariant every problem in problems { is_about_request(scheme, problem) }
 
     invariant if problems.is_empty() {
       unsettled.is_empty()
