@@ -1,12 +1,29 @@
-import ./model
+import ./model { Sketch }
+import ./refusal { Mismatch }
 import ./scheme_file
 
-fn built(scheme: Scheme, wanted: [Text]) -> Text? {
-  part = build(scheme, wanted.filter_map(label => Label.parse(label))) catch refusal {
+fn parsed(labels: [Text]) -> List<Label> { labels.filter_map(label => Label.parse(label)) }
+
+// Whether no desk has both the refused choice and all that's blamed for it.
+fn is_ruled_out(sketch: Sketch, mismatch: Mismatch) -> Bool {
+  not sketch.desks().any(desk => {
+    labels = parsed(desk.labels)
+    labels.has(mismatch.label)
+      and mismatch.clashing.all(label => labels.has(label))
+      and labels.all(label => not mismatch.lacking.has(label.segment))
+  })
+}
+
+fn built(sketch: Sketch, scheme: Scheme, wanted: [Text]) -> Text? {
+  part = build(scheme, parsed(wanted)) catch refusal {
     expect not refusal.problems.is_empty()
     for problem in refusal.problems {
       if problem is :not_offered(mismatch) {
         expect mismatch.clashing.size + mismatch.lacking.size > 0
+        expect wanted.has("{mismatch.label}") and is_ruled_out(sketch, mismatch)
+        for label in mismatch.clashing {
+          expect wanted.has("{label}") != refusal.defaults.has(label)
+        }
       }
     }
 
@@ -24,7 +41,22 @@ test "builds as the model does, with all of a desk's choices, fewer or one more"
     extra = "s{index % 4}={["a", "b", "c"][index % 3]}"
     fewer = desk.labels.filter(label => label[..3] != extra[..3])
     for wanted in [desk.labels, fewer.reversed(), fewer + [extra], desk.labels + [extra], []] {
-      expect built(scheme, wanted) == sketch.desk_for(wanted)?.code
+      expect built(sketch, scheme, wanted) == sketch.desk_for(wanted)?.code
+    }
+  }
+}
+
+test "a broken ban is named even if a later choice has some other problem" (seed: u32) {
+  sketch = model.sketch(seed)
+  scheme = scheme_file.parse(sketch.text())
+  for desk in sketch.desks() {
+    for labels in sketch.clashes(desk) {
+      clashing = parsed(labels)
+      for extra in parsed(sketch.labels() + ["size=big"]) {
+        if clashing.any(label => label.segment >= extra.segment) { continue }
+        expect build(scheme, parsed(desk.labels) + [extra]) fails Refusal { problems, .. }
+          and problems.any(problem => problem is :banned(clash) and clash.labels == clashing)
+      }
     }
   }
 }

@@ -142,6 +142,12 @@ fn Desk.meets(self, conditions: Conditions) -> Bool {
   conditions.all(labels => labels.any(label => @labels.has(label)))
 }
 
+// Returns the desk's choices that break each ban.
+pub fn Sketch.clashes(self, desk: Desk) -> List<List<Text>> {
+  broken = @bans.filter(ban => desk.meets(ban))
+  broken.map(ban => desk.labels.filter(label => ban.any(labels => labels.has(label))))
+}
+
 // Returns the desk that has this code, if there's just one and it can be built.
 pub fn Sketch.desk_with(self, code: Str) -> Desk? {
   [desk] = @desks().filter(each => each.code == code) else return none
