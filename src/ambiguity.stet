@@ -3,6 +3,8 @@
 // Two readings of one code agree up to some segment, and there take two choices from one menu,
 // where one's code begins with the other's. That's only a fault if the later segments can make up
 // the difference, so E and E2 are fine unless something after E can begin with 2.
+part proofs/ambiguity
+
 import ./refusal { Ambiguity }
 import ./rules { Pick, is_beginning, is_combination, is_offered, spelling }
 import ./scheme { Choice, Label, Menu, Scheme, Segment }
@@ -98,13 +100,45 @@ fn overlaps(menu: Menu) -> List<(Choice, Choice)> {
       and long.code.starts_with(short.code)
   }
 
+  // Two choices with the same code are listed just one way round.
+  claim every short in menu.choices {
+    every long in menu.choices {
+      if short != long and long.code.starts_with(short.code) {
+        result.has((short, long)) or result.has((long, short))
+      }
+    }
+  }
+
   sorted = menu.choices.sorted_by(choice => choice.code[..])
   var pairs = List<(Choice, Choice)>()
   for index, short in sorted {
-    for long in sorted[index + 1..] {
-      if not long.code.starts_with(short.code) { break }
+    invariant lists_overlaps(pairs, sorted, index)
+
+    for later in index + 1..sorted.size {
+      invariant lists_overlaps(pairs, sorted, index)
+      invariant every at in index + 1..later {
+        sorted[at] == short or pairs.has((short, sorted[at]))
+      }
+
+      long = sorted[later]
+      if not long.code.starts_with(short.code) {
+        prove every at in later..sorted.size { not sorted[at].code.starts_with(short.code) } by {
+          prefix_between(short.code.bytes, long.code.bytes, sorted[at].code.bytes)
+        }
+
+        break
+      }
+
       if long != short { pairs.push((short, long)) }
     }
+  }
+
+  prove every i in 0..sorted.size {
+    every j in 0..i {
+      if sorted[j].code.starts_with(sorted[i].code) { sorted[i].code == sorted[j].code }
+    }
+  } by {
+    prefix_comes_first(sorted[i].code.bytes, sorted[j].code.bytes)
   }
 
   pairs
