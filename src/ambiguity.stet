@@ -6,7 +6,7 @@
 part proofs/ambiguity
 
 import ./refusal { Ambiguity }
-import ./rules { Pick, is_beginning, is_combination, is_offered, spelling }
+import ./rules { Pick, is_beginning, is_combination, is_offered, piece, spelling }
 import ./scheme { Choice, Label, Menu, Scheme, Segment }
 
 // The beginnings of two readings, where `ahead` spells what `behind` does and then the overhang.
@@ -16,7 +16,10 @@ type Pair { behind: List<Pick>, ahead: List<Pick>, overhang: List<u8> }
 // later menus they leave open. The search visits just one beginning for each outlook.
 type Outlook { size: Size, open: List<Bool> }
 
-type Visited = Set<(Outlook, Outlook, List<u8>)>
+// The outlooks of a pair's two readings, and its overhang.
+type PairKey = (Outlook, Outlook, List<u8>)
+
+type Visited = Set<PairKey>
 
 spec fn is_real(scheme: Scheme, example: Ambiguity) -> Bool {
   is_combination(scheme, example.first)
@@ -157,41 +160,92 @@ fn rejoin(scheme: Scheme, start: Pair, edit visited: Visited) -> Ambiguity? {
   spec is_true_fork = is_fork(scheme, start)
   claim if is_true_fork and result is some(example) { is_real(scheme, example) }
 
+  // It only gives up if there's no way, and then later searches can skip all that it visited.
+  spec is_fresh = are_dead_ends(scheme, old visited)
+  claim if is_fresh and result is none {
+    not can_rejoin(scheme, start) and are_dead_ends(scheme, visited)
+  }
+
   var waiting: List<Pair> = [start]
   while waiting.pop() is some(pair) {
     invariant if is_true_fork {
       every each in waiting { is_fork(scheme, each) }
     }
 
+    invariant if is_fresh { skips_nothing(scheme, visited, waiting) }
+    invariant if is_fresh and can_rejoin(scheme, start) {
+      any each in waiting { can_rejoin(scheme, each) }
+    }
+
     key = (outlook(scheme, pair.behind), outlook(scheme, pair.ahead), copy pair.overhang)
+    proof key_decides(scheme, key, pair)
     if visited.has(key) { continue }
     visited.add(key)
 
-    if scheme.segments.get(pair.behind.size) is some(segment) {
-      // The last one in is tried first, and examples are plainest with a menu's first choices.
-      for pick in reverse offers(segment, pair.behind) {
-        if pair.advanced(pick) is some(next) { waiting.push(next) }
-      }
-    } else if pair.overhang.is_empty() {
-      if pair.ahead.size == pair.behind.size {
-        return Ambiguity { first: pair.behind, second: pair.ahead }
-      }
-
-      waiting.push(Pair { behind: pair.ahead, ahead: pair.behind, overhang: [] })
-    }
+    if pair.is_joined(scheme) { return Ambiguity { first: pair.behind, second: pair.ahead } }
+    waiting.append(next_pairs(scheme, pair))
   }
 
   none
 }
 
+fn Pair.is_joined(self, scheme: Scheme) -> Bool {
+  @behind.size == scheme.segments.size and @ahead.size == @behind.size and @overhang.is_empty()
+}
+
+// Returns each way to take the pair one step further.
+fn next_pairs(scheme: Scheme, pair: Pair) -> List<Pair> {
+  claim if is_fork(scheme, pair) {
+    every next in result { is_fork(scheme, next) }
+  }
+
+  claim if can_rejoin(scheme, pair) and not pair.is_joined(scheme) {
+    has_hope(scheme, result, steps_left(scheme, pair.behind.size, pair.ahead.size))
+  }
+
+  segment = scheme.segments.get(pair.behind.size) else {
+    if not pair.overhang.is_empty() { return [] }
+    return [Pair { behind: pair.ahead, ahead: pair.behind, overhang: [] }]
+  }
+
+  // The last one in is tried first, and examples are plainest with a menu's first choices.
+  picks = offers(segment, pair.behind)
+  prove if can_rejoin(scheme, pair) {
+    any pick in picks { can_rejoin_by(scheme, pair, pick) }
+  } by {
+    has_next_pick(scheme, pair)
+  }
+
+  var pairs = picks.filter_map(pick => pair.advanced(pick))
+  prove every pick in picks {
+    if can_rejoin_by(scheme, pair, pick) {
+      has_hope(scheme, pairs, steps_left(scheme, pair.behind.size, pair.ahead.size))
+    }
+  }
+
+  pairs.reverse()
+  pairs
+}
+
 // Adds a pick to the reading that's behind, or returns none if their codes would then differ.
 fn Pair.advanced(self, pick: Pick) -> Pair? {
+  claim every scheme: Scheme {
+    if can_rejoin_by(scheme, self, pick) { result is some(next) and can_rejoin(scheme, next) }
+  }
+
   code = (pick?.code[..] else "").bytes
   if @overhang.strip_prefix(code) is some(rest) {
+    prove every tail: List<u8> { (@overhang + tail)[code.size..] == rest + tail }
     return Pair { behind: with_pick(@behind, pick), ahead: @ahead, overhang: copy rest }
   }
 
   rest = try code.strip_prefix(@overhang)
+  prove every tail: List<u8> {
+    if (@overhang + tail).starts_with(code) {
+      tail == rest + tail[rest.size..] and (@overhang + tail)[code.size..] == tail[rest.size..]
+    }
+  }
+
   Pair { behind: @ahead, ahead: with_pick(@behind, pick), overhang: copy rest }
 }
 
@@ -215,6 +269,8 @@ fn extended(scheme: Scheme, position: Size, beginnings: [List<Pick>]) -> List<Li
 }
 
 fn outlook(scheme: Scheme, picks: [Pick]) -> Outlook {
+  claim describes(scheme, result, picks)
+
   var open = List<Bool>()
   for segment in scheme.segments[picks.size..] {
     for menu in segment.menus {
@@ -228,7 +284,7 @@ fn outlook(scheme: Scheme, picks: [Pick]) -> Outlook {
 }
 
 fn offers(segment: Segment, before: [Pick]) -> List<Pick> {
-  claim every pick in result { is_offered(segment, before, pick) }
+  claim every pick: Pick { result.has(pick) == is_offered(segment, before, pick) }
 
   menu = rules.menu_for(segment, before) else return [none]
   menu.choices.map(choice => some(choice))

@@ -34,3 +34,188 @@ spec fn lists_overlaps(pairs: [(Choice, Choice)], sorted: [Choice], count: Int) 
     }
   }
 }
+
+// Whether the segments after these picks can spell the tail.
+spec fn can_end(scheme: Scheme, picks: [Pick], tail: [u8]) -> Bool {
+  decreases scheme.segments.size - picks.size
+
+  if picks.size >= scheme.segments.size {
+    return picks.size == scheme.segments.size and tail.is_empty()
+  }
+
+  any pick: Pick {
+    is_offered(scheme.segments[picks.size], picks, pick)
+      and tail.starts_with(piece(pick))
+      and can_end(scheme, picks + [pick], tail[piece(pick).size..])
+  }
+}
+
+spec fn can_rejoin(scheme: Scheme, pair: Pair) -> Bool {
+  any tail: List<u8> {
+    can_end(scheme, pair.ahead, tail) and can_end(scheme, pair.behind, pair.overhang + tail)
+  }
+}
+
+// Whether the segments after the pick can finish a tail that begins with its piece.
+spec fn can_end_by(scheme: Scheme, before: [Pick], pick: Pick, tail: [u8]) -> Bool {
+  tail.starts_with(piece(pick)) and can_end(scheme, before + [pick], tail[piece(pick).size..])
+}
+
+// Whether the pair can rejoin if the reading that's behind takes this pick next.
+spec fn can_rejoin_by(scheme: Scheme, pair: Pair, pick: Pick) -> Bool {
+  any tail: List<u8> {
+    can_end(scheme, pair.ahead, tail)
+      and can_end_by(scheme, pair.behind, pick, pair.overhang + tail)
+  }
+}
+
+proof fn has_next_pick(scheme: Scheme, pair: Pair) {
+  require can_rejoin(scheme, pair), pair.behind.size < scheme.segments.size
+  claim any pick: Pick {
+    is_offered(scheme.segments[pair.behind.size], pair.behind, pick)
+      and can_rejoin_by(scheme, pair, pick)
+  }
+}
+
+// Whether none of the menu's conditions on these picks fails.
+spec fn is_open(menu: Menu, picks: [Pick]) -> Bool {
+  every condition in menu.conditions {
+    condition.position >= picks.size
+      or (picks[condition.position] is some(choice) and condition.labels.has(choice.label))
+  }
+}
+
+spec fn open_menus(segments: [Segment], picks: [Pick]) -> [Bool] {
+  segments.flat_map(segment => segment.menus.map(menu => is_open(menu, picks)))
+}
+
+spec fn describes(scheme: Scheme, outlook: Outlook, picks: [Pick]) -> Bool {
+  outlook.size == picks.size
+    and picks.size <= scheme.segments.size
+    and outlook.open == open_menus(scheme.segments[picks.size..], picks)
+}
+
+spec fn look_alike(scheme: Scheme, a: [Pick], b: [Pick]) -> Bool {
+  a.size == b.size and every at in a.size..scheme.segments.size {
+    every menu in scheme.segments[at].menus { is_open(menu, a) == is_open(menu, b) }
+  }
+}
+
+proof fn same_open_menus(segments: [Segment], a: [Pick], b: [Pick]) {
+  claim if open_menus(segments, a) == open_menus(segments, b) {
+    every segment in segments {
+      every menu in segment.menus { is_open(menu, a) == is_open(menu, b) }
+    }
+  }
+
+  if segments.size > 0 and open_menus(segments, a) == open_menus(segments, b) {
+    menus = segments[0].menus
+    prove open_menus(segments, a)
+      == menus.map(menu => is_open(menu, a)) + open_menus(segments[1..], a)
+    prove open_menus(segments, b)
+      == menus.map(menu => is_open(menu, b)) + open_menus(segments[1..], b)
+    prove every i in 0..menus.size {
+      open_menus(segments, a)[i] == is_open(menus[i], a)
+        and open_menus(segments, b)[i] == is_open(menus[i], b)
+    }
+
+    prove open_menus(segments[1..], a) == open_menus(segments, a)[menus.size..]
+    prove open_menus(segments[1..], b) == open_menus(segments, b)[menus.size..]
+    same_open_menus(segments[1..], a, b)
+  }
+}
+
+proof fn same_outlook(scheme: Scheme, outlook: Outlook, a: [Pick], b: [Pick]) {
+  require describes(scheme, outlook, a), describes(scheme, outlook, b)
+  claim look_alike(scheme, a, b)
+
+  same_open_menus(scheme.segments[a.size..], a, b)
+}
+
+proof fn alike_step(scheme: Scheme, a: [Pick], b: [Pick], pick: Pick) {
+  require look_alike(scheme, a, b), a.size < scheme.segments.size
+  claim is_offered(scheme.segments[a.size], a, pick) == is_offered(scheme.segments[a.size], b, pick)
+  claim look_alike(scheme, a + [pick], b + [pick])
+
+  prove every menu in scheme.segments[a.size].menus {
+    rules.meets(a, menu.conditions) == rules.meets(b, menu.conditions)
+  }
+}
+
+// Beginnings that look alike can be finished in the same ways.
+proof fn alike_end(scheme: Scheme, a: [Pick], b: [Pick], tail: [u8]) {
+  require look_alike(scheme, a, b)
+  claim if can_end(scheme, a, tail) { can_end(scheme, b, tail) }
+  decreases scheme.segments.size - a.size
+
+  if a.size < scheme.segments.size {
+    prove every pick: Pick {
+      if is_offered(scheme.segments[a.size], a, pick)
+          and tail.starts_with(piece(pick))
+          and can_end(scheme, a + [pick], tail[piece(pick).size..]) {
+        can_end(scheme, b, tail)
+      }
+    } by {
+      alike_step(scheme, a, b, pick)
+      alike_end(scheme, a + [pick], b + [pick], tail[piece(pick).size..])
+    }
+  }
+}
+
+spec fn is_key_of(scheme: Scheme, key: PairKey, pair: Pair) -> Bool {
+  describes(scheme, key.0, pair.behind)
+    and describes(scheme, key.1, pair.ahead)
+    and key.2 == pair.overhang
+}
+
+spec fn is_live(scheme: Scheme, key: PairKey) -> Bool {
+  opaque
+  any pair: Pair { is_key_of(scheme, key, pair) and can_rejoin(scheme, pair) }
+}
+
+// Pairs with the same key can all rejoin, or none of them can.
+proof fn key_decides(scheme: Scheme, key: PairKey, pair: Pair) {
+  require is_key_of(scheme, key, pair)
+  claim is_live(scheme, key) == can_rejoin(scheme, pair)
+
+  prove every other: Pair {
+    every tail: List<u8> {
+      if is_key_of(scheme, key, other)
+          and can_end(scheme, other.ahead, tail)
+          and can_end(scheme, other.behind, other.overhang + tail) {
+        can_end(scheme, pair.ahead, tail) and can_end(scheme, pair.behind, pair.overhang + tail)
+      }
+    }
+  } by {
+    same_outlook(scheme, key.0, other.behind, pair.behind)
+    same_outlook(scheme, key.1, other.ahead, pair.ahead)
+    alike_end(scheme, other.ahead, pair.ahead, tail)
+    alike_end(scheme, other.behind, pair.behind, pair.overhang + tail)
+  }
+}
+
+spec fn are_dead_ends(scheme: Scheme, visited: Visited) -> Bool {
+  every key in visited { not is_live(scheme, key) }
+}
+
+// Each step adds a pick, or else swaps the readings because the one behind is finished.
+spec fn steps_left(scheme: Scheme, behind: Int, ahead: Int) -> Int {
+  size = scheme.segments.size
+  2 * (size - behind) + 2 * (size - ahead) + if behind == size { 1 } else { 0 }
+}
+
+// Whether one of the pairs can rejoin, and has fewer steps left than this.
+spec fn has_hope(scheme: Scheme, pairs: [Pair], steps: Int) -> Bool {
+  any pair in pairs {
+    can_rejoin(scheme, pair) and steps_left(scheme, pair.behind.size, pair.ahead.size) < steps
+  }
+}
+
+// A visited pair is safe to skip: if it can rejoin, so can a waiting one that's further on.
+spec fn skips_nothing(scheme: Scheme, visited: Visited, waiting: [Pair]) -> Bool {
+  every key in visited {
+    if is_live(scheme, key) {
+      has_hope(scheme, waiting, steps_left(scheme, key.0.size, key.1.size))
+    }
+  }
+}
