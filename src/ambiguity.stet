@@ -52,11 +52,7 @@ fn segments_at_risk(scheme: Scheme) -> Size {
   for position, segment in reverse scheme.segments {
     before = List<Pick>.filled(position, none)
     for menu in segment.menus {
-      for (short, long) in overlaps(menu) {
-        if rejoin(loose, fork(before, short, long), edit visited) is not none {
-          return position + 1
-        }
-      }
+      if fork_in(loose, before, menu, edit visited) is not none { return position + 1 }
     }
   }
 
@@ -80,14 +76,54 @@ fn without_conditions(segment: Segment) -> Segment {
 fn fork_at(scheme: Scheme, position: Size, beginnings: [List<Pick>]) -> Ambiguity? {
   proved require position < scheme.segments.size and are_beginnings(scheme, position, beginnings)
   claim if result is some(example) { is_real(scheme, example) }
+  claim if result is none {
+    every before in beginnings { not can_fork(scheme, before) }
+  }
 
   var visited = Visited()
-  for before in beginnings {
+  for index, before in beginnings {
+    invariant are_dead_ends(scheme, visited)
+    invariant every done in beginnings[..index] { not can_fork(scheme, done) }
+
     menu = rules.menu_for(scheme.segments[position], before) else continue
-    for (short, long) in overlaps(menu) {
-      both = rejoin(scheme, fork(before, short, long), edit visited) else continue
-      if both.first[position] == short { return both }
-      return Ambiguity { first: both.second, second: both.first }
+    if fork_in(scheme, before, menu, edit visited) is some(example) { return example }
+  }
+
+  none
+}
+
+// Looks for two readings that begin with `before`, and then take different choices from the menu.
+fn fork_in(scheme: Scheme, before: [Pick], menu: Menu, edit visited: Visited) -> Ambiguity? {
+  spec is_reached = is_beginning(scheme, before)
+    and before.size < scheme.segments.size
+    and every choice in menu.choices { is_offered(scheme.segments[before.size], before, choice) }
+  claim if is_reached and result is some(example) { is_real(scheme, example) }
+
+  spec is_fresh = are_dead_ends(scheme, old visited)
+  claim if is_fresh and result is none {
+    not can_fork_in(scheme, before, menu) and are_dead_ends(scheme, visited)
+  }
+
+  pairs = overlaps(menu)
+  for index, (short, long) in pairs {
+    invariant if is_fresh {
+      are_dead_ends(scheme, visited)
+        and every (a, b) in pairs[..index] { not can_meet(scheme, before, a, b) }
+    }
+
+    start = fork(before, short, long)
+    proof fork_rejoins(scheme, before, short, long, start)
+    both = rejoin(scheme, start, edit visited) else continue
+    if both.first[before.size] == short { return both }
+    return Ambiguity { first: both.second, second: both.first }
+  }
+
+  prove every a in menu.choices {
+    every b in menu.choices {
+      if can_meet(scheme, before, a, b) {
+        can_meet(scheme, before, b, a)
+          and (a.code.starts_with(b.code) or b.code.starts_with(a.code))
+      }
     }
   }
 
@@ -253,18 +289,34 @@ fn Pair.advanced(self, pick: Pick) -> Pair? {
 fn extended(scheme: Scheme, position: Size, beginnings: [List<Pick>]) -> List<List<Pick>> {
   proved require position < scheme.segments.size and are_beginnings(scheme, position, beginnings)
   claim are_beginnings(scheme, position + 1, result)
+  claim if cover(scheme, position, beginnings) { cover(scheme, position + 1, result) }
 
   var longer = List<List<Pick>>(), seen = Set<Outlook>()
-  for before in beginnings {
-    for pick in offers(scheme.segments[position], before) {
+  for index, before in beginnings {
+    invariant stand_for(scheme, longer, seen)
+    invariant every done in beginnings[..index] { has_each_extension(scheme, longer, done) }
+
+    offered = offers(scheme.segments[position], before)
+    for tried, pick in offered {
+      invariant stand_for(scheme, longer, seen)
+      invariant every done in beginnings[..index] { has_each_extension(scheme, longer, done) }
+      invariant every done in offered[..tried] { has_alike(scheme, longer, before + [done]) }
+
       picks = with_pick(before, pick)
       key = outlook(scheme, picks)
+      prove every other in longer {
+        if describes(scheme, key, other) { look_alike(scheme, picks, other) }
+      } by {
+        same_outlook(scheme, key, picks, other)
+      }
+
       if seen.has(key) { continue }
       seen.add(key)
       longer.push(picks)
     }
   }
 
+  proof extensions_cover(scheme, position, beginnings, longer)
   longer
 }
 

@@ -219,3 +219,89 @@ spec fn skips_nothing(scheme: Scheme, visited: Visited, waiting: [Pair]) -> Bool
     }
   }
 }
+
+// Whether the picks can go on with either of two choices, and end up with the same code.
+spec fn can_meet(scheme: Scheme, before: [Pick], a: Choice, b: Choice) -> Bool {
+  any tail: List<u8> {
+    can_end_by(scheme, before, a, tail) and can_end_by(scheme, before, b, tail)
+  }
+}
+
+spec fn can_fork_in(scheme: Scheme, before: [Pick], menu: Menu) -> Bool {
+  any a in menu.choices {
+    any b in menu.choices { a != b and can_meet(scheme, before, a, b) }
+  }
+}
+
+// Whether two readings of one code can both begin with these picks, and differ in the next.
+spec fn can_fork(scheme: Scheme, before: [Pick]) -> Bool {
+  before.size < scheme.segments.size and any a: Choice {
+    any b: Choice {
+      a != b
+        and is_offered(scheme.segments[before.size], before, a)
+        and is_offered(scheme.segments[before.size], before, b)
+        and can_meet(scheme, before, a, b)
+    }
+  }
+}
+
+proof fn fork_rejoins(scheme: Scheme, before: [Pick], short: Choice, long: Choice, pair: Pair) {
+  require pair.behind == before + [some(short)], pair.ahead == before + [some(long)]
+  require long.code.bytes == short.code.bytes + pair.overhang
+  claim if can_meet(scheme, before, short, long) { can_rejoin(scheme, pair) }
+
+  prove every tail: List<u8> {
+    if tail.starts_with(long.code) {
+      tail[short.code.size..] == pair.overhang + tail[long.code.size..]
+    }
+  }
+}
+
+spec fn has_alike(scheme: Scheme, beginnings: [List<Pick>], picks: [Pick]) -> Bool {
+  any other in beginnings { look_alike(scheme, picks, other) }
+}
+
+// Whether every beginning of this size looks like one of these.
+spec fn cover(scheme: Scheme, size: Int, beginnings: [List<Pick>]) -> Bool {
+  every picks: List<Pick> {
+    if picks.size == size and is_beginning(scheme, picks) { has_alike(scheme, beginnings, picks) }
+  }
+}
+
+spec fn stand_for(scheme: Scheme, beginnings: [List<Pick>], outlooks: Set<Outlook>) -> Bool {
+  every outlook in outlooks {
+    any picks in beginnings { describes(scheme, outlook, picks) }
+  }
+}
+
+spec fn has_each_extension(scheme: Scheme, longer: [List<Pick>], before: [Pick]) -> Bool {
+  before.size < scheme.segments.size and every pick: Pick {
+    if is_offered(scheme.segments[before.size], before, pick) {
+      has_alike(scheme, longer, before + [pick])
+    }
+  }
+}
+
+proof fn extensions_cover(
+  scheme: Scheme,
+  size: Size,
+  beginnings: [List<Pick>],
+  longer: [List<Pick>],
+) {
+  require every before in beginnings { has_each_extension(scheme, longer, before) }
+  claim if cover(scheme, size, beginnings) { cover(scheme, size + 1, longer) }
+
+  prove every picks: List<Pick> {
+    if cover(scheme, size, beginnings) and picks.size == size + 1 and is_beginning(scheme, picks) {
+      has_alike(scheme, longer, picks)
+    }
+  } by {
+    prove is_beginning(scheme, picks[..size])
+    prove picks == picks[..size] + [picks[size]]
+    prove has_alike(scheme, beginnings, picks[..size])
+    if beginnings.first_where(other => look_alike(scheme, picks[..size], other)) is some(other) {
+      alike_step(scheme, picks[..size], other, picks[size])
+      prove has_alike(scheme, longer, other + [picks[size]])
+    }
+  }
+}
