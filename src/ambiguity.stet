@@ -5,6 +5,7 @@
 // the difference, so E and E2 are fine unless something after E can begin with 2.
 part proofs/ambiguity
 
+import ./decoding { is_reading }
 import ./refusal { Ambiguity }
 import ./rules { Pick, is_beginning, is_combination, is_offered, piece, spelling }
 import ./scheme { Choice, Label, Menu, Scheme, Segment }
@@ -28,16 +29,39 @@ spec fn is_real(scheme: Scheme, example: Ambiguity) -> Bool {
     and example.first != example.second
 }
 
+// Whether no code can be read two ways, even if bans are ignored.
+pub spec fn is_unambiguous(scheme: Scheme) -> Bool {
+  every code: List<u8> {
+    every first: List<Pick> {
+      every second: List<Pick> {
+        if is_reading(scheme, code, first) and is_reading(scheme, code, second) { first == second }
+      }
+    }
+  }
+}
+
 // Returns an example for each segment at which two readings of a code can first differ.
 pub fn find(scheme: Scheme) -> List<Ambiguity> {
   claim every example in result { is_real(scheme, example) }
+  claim if result.is_empty() { is_unambiguous(scheme) }
 
   var found = List<Ambiguity>(), beginnings: List<List<Pick>> = [[]]
   for position in 0..segments_at_risk(scheme) {
-    if fork_at(scheme, position, beginnings) is some(example) { found.push(example) }
+    invariant cover(scheme, position, beginnings)
+    invariant if found.is_empty() {
+      every done in 0..position { never_forks_at(scheme, done) }
+    }
+
+    if fork_at(scheme, position, beginnings) is some(example) {
+      found.push(example)
+    } else {
+      proof none_forks(scheme, position, beginnings)
+    }
+
     beginnings = extended(scheme, position, beginnings)
   }
 
+  prove if found.is_empty() { is_unambiguous(scheme) } by { one_reading_each(scheme) }
   found
 }
 
@@ -46,14 +70,24 @@ pub fn find(scheme: Scheme) -> List<Ambiguity> {
 // rejoin even if every later choice were always on offer. In most schemes that's all of them.
 fn segments_at_risk(scheme: Scheme) -> Size {
   claim result <= scheme.segments.size
+  claim every position in result..scheme.segments.size { never_forks_at(scheme, position) }
 
   loose = Scheme { segments: scheme.segments.map(without_conditions), bans: [] }
   var visited = Visited()
+  prove is_looser(loose, scheme)
   for position, segment in reverse scheme.segments {
+    invariant are_dead_ends(loose, visited)
+    invariant every done in position..scheme.segments.size { never_forks_at(scheme, done) }
+
     before = List<Pick>.filled(position, none)
-    for menu in segment.menus {
+    for index, menu in segment.menus {
+      invariant are_dead_ends(loose, visited)
+      invariant every done in segment.menus[..index] { not can_fork_in(loose, before, done) }
+
       if fork_in(loose, before, menu, edit visited) is not none { return position + 1 }
     }
+
+    proof no_loose_fork(scheme, loose, before)
   }
 
   0
@@ -61,9 +95,18 @@ fn segments_at_risk(scheme: Scheme) -> Size {
 
 // Returns a segment with one menu, which has every code that this one could ever spell.
 fn without_conditions(segment: Segment) -> Segment {
+  claim has_every_code(result, segment)
+
   var codes = Set<Text>()
-  for menu in segment.menus {
-    for choice in menu.choices { codes.add(choice.code) }
+  for index, menu in segment.menus {
+    invariant has_codes(codes, segment.menus[..index])
+
+    for added, choice in menu.choices {
+      invariant has_codes(codes, segment.menus[..index])
+      invariant every done in menu.choices[..added] { codes.has(done.code) }
+
+      codes.add(choice.code)
+    }
   }
 
   // It may be left out.

@@ -142,6 +142,8 @@ fn run_convert(old_scheme: Scheme, new_scheme: Scheme, codes: [Text], options: C
 }
 
 fn run_check(scheme: Scheme) -> u8 {
+  claim if result == 0 { ambiguity.is_unambiguous(scheme) }
+
   found = ambiguity.find(scheme)
   for example in found { print(wording.ambiguity(example)) }
   if not found.is_empty() { return 1 }

@@ -305,3 +305,184 @@ proof fn extensions_cover(
     }
   }
 }
+
+spec fn never_forks_at(scheme: Scheme, position: Int) -> Bool {
+  every before: List<Pick> {
+    if before.size == position and is_beginning(scheme, before) { not can_fork(scheme, before) }
+  }
+}
+
+proof fn alike_fork(scheme: Scheme, a: [Pick], b: [Pick]) {
+  require look_alike(scheme, a, b), a.size < scheme.segments.size
+  claim if can_fork(scheme, a) { can_fork(scheme, b) }
+
+  prove every choice: Choice {
+    is_offered(scheme.segments[a.size], a, choice) == is_offered(scheme.segments[a.size], b, choice)
+  } by {
+    alike_step(scheme, a, b, choice)
+  }
+
+  prove every choice: Choice {
+    every tail: List<u8> {
+      if can_end_by(scheme, a, choice, tail) { can_end_by(scheme, b, choice, tail) }
+    }
+  } by {
+    alike_step(scheme, a, b, choice)
+    alike_end(scheme, a + [some(choice)], b + [some(choice)], tail[choice.code.size..])
+  }
+}
+
+proof fn none_forks(scheme: Scheme, position: Size, beginnings: [List<Pick>]) {
+  require position < scheme.segments.size, cover(scheme, position, beginnings)
+  require every before in beginnings { not can_fork(scheme, before) }
+  claim never_forks_at(scheme, position)
+
+  prove every before: List<Pick> {
+    every other in beginnings {
+      if before.size == position and look_alike(scheme, before, other) {
+        not can_fork(scheme, before)
+      }
+    }
+  } by {
+    alike_fork(scheme, before, other)
+  }
+}
+
+spec fn has_codes(codes: Set<Text>, menus: [Menu]) -> Bool {
+  every menu in menus {
+    every choice in menu.choices { codes.has(choice.code) }
+  }
+}
+
+// Whether `loose` always offers each code that the segment could spell.
+spec fn has_every_code(loose: Segment, segment: Segment) -> Bool {
+  loose.menus.size == 1
+    and loose.menus[0].conditions.is_empty()
+    and (every menu in segment.menus {
+      every choice in menu.choices {
+        any other in loose.menus[0].choices { other.code == choice.code }
+      }
+    })
+    and if every menu in segment.menus { not menu.conditions.is_empty() } {
+      any other in loose.menus[0].choices { other.code.is_empty() }
+    }
+}
+
+spec fn is_looser(loose: Scheme, scheme: Scheme) -> Bool {
+  loose.segments.size == scheme.segments.size
+    and every at, segment in scheme.segments { has_every_code(loose.segments[at], segment) }
+}
+
+// Whatever the scheme can spell after some picks, the loose one can spell after any.
+proof fn loose_end(scheme: Scheme, loose: Scheme, picks: [Pick], others: [Pick], tail: [u8]) {
+  require is_looser(loose, scheme), others.size == picks.size
+  claim if can_end(scheme, picks, tail) { can_end(loose, others, tail) }
+  decreases scheme.segments.size - picks.size
+
+  if picks.size < scheme.segments.size {
+    choices = loose.segments[picks.size].menus[0].choices
+    prove every pick: Pick {
+      if is_offered(scheme.segments[picks.size], picks, pick)
+          and can_end_by(scheme, picks, pick, tail) {
+        can_end(loose, others, tail)
+      }
+    } by {
+      prove any other in choices { other.code.bytes == piece(pick) }
+      if choices.first_where(other => other.code.bytes == piece(pick)) is some(other) {
+        prove rules.applies(loose.segments[picks.size], 0, others)
+        prove is_offered(loose.segments[picks.size], others, other)
+        loose_end(scheme, loose, picks + [pick], others + [some(other)], tail[piece(pick).size..])
+      }
+    }
+  }
+}
+
+proof fn no_loose_fork(scheme: Scheme, loose: Scheme, others: [Pick]) {
+  require is_looser(loose, scheme), others.size < scheme.segments.size
+  require every menu in scheme.segments[others.size].menus { not can_fork_in(loose, others, menu) }
+  claim never_forks_at(scheme, others.size)
+
+  prove every before: List<Pick> {
+    if before.size == others.size { not can_fork(scheme, before) }
+  } by {
+    prove every choice: Choice {
+      every tail: List<u8> {
+        if can_end_by(scheme, before, choice, tail) { can_end_by(loose, others, choice, tail) }
+      }
+    } by {
+      loose_end(
+        scheme,
+        loose,
+        before + [some(choice)],
+        others + [some(choice)],
+        tail[choice.code.size..],
+      )
+    }
+
+    prove every menu in scheme.segments[others.size].menus { not can_fork_in(scheme, before, menu) }
+  }
+}
+
+// The rest of a reading spells the rest of its code.
+proof fn reading_ends(scheme: Scheme, code: [u8], picks: [Pick], at: Int) {
+  require is_reading(scheme, code, picks), 0 <= at <= picks.size
+  claim code.starts_with(spelling(picks[..at]))
+  claim can_end(scheme, picks[..at], code[spelling(picks[..at]).size..])
+  claim if at < picks.size {
+    can_end_by(scheme, picks[..at], picks[at], code[spelling(picks[..at]).size..])
+  }
+
+  decreases picks.size - at
+
+  if at < picks.size {
+    rules.next_piece(picks, at)
+    reading_ends(scheme, code, picks, at + 1)
+    prove picks[..at + 1] == picks[..at] + [picks[at]]
+    prove spelling(picks[..at + 1]) == spelling(picks[..at]) + piece(picks[at])
+    prove can_end_by(scheme, picks[..at], picks[at], code[spelling(picks[..at]).size..])
+  } else {
+    prove picks[..at] == picks
+  }
+}
+
+proof fn readings_agree(
+  scheme: Scheme,
+  code: List<u8>,
+  first: List<Pick>,
+  second: List<Pick>,
+  at: Int,
+) {
+  require every position in 0..scheme.segments.size { never_forks_at(scheme, position) }
+  require is_reading(scheme, code, first), is_reading(scheme, code, second), 0 <= at <= first.size
+  claim first[..at] == second[..at]
+
+  if at > 0 {
+    readings_agree(scheme, code, first, second, at - 1)
+    reading_ends(scheme, code, first, at - 1)
+    reading_ends(scheme, code, second, at - 1)
+    before = first[..at - 1]
+    prove is_beginning(scheme, before)
+    prove never_forks_at(scheme, at - 1)
+    prove not can_fork(scheme, before)
+    if first[at - 1] is some(a) and second[at - 1] is some(b) {
+      prove can_meet(scheme, before, a, b)
+    }
+
+    prove first[at - 1] == second[at - 1]
+  }
+}
+
+proof fn one_reading_each(scheme: Scheme) {
+  require every position in 0..scheme.segments.size { never_forks_at(scheme, position) }
+  claim is_unambiguous(scheme)
+
+  prove every code: List<u8> {
+    every first: List<Pick> {
+      every second: List<Pick> {
+        if is_reading(scheme, code, first) and is_reading(scheme, code, second) { first == second }
+      }
+    }
+  } by {
+    readings_agree(scheme, code, first, second, first.size)
+  }
+}
