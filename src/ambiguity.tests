@@ -1,4 +1,4 @@
-import ./model
+import ./model { Shape, Sketch }
 import ./scheme_file
 
 fn ambiguous_codes(text: Str) -> List<Text> {
@@ -34,13 +34,12 @@ fn first_difference(a: [Text], b: [Text]) -> Text {
 }
 
 // Returns whether the scheme is ambiguous.
-fn compare_with_model(seed: u32) -> Bool {
-  sketch = model.sketch(seed)
+fn compare_with_model(sketch: Sketch) -> Bool {
   desks = sketch.desks()
   var expected = List<Text>()
-  for index, desk in desks {
-    for other in desks[..index] {
-      if other.code == desk.code {
+  for _, alike in desks.group_by(desk => desk.code) {
+    for index, desk in alike {
+      for other in alike[..index] {
         expected.push_unique(first_difference(desk.labels, other.labels))
       }
     }
@@ -59,14 +58,65 @@ fn compare_with_model(seed: u32) -> Bool {
 }
 
 test "finds just the segments that listing every combination does" (seed: u32) {
-  _ = compare_with_model(seed)
+  _ = compare_with_model(model.sketch(seed))
 }
 
 test "the random schemes include plenty of both kinds" {
   var ambiguous = 0
   for seed in 0..3000 {
-    if compare_with_model(u32(seed)) { ambiguous += 1 }
+    if compare_with_model(model.sketch(u32(seed))) { ambiguous += 1 }
   }
 
   expect 500 < ambiguous < 2500
+}
+
+// Returns every code of As and Bs, from one letter up to this many.
+fn codes_up_to(letters: Size) -> List<Text> {
+  var codes = List<Text>()
+  for number in 2..2 << letters {
+    codes.push(number.to_radix(2, 1)[1..].replace("0", "A").replace("1", "B"))
+  }
+
+  codes
+}
+
+// One has many segments, and the other has many choices in a menu.
+fn large_shapes() -> List<Shape> {
+  [
+    Shape { segments: 10, names: ["a", "b", "c"], codes: codes_up_to(3) },
+    Shape {
+      segments: 4,
+      names: ["a", "b", "c", "d", "e", "f", "g", "h", "i", "j"],
+      codes: codes_up_to(5),
+    },
+  ]
+}
+
+test "finds the same segments in long schemes, and in wide ones" (seed: u32) {
+  for shape in large_shapes() { _ = compare_with_model(model.sketch(seed, shape)) }
+}
+
+// Whether the readings cut the code in different places, as opposed to two choices sharing a code.
+fn is_split_differently(example: Ambiguity) -> Bool {
+  example.first.map(pick => pick?.code) != example.second.map(pick => pick?.code)
+}
+
+test "the large random schemes include plenty of both kinds" {
+  for shape in large_shapes() {
+    var ambiguous = 0, at_a_boundary = 0
+    for seed in 0..300 {
+      sketch = model.sketch(u32(seed), shape)
+      if compare_with_model(sketch) { ambiguous += 1 }
+      if find(scheme_file.parse(sketch.text())).any(is_split_differently) { at_a_boundary += 1 }
+    }
+
+    expect 50 < ambiguous < 250 and at_a_boundary > 30
+  }
+}
+
+test "two readings may stay apart for fifty segments, and meet only if the last one lets them" {
+  var text = "segment first\nA short\nAB long\n"
+  for position in 0..50 { text.add("segment s{position}\nBA x\nAB y\n") }
+  expect ambiguous_codes(text + "segment last\nBC x\nC y") == ["A" + "BA".repeat(50) + "BC"]
+  expect ambiguous_codes(text + "segment last when first=long\nBC x\nC y").is_empty()
 }

@@ -1,4 +1,4 @@
-// Small random schemes, and what they mean, worked out by listing every combination. This shares no
+// Random schemes, and what they mean, worked out by listing every combination. This shares no
 // code with the program, which only sees a scheme's text.
 import random
 
@@ -21,16 +21,25 @@ const codes: List<Text> = ["", "A", "B", "C", "AA", "AB", "BA", "BC", "CA", "ABC
 
 const descriptions: List<Text> = ["", "Plain", "Extra wide"]
 
-pub fn sketch(seed: u32) -> Sketch {
+// How many segments a scheme may have, and the names and codes that its choices may have. A label
+// has room for one digit of its segment's position.
+pub data Shape { segments: Size, names: List<Text>, codes: List<Text> } where 1 <= segments <= 10
+
+const small = Shape { segments: 4, names: ["a", "b", "c"], codes }
+
+pub fn sketch(seed: u32, shape: Shape = small) -> Sketch {
   var rng = random.new(seed), segments = List<List<Menu>>()
-  for position in 0..=rng.below(4) {
+  for position in 0..=rng.below(shape.segments) {
     var menus = List<Menu>()
     loop {
       conditions = some_conditions(edit rng, segments)
       var options = List<Option>()
-      for name in ["a", "b", "c"] {
-        if rng.below(3) == 0 and not (name == "c" and options.is_empty()) { continue }
-        options.push(some_option(edit rng, "s{position}={name}"))
+      for name in shape.names {
+        if rng.below(3) == 0 and not (name == shape.names.last() and options.is_empty()) {
+          continue
+        }
+
+        options.push(some_option(edit rng, "s{position}={name}", shape))
       }
 
       menus.push(Menu { conditions, options, default: options.get(rng.below(3))?.label })
@@ -48,7 +57,7 @@ pub fn Sketch.revised(self, seed: u32) -> Sketch {
   var rng = random.new(seed), segments = @segments
   for edit menus in segments {
     for edit menu in menus {
-      for edit option in menu.options { option = some_option(edit rng, copy option.label) }
+      for edit option in menu.options { option = some_option(edit rng, copy option.label, small) }
       menu.default = menu.options.get(rng.below(3))?.label
     }
   }
@@ -56,8 +65,8 @@ pub fn Sketch.revised(self, seed: u32) -> Sketch {
   Sketch { bans: some_bans(edit rng, segments), segments }
 }
 
-fn some_option(edit rng: random.Rng, label: Str) -> Option {
-  code = codes[rng.below(codes.size)]
+fn some_option(edit rng: random.Rng, label: Str, shape: Shape) -> Option {
+  code = shape.codes[rng.below(shape.codes.size)]
   Option { label, code, description: descriptions[rng.below(descriptions.size)] }
 }
 
@@ -70,6 +79,8 @@ fn some_bans(edit rng: random.Rng, segments: [List<Menu>]) -> List<Conditions> {
 fn some_conditions(edit rng: random.Rng, segments: [List<Menu>]) -> Conditions {
   var conditions = Conditions()
   for menus in segments {
+    // A condition on each of many segments would almost never hold.
+    if segments.size > 4 and rng.below(segments.size) >= 2 { continue }
     var labels = List<Text>()
     for menu in menus {
       for option in menu.options {
