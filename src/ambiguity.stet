@@ -47,6 +47,7 @@ pub fn find(scheme: Scheme) -> List<Ambiguity> {
 
   var found = List<Ambiguity>(), beginnings: List<List<Pick>> = [[]]
   for position in 0..segments_at_risk(scheme) {
+    // Every beginning of this size has the outlook of one that's kept.
     invariant cover(scheme, position, beginnings)
     invariant if found.is_empty() {
       every done in 0..position { never_forks_at(scheme, done) }
@@ -74,14 +75,11 @@ fn segments_at_risk(scheme: Scheme) -> Size {
 
   loose = Scheme { segments: scheme.segments.map(without_conditions), bans: [] }
   var visited = Visited()
-  prove is_looser(loose, scheme)
   for position, segment in reverse scheme.segments {
     invariant are_dead_ends(loose, visited)
-    invariant every done in position..scheme.segments.size { never_forks_at(scheme, done) }
 
     before = List<Pick>.filled(position, none)
     for index, menu in segment.menus {
-      invariant are_dead_ends(loose, visited)
       invariant every done in segment.menus[..index] { not can_fork_in(loose, before, done) }
 
       if fork_in(loose, before, menu, edit visited) is not none { return position + 1 }
@@ -99,11 +97,8 @@ fn without_conditions(segment: Segment) -> Segment {
 
   var codes = Set<Text>()
   for index, menu in segment.menus {
-    invariant has_codes(codes, segment.menus[..index])
-
-    for added, choice in menu.choices {
+    for choice in menu.choices {
       invariant has_codes(codes, segment.menus[..index])
-      invariant every done in menu.choices[..added] { codes.has(done.code) }
 
       codes.add(choice.code)
     }
@@ -125,6 +120,7 @@ fn fork_at(scheme: Scheme, position: Size, beginnings: [List<Pick>]) -> Ambiguit
 
   var visited = Visited()
   for index, before in beginnings {
+    // The searches can share `visited`, since each one so far has found nothing.
     invariant are_dead_ends(scheme, visited)
     invariant every done in beginnings[..index] { not can_fork(scheme, done) }
 
@@ -154,20 +150,9 @@ fn fork_in(scheme: Scheme, before: [Pick], menu: Menu, edit visited: Visited) ->
         and every (a, b) in pairs[..index] { not can_meet(scheme, before, a, b) }
     }
 
-    start = fork(before, short, long)
-    proof fork_rejoins(scheme, before, short, long, start)
-    both = rejoin(scheme, start, edit visited) else continue
+    both = rejoin(scheme, fork(before, short, long), edit visited) else continue
     if both.first[before.size] == short { return both }
     return Ambiguity { first: both.second, second: both.first }
-  }
-
-  prove every a in menu.choices {
-    every b in menu.choices {
-      if can_meet(scheme, before, a, b) {
-        can_meet(scheme, before, b, a)
-          and (a.code.starts_with(b.code) or b.code.starts_with(a.code))
-      }
-    }
   }
 
   none
@@ -194,33 +179,12 @@ fn overlaps(menu: Menu) -> List<(Choice, Choice)> {
   sorted = menu.choices.sorted_by(choice => choice.code[..])
   var pairs = List<(Choice, Choice)>()
   for index, short in sorted {
-    invariant lists_overlaps(pairs, sorted, index)
-
-    for later in index + 1..sorted.size {
+    for long in sorted[index + 1..] {
       invariant lists_overlaps(pairs, sorted, index)
-      invariant every at in index + 1..later {
-        sorted[at] == short or pairs.has((short, sorted[at]))
-      }
 
-      long = sorted[later]
-      if not long.code.starts_with(short.code) {
-        prove every at in later..sorted.size { not sorted[at].code.starts_with(short.code) } by {
-          prefix_between(short.code.bytes, long.code.bytes, sorted[at].code.bytes)
-        }
-
-        break
-      }
-
+      if not long.code.starts_with(short.code) { break }
       if long != short { pairs.push((short, long)) }
     }
-  }
-
-  prove every i in 0..sorted.size {
-    every j in 0..i {
-      if sorted[j].code.starts_with(sorted[i].code) { sorted[i].code == sorted[j].code }
-    }
-  } by {
-    prefix_comes_first(sorted[i].code.bytes, sorted[j].code.bytes)
   }
 
   pairs
@@ -314,17 +278,10 @@ fn Pair.advanced(self, pick: Pick) -> Pair? {
 
   code = (pick?.code[..] else "").bytes
   if @overhang.strip_prefix(code) is some(rest) {
-    prove every tail: List<u8> { (@overhang + tail)[code.size..] == rest + tail }
     return Pair { behind: with_pick(@behind, pick), ahead: @ahead, overhang: copy rest }
   }
 
   rest = try code.strip_prefix(@overhang)
-  prove every tail: List<u8> {
-    if (@overhang + tail).starts_with(code) {
-      tail == rest + tail[rest.size..] and (@overhang + tail)[code.size..] == tail[rest.size..]
-    }
-  }
-
   Pair { behind: @ahead, ahead: with_pick(@behind, pick), overhang: copy rest }
 }
 
@@ -335,14 +292,12 @@ fn extended(scheme: Scheme, position: Size, beginnings: [List<Pick>]) -> List<Li
   claim if cover(scheme, position, beginnings) { cover(scheme, position + 1, result) }
 
   var longer = List<List<Pick>>(), seen = Set<Outlook>()
-  for index, before in beginnings {
+  for before in beginnings {
     invariant stand_for(scheme, longer, seen)
-    invariant every done in beginnings[..index] { has_each_extension(scheme, longer, done) }
 
     offered = offers(scheme.segments[position], before)
     for tried, pick in offered {
       invariant stand_for(scheme, longer, seen)
-      invariant every done in beginnings[..index] { has_each_extension(scheme, longer, done) }
       invariant every done in offered[..tried] { has_alike(scheme, longer, before + [done]) }
 
       picks = with_pick(before, pick)

@@ -17,8 +17,6 @@ pub fn parse(text: Str) -> Scheme {
 
   var scheme = Scheme { segments: [], bans: [] }
   for block in blocks(text) {
-    invariant has_clear_names(scheme.segments)
-
     if first_word(block.heading.text).0 == "segment" {
       add_menu(edit scheme.segments, block)
     } else {
@@ -80,7 +78,6 @@ fn parse_menu(segment: Str, take conditions: List<Condition>, block: Block) -> M
 
   var menu = Menu { conditions, choices: [] }, names = Set<Text>(), defaults = List<Line>()
   for line in block.body {
-    invariant are_named_for(segment, menu.choices)
     invariant every choice in menu.choices { names.has(choice.label.choice) }
 
     if first_word(line.text).0 == "default" {

@@ -217,8 +217,4 @@ proof fn each_pick_answers(
   }
 
   claim answers(scheme.segments[at], asked, whole[..at], whole[at])
-
-  prove every i in 0..whole.size {
-    if whole[i] is some(choice) { choice.label.segment == scheme.segments[i].name }
-  }
 }

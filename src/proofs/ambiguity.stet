@@ -1,28 +1,12 @@
 // Why the search for an ambiguous code misses nothing.
+//
+// Two readings of one code first differ at some segment, so the picks before it `can_fork`. The
+// search takes three shortcuts, and none of them can hide that:
+// - It keeps one beginning for each outlook, and those can all end in the same ways (`alike_end`).
+// - It skips the pairs that it has visited (`skips_nothing`).
+// - It first tries a scheme with no conditions, which can spell all that this one can
+//   (`loose_end`).
 part of ambiguity
-
-// In a sorted list, the codes that begin with one code come straight after it.
-proof fn prefix_between(short: [u8], middle: [u8], long: [u8]) {
-  claim if long.starts_with(short) and not middle.less(short) and not long.less(middle) {
-    middle.starts_with(short)
-  }
-
-  if short.size > 0 and long.size > 0 and middle.size > 0 {
-    less_past(middle, short, 0)
-    less_past(long, middle, 0)
-    if middle[0] == short[0] and long[0] == short[0] {
-      less_past(middle, short, 1)
-      less_past(long, middle, 1)
-      prefix_between(short[1..], middle[1..], long[1..])
-    }
-  }
-}
-
-proof fn prefix_comes_first(short: [u8], long: [u8]) {
-  claim if long.starts_with(short) { not long.less(short) }
-
-  if long.starts_with(short) { less_past(long, short, short.size) }
-}
 
 // Whether each of the first choices is paired with every later one whose code begins with its own.
 spec fn lists_overlaps(pairs: [(Choice, Choice)], sorted: [Choice], count: Int) -> Bool {
@@ -109,18 +93,6 @@ proof fn same_open_menus(segments: [Segment], a: [Pick], b: [Pick]) {
   }
 
   if segments.size > 0 and open_menus(segments, a) == open_menus(segments, b) {
-    menus = segments[0].menus
-    prove open_menus(segments, a)
-      == menus.map(menu => is_open(menu, a)) + open_menus(segments[1..], a)
-    prove open_menus(segments, b)
-      == menus.map(menu => is_open(menu, b)) + open_menus(segments[1..], b)
-    prove every i in 0..menus.size {
-      open_menus(segments, a)[i] == is_open(menus[i], a)
-        and open_menus(segments, b)[i] == is_open(menus[i], b)
-    }
-
-    prove open_menus(segments[1..], a) == open_menus(segments, a)[menus.size..]
-    prove open_menus(segments[1..], b) == open_menus(segments, b)[menus.size..]
     same_open_menus(segments[1..], a, b)
   }
 }
@@ -136,10 +108,6 @@ proof fn alike_step(scheme: Scheme, a: [Pick], b: [Pick], pick: Pick) {
   require look_alike(scheme, a, b), a.size < scheme.segments.size
   claim is_offered(scheme.segments[a.size], a, pick) == is_offered(scheme.segments[a.size], b, pick)
   claim look_alike(scheme, a + [pick], b + [pick])
-
-  prove every menu in scheme.segments[a.size].menus {
-    rules.meets(a, menu.conditions) == rules.meets(b, menu.conditions)
-  }
 }
 
 // Beginnings that look alike can be finished in the same ways.
@@ -156,7 +124,6 @@ proof fn alike_end(scheme: Scheme, a: [Pick], b: [Pick], tail: [u8]) {
         can_end(scheme, b, tail)
       }
     } by {
-      alike_step(scheme, a, b, pick)
       alike_end(scheme, a + [pick], b + [pick], tail[piece(pick).size..])
     }
   }
@@ -188,9 +155,7 @@ proof fn key_decides(scheme: Scheme, key: PairKey, pair: Pair) {
     }
   } by {
     same_outlook(scheme, key.0, other.behind, pair.behind)
-    same_outlook(scheme, key.1, other.ahead, pair.ahead)
     alike_end(scheme, other.ahead, pair.ahead, tail)
-    alike_end(scheme, other.behind, pair.behind, pair.overhang + tail)
   }
 }
 
@@ -245,18 +210,6 @@ spec fn can_fork(scheme: Scheme, before: [Pick]) -> Bool {
   }
 }
 
-proof fn fork_rejoins(scheme: Scheme, before: [Pick], short: Choice, long: Choice, pair: Pair) {
-  require pair.behind == before + [some(short)], pair.ahead == before + [some(long)]
-  require long.code.bytes == short.code.bytes + pair.overhang
-  claim if can_meet(scheme, before, short, long) { can_rejoin(scheme, pair) }
-
-  prove every tail: List<u8> {
-    if tail.starts_with(long.code) {
-      tail[short.code.size..] == pair.overhang + tail[long.code.size..]
-    }
-  }
-}
-
 spec fn has_alike(scheme: Scheme, beginnings: [List<Pick>], picks: [Pick]) -> Bool {
   any other in beginnings { look_alike(scheme, picks, other) }
 }
@@ -296,9 +249,6 @@ proof fn extensions_cover(
       has_alike(scheme, longer, picks)
     }
   } by {
-    prove is_beginning(scheme, picks[..size])
-    prove picks == picks[..size] + [picks[size]]
-    prove has_alike(scheme, beginnings, picks[..size])
     if beginnings.first_where(other => look_alike(scheme, picks[..size], other)) is some(other) {
       alike_step(scheme, picks[..size], other, picks[size])
       prove has_alike(scheme, longer, other + [picks[size]])
@@ -318,8 +268,6 @@ proof fn alike_fork(scheme: Scheme, a: [Pick], b: [Pick]) {
 
   prove every choice: Choice {
     is_offered(scheme.segments[a.size], a, choice) == is_offered(scheme.segments[a.size], b, choice)
-  } by {
-    alike_step(scheme, a, b, choice)
   }
 
   prove every choice: Choice {
@@ -327,7 +275,6 @@ proof fn alike_fork(scheme: Scheme, a: [Pick], b: [Pick]) {
       if can_end_by(scheme, a, choice, tail) { can_end_by(scheme, b, choice, tail) }
     }
   } by {
-    alike_step(scheme, a, b, choice)
     alike_end(scheme, a + [some(choice)], b + [some(choice)], tail[choice.code.size..])
   }
 }
@@ -387,10 +334,7 @@ proof fn loose_end(scheme: Scheme, loose: Scheme, picks: [Pick], others: [Pick],
         can_end(loose, others, tail)
       }
     } by {
-      prove any other in choices { other.code.bytes == piece(pick) }
       if choices.first_where(other => other.code.bytes == piece(pick)) is some(other) {
-        prove rules.applies(loose.segments[picks.size], 0, others)
-        prove is_offered(loose.segments[picks.size], others, other)
         loose_end(scheme, loose, picks + [pick], others + [some(other)], tail[piece(pick).size..])
       }
     }
@@ -418,8 +362,6 @@ proof fn no_loose_fork(scheme: Scheme, loose: Scheme, others: [Pick]) {
         tail[choice.code.size..],
       )
     }
-
-    prove every menu in scheme.segments[others.size].menus { not can_fork_in(scheme, before, menu) }
   }
 }
 
@@ -434,15 +376,7 @@ proof fn reading_ends(scheme: Scheme, code: [u8], picks: [Pick], at: Int) {
 
   decreases picks.size - at
 
-  if at < picks.size {
-    rules.next_piece(picks, at)
-    reading_ends(scheme, code, picks, at + 1)
-    prove picks[..at + 1] == picks[..at] + [picks[at]]
-    prove spelling(picks[..at + 1]) == spelling(picks[..at]) + piece(picks[at])
-    prove can_end_by(scheme, picks[..at], picks[at], code[spelling(picks[..at]).size..])
-  } else {
-    prove picks[..at] == picks
-  }
+  if at < picks.size { reading_ends(scheme, code, picks, at + 1) }
 }
 
 proof fn readings_agree(
@@ -461,14 +395,10 @@ proof fn readings_agree(
     reading_ends(scheme, code, first, at - 1)
     reading_ends(scheme, code, second, at - 1)
     before = first[..at - 1]
-    prove is_beginning(scheme, before)
     prove never_forks_at(scheme, at - 1)
-    prove not can_fork(scheme, before)
     if first[at - 1] is some(a) and second[at - 1] is some(b) {
       prove can_meet(scheme, before, a, b)
     }
-
-    prove first[at - 1] == second[at - 1]
   }
 }
 
