@@ -84,21 +84,36 @@ Proved for every scheme, once it has been read, and for every call that finishes
 
 - A code is built or converted only for a combination that the scheme allows. A built code has every
   choice that you named, and only defaults besides.
-- A refusal to build names the choices that break each `forbid` rule.
+- `build`, `decode` and `convert` accept every desk that's allowed and has a code of its own. For
+  `convert`, that has to be so of the old desk and of the new one.
+- If the only thing wrong is that `forbid` rules are broken, the refusal names the choices that break
+  each one, and nothing else. That holds for `build`, for `decode`, and for either scheme in `convert`.
 - Decoding a built code gives exactly the choices that it was built from.
 - A code with two readings is never issued or explained, even if the scheme was never checked. That's
   checked on every call, by a search that's proved to miss no second reading.
-- Each example that `check` finds really has two readings.
-- A conversion keeps each choice unless you asked to replace it, and reports each replacement, added
-  choice and changed description. Any other choice that the new scheme doesn't have at all is listed
-  as discontinued, and no code is issued.
+- If `check` passes a scheme, none of its codes can be read two ways. Each example that it finds
+  really has two readings.
+- A converted code has each choice that you didn't ask to replace, the new side of each replacement
+  that applies, and only the new scheme's defaults besides.
+- A conversion reports each replacement, added choice and changed description, and each of those
+  reports is true. A replacement is one that you asked for, of a choice that the old desk had. An
+  added choice is the new scheme's default. If a dropped or replaced choice is on the new desk after
+  all, the report says how it came back.
+- If the new scheme doesn't have a choice at all, and you didn't replace it, it's listed as
+  discontinued, and no code is issued. No other choice is called discontinued outright.
+
+The proofs begin with the scheme as it was read, and end with the answer before it's put into words.
+Of the reader, they show only that a name can't stand for two segments, or two choices in one menu.
 
 Only tested:
 
-- That `check` misses no ambiguity, and that `build` and `convert` accept all that they should. These
-  are compared with a model that lists every combination of small random schemes.
+- That `check` shows an example for every segment where an ambiguity begins, and not just for one.
+  That's compared with a model that lists every combination of random schemes, with up to ten
+  segments, or up to ten choices in a menu.
 - That a broken `forbid` rule is still named when the same request has some other problem too.
-- Which earlier choices are blamed when a choice isn't offered, or is discontinued, only with them.
+- Which earlier choices are blamed when a choice isn't offered, or is discontinued, only with them,
+  which of those two is said, and which choices a refusal marks as defaults.
+- Where a code that can't be read is said to go wrong.
 - Reading scheme files and the command line, and the wording and printing of every answer.
 
 A scheme of 100,000 choices is checked in under a second. Two unusual kinds can take far longer, since
