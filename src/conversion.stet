@@ -136,6 +136,11 @@ pub fn convert(
     }
   }
 
+  // A code that was never good is refused, and only for what's wrong in the old scheme.
+  claim if decode(old_scheme, code) fails {
+    fails Refusal { problems, .. } and every problem in problems { problem is :in_old_scheme(_) }
+  }
+
   // A code that the old scheme bans is refused with the choices that clash there.
   claim every picks: List<Pick> {
     if is_only_reading(old_scheme, code, picks) and not is_allowed(old_scheme, picks) {
