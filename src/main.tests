@@ -24,6 +24,14 @@ test "a scheme that can't be read stops the command" with scenarios {
   })
 }
 
+test "a ban isn't lost because the line above it ends with a bare CR" with scenarios {
+  with_tool(() => {
+    write_file("pasted", "segment top\nL laminate\nG glass Glass\rforbid top=glass\n")
+    expect run_command("build pasted top=glass")
+      == bad_input("pasted:3: this has a line break in it that isn't LF or CR LF")
+  })
+}
+
 test "check passes the example schemes" with scenarios {
   with_tool(() => {
     expect run_command(each("check 2026", "check 2027"))
