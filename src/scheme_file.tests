@@ -1,3 +1,5 @@
+import ./model
+
 const desks: [u8] = embed "../examples/desks-2026.scheme"
 
 fn mistake_in(text: Str) -> Text {
@@ -44,6 +46,23 @@ test "reads menus, defaults and bans, with Windows line endings too" {
   expect parse(text.replace("\n", each("\n", "\r\n"))) == Scheme {
     segments: [Segment { name: "top", menus: [tops] }, Segment { name: "tint", menus: [tints] }],
     bans: [ban],
+  }
+}
+
+test "however a line is ended, the scheme means the same or is refused" (seed: u32) {
+  lines = ("# A comment\n" + model.sketch(seed).text()).lines().map(line => copy line)
+  expected = parse(lines.join("\n"))
+
+  // These are all of Unicode's mandatory line breaks.
+  for ending in ["\n", "\r\n", "\r", "\u{b}", "\u{c}", "\u{85}", "\u{2028}", "\u{2029}"] {
+    for count in 1..lines.size {
+      scheme = parse(lines[..count].join("\n") + ending + lines[count..].join("\n")) catch mistake {
+        expect not ending.ends_with("\n") and mistake.line == count
+        continue
+      }
+
+      expect scheme == expected
+    }
   }
 }
 
