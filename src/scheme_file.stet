@@ -5,6 +5,10 @@ import ./scheme {
 
 const spaces = ascii_set_where(c => c.is_space())
 
+// An editor may start a new line at any of these, so a rule that follows one would look as if it
+// applied, while it was being read as part of a comment, a description or a reason.
+const other_line_breaks: List<Text> = ["\r", "\u{b}", "\u{c}", "\u{85}", "\u{2028}", "\u{2029}"]
+
 pub data Mistake { line: Int, message: Text }
 
 type Line { number: Int, text: Str }
@@ -35,6 +39,10 @@ fn blocks(text: Str) -> List<Block> {
   var found = List<Block>()
   for index, raw in text.trim_prefix("\u{feff}").lines() {
     line = Line { number: index + 1, text: raw.trim() }
+    if other_line_breaks.any(each => line.text.contains(each)) {
+      fail line.mistake("this has a line break in it that isn't LF or CR LF")
+    }
+
     if line.text.is_empty() or line.text.starts_with("#") { continue }
     if first_word(line.text).0 is "segment" | "forbid" {
       found.push(Block { heading: line, body: [] })
