@@ -274,6 +274,61 @@ test "a choice that only a replacement rules out isn't called discontinued" with
   })
 }
 
+test "a choice that a new segment's default rules out isn't called discontinued" with scenarios {
+  with_tool(() => {
+    write_file("old", "segment finish\nWH white\nWN walnut")
+    write_file(
+      "new",
+      """
+        segment grade
+          S standard
+          P premium
+          default standard
+        segment finish when grade=standard
+          WH white
+        segment finish
+          WN walnut
+        """,
+    )
+    expect run_command("convert old new WN") == prints(1, """
+      WN is refused
+        finish=walnut isn't offered with grade=standard (the default): choose from white
+      """)
+    expect run_command("convert old new WN --replace finish=walnut:finish=walnut,grade=premium")
+      == prints(0, """
+        WN -> PWN
+          replaced finish=walnut with finish=walnut and grade=premium, as asked
+        """)
+  })
+}
+
+test "a discontinued choice is still called that once another has been replaced" with scenarios {
+  with_tool(() => {
+    write_file(
+      "old",
+      "segment family\nC corner\nsegment top\nL laminate\nsegment finish\nCH cherry",
+    )
+    write_file(
+      "new",
+      """
+        segment family
+          D desk
+        segment top when family=desk
+          L laminate
+          V veneer
+        segment finish when top=laminate
+          WH white
+        segment finish when top=veneer
+          CH cherry
+        """,
+    )
+    expect run_command("convert old new CLCH --replace family=corner:family=desk") == prints(1, """
+      CLCH is refused
+        finish=cherry is discontinued with top=laminate: choose from white
+      """)
+  })
+}
+
 test "a mistyped replacement stops the command" with scenarios {
   with_tool(() => {
     for (option, message) in [
