@@ -2,7 +2,7 @@
 // codes, since a revision may give an old code to a different size or finish.
 import ./building { Part, build, can_be_issued }
 import ./decoding { decode, is_only_reading }
-import ./refusal { Problem, Refusal, names_broken_bans }
+import ./refusal { Mismatch, Problem, Refusal, names_broken_bans }
 import ./rules { Pick, chosen, is_allowed, is_combination }
 import ./scheme { Choice, Label, Scheme, has_clear_names }
 import ./selection { fulfills, includes, is_default, select }
@@ -101,6 +101,12 @@ spec fn announces(changes: [Change], now: Choice) -> Bool {
   changes.has(:added(now)) or any change in changes {
     change is :replaced(replacement) and replacement.incoming.has(now.label)
   }
+}
+
+// Whether the old desk had the refused choice together with each one that's blamed for it.
+spec fn went_together(mismatch: Mismatch, old_picks: [Pick], replacements: [Replacement]) -> Bool {
+  is_kept(mismatch.label, old_picks, replacements)
+    and every label in mismatch.clashing { includes(old_picks, label) }
 }
 
 spec fn about_old_scheme(problems: [Problem]) -> [Problem] {
@@ -207,12 +213,15 @@ pub fn convert(
   }
 
   // A choice is only called discontinued if it's the old desk's, and wasn't replaced. If that's
-  // said without naming other choices, the new scheme doesn't have it at all.
+  // said without naming other choices, the new scheme doesn't have it at all. Where other choices
+  // rule it out, it's called discontinued with them just if the old desk had them too.
   claim if decode(old_scheme, code) returns picks and fails Refusal { problems, .. } {
     every problem in problems {
       match problem {
         :discontinued(label) => is_kept(label, picks, replacements) and not new_scheme.lists(label)
-        :discontinued_with(mismatch) => is_kept(mismatch.label, picks, replacements)
+        :discontinued_with(mismatch) => went_together(mismatch, picks, replacements)
+        :not_offered(mismatch) if mismatch.lacking.is_empty() =>
+          not went_together(mismatch, picks, replacements)
         else => true
       }
     }
