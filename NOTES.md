@@ -35,5 +35,5 @@
   can't override a choice that's being kept.
 - Dropping a choice leaves its segment to the new scheme's default. That's reported as added, even
   if it's the very choice that was dropped.
-- A kept choice that only a replacement rules out "isn't offered" with it, and isn't called
-  discontinued.
+- A kept choice is only called discontinued with choices that the old desk had too. If a replacement
+  or a new default helps to rule it out, it "isn't offered" with them.

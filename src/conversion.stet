@@ -245,6 +245,7 @@ type Request {
 }
 
 fn Request.new(old_picks: [Pick], replacements: [Replacement]) -> Request {
+  claim every label: Label { result.old_labels.has(label) == includes(old_picks, label) }
   claim every each: Replacement {
     result.used.has(each) == (replacements.has(each) and includes(old_picks, each.outgoing))
   }
@@ -258,7 +259,6 @@ fn Request.new(old_picks: [Pick], replacements: [Replacement]) -> Request {
   }
 
   old_labels = chosen(old_picks).map(choice => choice.label)
-  prove every label: Label { old_labels.has(label) == includes(old_picks, label) }
   used = replacements.filter(replacement => old_labels.has(replacement.outgoing))
   kept = old_labels.filter(label => not used.any(replacement => replacement.outgoing == label))
   wanted = kept + used.flat_map(replacement => replacement.incoming)
@@ -290,7 +290,8 @@ fn rebuild(scheme: Scheme, request: Request) -> Part {
     every problem in problems {
       match problem {
         :discontinued(label) => request.kept.has(label) and not scheme.lists(label)
-        :discontinued_with(mismatch) => request.kept.has(mismatch.label)
+        :discontinued_with(mismatch) => request.had_all(mismatch)
+        :not_offered(mismatch) if mismatch.lacking.is_empty() => not request.had_all(mismatch)
         else => true
       }
     }
@@ -300,7 +301,7 @@ fn rebuild(scheme: Scheme, request: Request) -> Part {
     unreplaced = select(scheme, request.old_labels).problems
     fail Refusal {
       ..refusal,
-      problems: refusal.problems.map(problem => as_discontinued(problem, request.kept, unreplaced)),
+      problems: refusal.problems.map(problem => as_discontinued(problem, request, unreplaced)),
     }
   }
 }
@@ -337,13 +338,20 @@ fn changes_in(now: Choice, old_choices: [Choice], wanted: [Label]) -> List<Chang
 }
 
 // A choice that's kept from the old code was once on offer, so if it's not now, it's discontinued.
-// But it may never have been offered with a replacement, so a mismatch only counts if it's among
-// the problems that the code has with nothing replaced.
-fn as_discontinued(problem: Problem, kept: [Label], unreplaced: [Problem]) -> Problem {
+// But it may never have been offered with a replacement, or with a new segment's default. A
+// replacement can also leave a segment out, so a mismatch that blames a missing segment only counts
+// if it's among the problems that the code has with nothing replaced.
+fn as_discontinued(problem: Problem, request: Request, unreplaced: [Problem]) -> Problem {
   match problem {
-    :unknown(label) if kept.has(label) => :discontinued(label)
-    :not_offered(mismatch) if kept.has(mismatch.label) and unreplaced.has(problem) =>
-      :discontinued_with(mismatch)
+    :unknown(label) if request.kept.has(label) => :discontinued(label)
+    :not_offered(mismatch)
+      if request.had_all(mismatch) and (mismatch.lacking.is_empty() or unreplaced.has(problem)) =>
+        :discontinued_with(mismatch)
     else => problem
   }
+}
+
+// Whether the refused choice is kept, and the old desk had each one that's blamed for it.
+fn Request.had_all(self, mismatch: Mismatch) -> Bool {
+  @kept.has(mismatch.label) and mismatch.clashing.all(label => @old_labels.has(label))
 }

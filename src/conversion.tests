@@ -96,9 +96,13 @@ fn compare(before: Sketch, after: Sketch, swaps: [Swap], edit seen: Map<Text, In
 
       expect discontinued == kept.filter(label => not after.labels().has(label))
       for problem in refusal.problems {
-        if problem is :not_offered(_) { expect not used.is_empty() }
+        if problem is :not_offered(mismatch) and used.is_empty() {
+          expect mismatch.clashing.any(label => refusal.defaults.has(label))
+        }
+
         if problem is :discontinued_with(mismatch) {
           expect kept.has("{mismatch.label}") and after.desk_for(desk.labels) is none
+          expect mismatch.clashing.all(label => desk.labels.has("{label}"))
           seen.increment("discontinued with")
         }
       }
