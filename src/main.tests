@@ -86,6 +86,21 @@ test "decode says why each bad code is refused, and goes on" with scenarios {
   })
 }
 
+test "decode doesn't say that a code has to end where an optional segment may follow"
+    with scenarios {
+  with_tool(() => {
+    expect run_command("decode 2027 DK-60X30-LWA-FG") == prints(1, """
+      DK-60X30-LWA-FG is refused
+        after DK-60X30-LWA-F, expected grommet (-G) or the end, but found G
+      """)
+    write_file("optional", "segment edge\n\"\" flat\nB beveled\nsegment top\nL laminate\nG glass")
+    expect run_command("decode optional XL") == prints(1, """
+      XL is refused
+        at the start, expected edge (B) or top (L, G), but found XL
+      """)
+  })
+}
+
 // LWN is laminate and walnut, or linoleum and natural.
 const two_ways = """
   segment top
