@@ -12,6 +12,7 @@ pub type Sketch { segments: List<List<Menu>>, bans: List<Conditions> }
 pub data Desk {
   code: Text = "",
   labels: List<Text> = [],
+  pieces: List<Text> = [],  // These are the codes of the labels.
   defaults: List<Text> = [],
   descriptions: Map<Text, Text> = Map(),
 }
@@ -137,6 +138,7 @@ pub fn Sketch.desks(self) -> List<Desk> {
         var next = copy desk
         next.code.add(option.code)
         next.labels.push(option.label)
+        next.pieces.push(option.code)
         next.descriptions[option.label] = option.description
         if menu.default == option.label { next.defaults.push(option.label) }
         longer.push(next)
