@@ -23,6 +23,8 @@
 - A code may be typed in small letters or with spaces around it. Blank lines of input are skipped.
 - A scheme's lines end with LF or CR LF. Any other line break inside a line, such as a bare CR, is a
   mistake in the scheme, even in a comment.
+- A code that can't be read is followed as far as whole segments match. The refusal lists all that
+  could come next there, including optional segments and the end.
 - A default that clashes is refused and marked "(the default)". Another choice is never tried for it.
 - A refusal lists every separate problem, but none for a segment that depends on one with a problem.
 - Naming the same choice twice is fine. Naming two for one segment is refused.

@@ -51,14 +51,15 @@ pub fn only_reading(scheme: Scheme, code: Str) -> List<Pick> {
   var picks = List<Pick>(), readings = List<List<Pick>>(), furthest = Progress {}
   search(scheme, code, 0, edit picks, edit readings, edit furthest)
   match readings {
-    [] => fail Refusal { problems: [:unreadable(dead_end(scheme, code, furthest))] }
+    [] => fail Refusal { problems: [:unreadable(furthest.dead_end(code))] }
     [only] => only
     [first, second, ..] => fail Refusal { problems: [:ambiguous(Ambiguity { first, second })] }
   }
 }
 
-// Some picks, and how many bytes of the code they spell.
-type Progress { picks: List<Pick> = [], at: Size = 0 }
+// The most bytes of the code that any picks spell, and what could follow them. Each choice comes
+// with its segment's position.
+type Progress { at: Size = 0, expected: Set<(Size, Choice)> = Set(), could_end: Bool = false }
 
 // Tries each way to go on from the picks, which spell the code's first `at` bytes, until two
 // readings are known.
@@ -81,7 +82,7 @@ fn search(
 
   if readings.size >= 2 { return }
   segment = scheme.segments.get(picks.size) else {
-    if at == code.size { readings.push_unique(picks) } else { furthest.note(picks, at) }
+    if at == code.size { readings.push_unique(picks) } else { furthest.note_end(at) }
     return
   }
 
@@ -90,10 +91,6 @@ fn search(
     search(scheme, code, at, edit picks, edit readings, edit furthest)
     _ = picks.pop()
     return
-  }
-
-  if not menu.choices.any(choice => code[at..].starts_with(choice.code)) {
-    furthest.note(picks, at)
   }
 
   for index, choice in menu.choices {
@@ -119,6 +116,8 @@ fn search(
     search(scheme, code, at + choice.code.size, edit picks, edit readings, edit furthest)
     _ = picks.pop()
   }
+
+  if readings.is_empty() { furthest.note_choices(at, picks.size, menu.choices) }
 }
 
 // Whether `whole` is a reading that begins with the picks.
@@ -133,16 +132,20 @@ spec fn are_readings(scheme: Scheme, code: [u8], readings: [List<Pick>]) -> Bool
   }
 }
 
-fn Progress.note(edit self, picks: [Pick], at: Size) {
-  if (at, picks.size) > (@at, @picks.size) { self = Progress { picks: copy picks, at } }
+fn Progress.note_end(edit self, at: Size) {
+  if at > @at { self = Progress { at } }
+  if at == @at { @could_end = true }
 }
 
-fn dead_end(scheme: Scheme, code: Str, furthest: Progress) -> DeadEnd {
-  var expected = List<Choice>()
-  if scheme.segments.get(furthest.picks.size) is some(segment)
-      and rules.menu_for(segment, furthest.picks) is some(menu) {
-    expected = menu.choices
+fn Progress.note_choices(edit self, at: Size, position: Size, choices: [Choice]) {
+  if at > @at { self = Progress { at } }
+  if at < @at { return }
+  for choice in choices {
+    if not choice.code.is_empty() { @expected.add((position, choice)) }
   }
+}
 
-  DeadEnd { before: furthest.picks, rest: code[furthest.at..], expected }
+fn Progress.dead_end(self, code: Str) -> DeadEnd {
+  expected = @expected.keys().sorted_by(((position, _)) => position).map(((_, choice)) => choice)
+  DeadEnd { done: code[..@at], rest: code[@at..], expected, could_end: @could_end }
 }

@@ -2,9 +2,9 @@
 import ./rules { Clash, Pick, meets, names_clash }
 import ./scheme { Choice, Label, Scheme }
 
-// How far a code could be read, and the choices that could have come next. There are none if the
-// code should have ended there.
-pub data DeadEnd { before: List<Pick>, rest: Text, expected: List<Choice> }
+// How far a code could be read, and the choices that could have come next, in the order of their
+// segments. There's more than one segment where a choice that adds nothing lets one be skipped.
+pub data DeadEnd { done: Text, rest: Text, expected: List<Choice>, could_end: Bool }
 
 // Two combinations that have the same code.
 pub data Ambiguity { first: List<Pick>, second: List<Pick> }

@@ -72,12 +72,16 @@ fn split_code(picks: [Pick], other: [Pick]) -> Text {
 }
 
 fn unreadable(dead_end: DeadEnd) -> Text {
-  done = spell(dead_end.before)
-  place = if done.is_empty() { "at the start" } else { "after {done}" }
+  place = if dead_end.done.is_empty() { "at the start" } else { "after {dead_end.done}" }
   found = if dead_end.rest.is_empty() { "the code ends" } else { "found {dead_end.rest}" }
-  first = dead_end.expected.first() else return "{place}, expected the end, but {found}"
-  codes = dead_end.expected.map(choice => choice.code).join(", ")
-  "{place}, expected {first.label.segment} ({codes}), but {found}"
+  var expected = List<Text>()
+  for segment, choices in dead_end.expected.group_by(choice => choice.label.segment) {
+    codes = Set.of(choices.map(choice => choice.code))
+    expected.push("{segment} ({codes.keys().join(", ")})")
+  }
+
+  if dead_end.could_end { expected.push("the end") }
+  "{place}, expected {expected.join(" or ")}, but {found}"
 }
 
 // Says what rules a choice out, and what could be chosen instead.
