@@ -136,6 +136,15 @@ test "build makes the spec's example, and fills in defaults" with scenarios {
   })
 }
 
+test "a built code that's empty isn't lost on its way to decode or convert" with scenarios {
+  with_tool(() => {
+    write_file("extras", "segment tray\n\"\" none\nT tray\ndefault none")
+    built = run_command("build extras")
+    expect run_command("decode extras", input: built.stdout) == prints(0, "\"\"\n  \"\"  tray=none")
+    expect run_command("convert extras extras", input: built.stdout) == prints(0, `"" -> ""`)
+  })
+}
+
 test "build names the choices that clash, and doesn't swap a default to avoid one" with scenarios {
   with_tool(() => {
     expect run_command("build 2026 family=corner width=42in") == refused([
