@@ -1,5 +1,6 @@
 // These tests run the real main on a simulated machine.
 import server/scenarios { CommandResult, run_command, write_file }
+import ./model
 
 const desks_2026: [u8] = embed "../examples/desks-2026.scheme"
 const desks_2027: [u8] = embed "../examples/desks-2027.scheme"
@@ -142,6 +143,19 @@ test "a built code that's empty isn't lost on its way to decode or convert" with
     built = run_command("build extras")
     expect run_command("decode extras", input: built.stdout) == prints(0, "\"\"\n  \"\"  tray=none")
     expect run_command("convert extras extras", input: built.stdout) == prints(0, `"" -> ""`)
+  })
+}
+
+test "whatever build prints, decode reads back as the same choices" (seed: u32) with scenarios {
+  sketch = model.sketch(seed)
+  desks = sketch.desks().filter(desk => sketch.desk_with(desk.code) is not none)
+  with_tool(() => {
+    write_file("random", sketch.text())
+    codes = desks.map(desk => run_command("build random {desk.labels.join(" ")}").stdout)
+    decoded = run_command("decode random", input: codes.join(""))
+    expect decoded.exit_code == 0
+    expect decoded.stdout.words().filter(word => word.contains("=")).join(" ")
+      == desks.flat_map(desk => desk.labels).join(" ")
   })
 }
 
