@@ -21,6 +21,8 @@
 
 ## Other rules that a user would notice
 - A code may be typed in small letters or with spaces around it. Blank lines of input are skipped.
+- A part number that's empty is printed as `""`, and may be typed that way.
+- On the command line, a code that begins with `-` goes after `--`, or it may be taken for an option.
 - A scheme's lines end with LF or CR LF. Any other line break inside a line, such as a bare CR, is a
   mistake in the scheme, even in a comment.
 - A code that can't be read is followed as far as whole segments match. The refusal lists all that

@@ -8,7 +8,7 @@ import ./building
 import ./conversion { Replacement }
 import ./decoding
 import ./refusal { Refusal }
-import ./scheme { Label, Scheme }
+import ./scheme { Label, Scheme, read_code, shown_code }
 import ./scheme_file
 import ./wording
 
@@ -70,9 +70,9 @@ fn answer_each(codes: [Text], answer: fn(Str) fails Refusal) -> u8 {
 }
 
 fn answer_one(typed: Str, answer: fn(Str) fails Refusal) -> Bool {
-  code = typed.trim().upper_ascii()
+  code = read_code(typed.trim()).upper_ascii()
   answer(code) catch refusal {
-    print("{code} is refused")
+    print("{shown_code(code)} is refused")
     print_details(wording.reasons(refusal))
     return false
   }
@@ -83,7 +83,7 @@ fn answer_one(typed: Str, answer: fn(Str) fails Refusal) -> Bool {
 fn run_decode(scheme: Scheme, codes: [Text]) -> u8 {
   answer_each(codes, code => {
     picks = decoding.decode(scheme, code)
-    print(code)
+    print(shown_code(code))
     print_details(wording.explanation(picks))
   })
 }
@@ -100,7 +100,7 @@ fn run_build(scheme: Scheme, choices: [Text]) -> u8 {
     return 1
   }
 
-  print(part.code)
+  print(shown_code(part.code))
   0
 }
 
@@ -136,7 +136,7 @@ fn run_convert(old_scheme: Scheme, new_scheme: Scheme, codes: [Text], options: C
   replacements = parse_replacements(old_scheme, new_scheme, options.replace)
   answer_each(codes, code => {
     converted = conversion.convert(old_scheme, new_scheme, replacements, code)
-    print("{code} -> {converted.part.code}")
+    print("{shown_code(code)} -> {shown_code(converted.part.code)}")
     print_details(converted.changes.map(wording.change))
   })
 }

@@ -48,6 +48,15 @@ pub fn Label.parse(text: Str) -> Label? {
   Label { segment, choice }
 }
 
+// An empty code is written `""`, both in a scheme and as a whole part number.
+pub fn shown_code(code: Str) -> Str {
+  if code.is_empty() { `""` } else { code }
+}
+
+pub fn read_code(written: Str) -> Str {
+  if written == `""` { "" } else { written }
+}
+
 pub fn Menu.find(self, label: Label) -> read Choice? {
   @choices.first_where(choice => choice.label == label)
 }

@@ -1,6 +1,6 @@
 // Reads the text that the design team writes. README.md describes the format.
 import ./scheme {
-  Ban, Choice, Condition, Label, Menu, Scheme, Segment, are_named_for, has_clear_names,
+  Ban, Choice, Condition, Label, Menu, Scheme, Segment, are_named_for, has_clear_names, read_code,
 }
 
 const spaces = ascii_set_where(c => c.is_space())
@@ -114,7 +114,7 @@ fn parse_menu(segment: Str, take conditions: List<Condition>, block: Block) -> M
 fn parse_choice(segment: Str, line: Line) -> Choice {
   (written, rest) = first_word(line.text)
   (name, description) = first_word(rest)
-  code = if written == `""` { "" } else { written }
+  code = read_code(written)
   if not code.bytes.all(c => c is 'A'..='Z' | '0'..='9' | '-' | '.' | '/') {
     fail line.mistake("`{code}` isn't a code, which has only capitals, digits and - . /")
   }

@@ -3,7 +3,7 @@ import unicode
 import ./conversion { Change }
 import ./refusal { Ambiguity, DeadEnd, Mismatch, Problem, Refusal }
 import ./rules { Pick, chosen, spell }
-import ./scheme { Label }
+import ./scheme { Label, shown_code }
 
 // Returns a line for each segment of the code, with its choice and description.
 pub fn explanation(picks: [Pick]) -> List<Text> {
@@ -98,9 +98,4 @@ fn circumstances(mismatch: Mismatch, defaults: [Label]) -> Text {
 
 fn marked(labels: [Label], defaults: [Label]) -> List<Text> {
   labels.map(label => if defaults.has(label) { "{label} (the default)" } else { "{label}" })
-}
-
-// An empty code is shown as it's written in a scheme.
-fn shown_code(code: Str) -> Str {
-  if code.is_empty() { `""` } else { code }
 }
