@@ -30,3 +30,16 @@ awk 'BEGIN {
   for (s = 0; s < 40; s++) printf "segment c%d when a%d=yes\n-R%02d red\n-B%02d blue\n", s, s, s, s
 }' > accessories
 timeout 60 "$PROGRAM" check accessories
+
+# Runs check on a scheme, which has to have just one fault, with this text in its example.
+expect_fault() {
+  status=0
+  timeout 30 "$PROGRAM" check "$1" > faults || status=$?
+  test "$status" = 1
+  test "$(wc -l < faults)" -eq 1
+  grep -qF "$2" faults
+}
+
+# The same, with a code that's used twice in the last menu.
+{ cat accessories; echo "-B39 black"; } > mistyped
+expect_fault mistyped c39=black
