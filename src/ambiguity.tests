@@ -1,3 +1,4 @@
+import random
 import ./model { Shape, Sketch }
 import ./scheme_file
 
@@ -119,4 +120,26 @@ test "two readings may stay apart for fifty segments, and meet only if the last 
   for position in 0..50 { text.add("segment s{position}\nBA x\nAB y\n") }
   expect ambiguous_codes(text + "segment last\nBC x\nC y") == ["A" + "BA".repeat(50) + "BC"]
   expect ambiguous_codes(text + "segment last when first=long\nBC x\nC y").is_empty()
+}
+
+test "a slip is found promptly in any menu, though 2^30 different things can follow" (seed: u32) {
+  // An accessory may need an earlier one, and each has a color further on.
+  var rng = random.new(seed), menus = List<Text>()
+  for n in 0..30 {
+    when = if n > 0 and rng.below(3) == 0 { " when a{rng.below(n)}=yes" } else { "" }
+    menus.push("segment a{n}{when}\n\"\" no\n-A{n.zero_pad(2)} yes\n")
+  }
+
+  for n in 0..30 {
+    if rng.below(2) == 0 {
+      menus.push("segment c{n} when a{n}=yes\n-R red\n-B blue\n")
+    } else {
+      menus.push("segment c{n} when a{n}=no\n-N none\n")
+      menus.push("segment c{n}\n-R red\n-B blue\n")
+    }
+  }
+
+  menus[rng.below(menus.size)].add("-X first\n-X second\n")
+  [code] = ambiguous_codes(menus.join("")) else panic("there's just one fault")
+  expect code.contains("-X")
 }
