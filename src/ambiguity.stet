@@ -45,12 +45,30 @@ pub fn find(scheme: Scheme) -> List<Ambiguity> {
   claim every example in result { is_real(scheme, example) }
   claim if result.is_empty() { is_unambiguous(scheme) }
 
-  var found = List<Ambiguity>(), beginnings: List<List<Pick>> = [[]]
-  for position in 0..segments_at_risk(scheme) {
+  at_risk = segments_at_risk(scheme)
+  var found = List<Ambiguity>(), beginnings: List<List<Pick>> = [[]], size: Size = 0
+  for position in 0..scheme.segments.size {
     // Every beginning of this size has the outlook of one that's kept.
-    invariant cover(scheme, position, beginnings)
+    invariant size <= position and cover(scheme, size, beginnings)
+    invariant are_beginnings(scheme, size, beginnings)
     invariant if found.is_empty() {
       every done in 0..position { never_forks_at(scheme, done) }
+    }
+
+    if not at_risk.has(position) { continue }
+
+    // Most faults show however their menu is reached, so there's seldom a need for every outlook.
+    if fork_at(scheme, position, ways_to_reach(scheme, position)) is some(example) {
+      found.push(example)
+      continue
+    }
+
+    while size < position {
+      invariant size <= position and cover(scheme, size, beginnings)
+      invariant are_beginnings(scheme, size, beginnings)
+
+      beginnings = extended(scheme, size, beginnings)
+      size += 1
     }
 
     if fork_at(scheme, position, beginnings) is some(example) {
@@ -58,37 +76,89 @@ pub fn find(scheme: Scheme) -> List<Ambiguity> {
     } else {
       proof none_forks(scheme, position, beginnings)
     }
-
-    beginnings = extended(scheme, position, beginnings)
   }
 
   prove if found.is_empty() { is_unambiguous(scheme) } by { one_reading_each(scheme) }
   found
 }
 
-// Returns how many segments, from the first, have to be searched. The number of outlooks can double
+// Returns the positions of the segments that have to be searched. The number of outlooks can double
 // with each segment that a later one depends on, so this first rules out the forks that couldn't
 // rejoin even if every later choice were always on offer. In most schemes that's all of them.
-fn segments_at_risk(scheme: Scheme) -> Size {
-  claim result <= scheme.segments.size
-  claim every position in result..scheme.segments.size { never_forks_at(scheme, position) }
-
-  loose = Scheme { segments: scheme.segments.map(without_conditions), bans: [] }
-  var visited = Visited()
-  for position, segment in reverse scheme.segments {
-    invariant are_dead_ends(loose, visited)
-
-    before = List<Pick>.filled(position, none)
-    for index, menu in segment.menus {
-      invariant every done in segment.menus[..index] { not can_fork_in(loose, before, done) }
-
-      if fork_in(loose, before, menu, edit visited) is not none { return position + 1 }
-    }
-
-    proof no_loose_fork(scheme, loose, before)
+fn segments_at_risk(scheme: Scheme) -> Set<Size> {
+  claim every position in 0..scheme.segments.size {
+    result.has(position) or never_forks_at(scheme, position)
   }
 
-  0
+  loose = Scheme { segments: scheme.segments.map(without_conditions), bans: [] }
+  var at_risk = Set<Size>(), visited = Visited()
+  for position in reverse 0..scheme.segments.size {
+    invariant are_dead_ends(loose, visited)
+    invariant every done in position..scheme.segments.size {
+      at_risk.has(done) or never_forks_at(scheme, done)
+    }
+
+    before = List<Pick>.filled(position, none)
+    if any_forks(loose, before, scheme.segments[position].menus, edit visited) {
+      at_risk.add(position)
+      visited = Visited()  // Not all that a successful search visits is a dead end.
+    } else {
+      proof no_loose_fork(scheme, loose, before)
+    }
+  }
+
+  at_risk
+}
+
+fn any_forks(scheme: Scheme, before: [Pick], menus: [Menu], edit visited: Visited) -> Bool {
+  proved require are_dead_ends(scheme, visited)
+  claim if not result {
+    are_dead_ends(scheme, visited) and every menu in menus { not can_fork_in(scheme, before, menu) }
+  }
+
+  for index, menu in menus {
+    invariant are_dead_ends(scheme, visited)
+    invariant every done in menus[..index] { not can_fork_in(scheme, before, done) }
+
+    if fork_in(scheme, before, menu, edit visited) is not none { return true }
+  }
+
+  false
+}
+
+// Returns enough beginnings to reach each of the segment's menus that can apply. They take the
+// first choice wherever it has no bearing on that.
+fn ways_to_reach(scheme: Scheme, position: Size) -> List<List<Pick>> {
+  proved require position < scheme.segments.size
+  claim are_beginnings(scheme, position, result)
+
+  deciding = dependencies(scheme, position)
+  var beginnings: List<List<Pick>> = [[]]
+  for at in 0..position {
+    invariant are_beginnings(scheme, at, beginnings)
+
+    beginnings = if deciding.has(at) {
+      extended(scheme, at, beginnings)
+    } else {
+      beginnings.map(before => with_pick(before, offers(scheme.segments[at], before)[0]))
+    }
+  }
+
+  beginnings
+}
+
+// Returns this position, and those of the segments that it depends on, directly or through others.
+fn dependencies(scheme: Scheme, position: Size) -> Set<Size> {
+  var found = Set<Size>()
+  found.add(position)
+  for at in reverse 0..=position {
+    if not found.has(at) { continue }
+    for menu in scheme.segments[at].menus {
+      for condition in menu.conditions { found.add(condition.position) }
+    }
+  }
+
+  found
 }
 
 // Returns a segment with one menu, which has every code that this one could ever spell.
