@@ -43,3 +43,7 @@ expect_fault() {
 # The same, with a code that's used twice in the last menu.
 { cat accessories; echo "-B39 black"; } > mistyped
 expect_fault mistyped c39=black
+
+# 100,000 choices that all still have the same placeholder for a code.
+awk 'BEGIN { print "segment fabric"; for (c = 0; c < 100000; c++) print "TBD c" c }' > unfinished
+expect_fault unfinished 'TBD can be read two ways'
