@@ -230,6 +230,7 @@ fn fork_in(scheme: Scheme, before: [Pick], menu: Menu, edit visited: Visited) ->
 
 // Returns each two choices where the second's code begins with the first's.
 fn overlaps(menu: Menu) -> List<(Choice, Choice)> {
+  claim result.size <= menu.choices.size
   claim every (short, long) in result {
     menu.choices.has(short)
       and menu.choices.has(long)
