@@ -213,52 +213,51 @@ fn fork_in(scheme: Scheme, before: [Pick], menu: Menu, edit visited: Visited) ->
     not can_fork_in(scheme, before, menu) and are_dead_ends(scheme, visited)
   }
 
-  pairs = overlaps(menu)
-  for index, (short, long) in pairs {
+  sorted = menu.choices.sorted_by(choice => choice.code[..])
+  for index, short in sorted {
     invariant if is_fresh {
-      are_dead_ends(scheme, visited)
-        and every (a, b) in pairs[..index] { not can_meet(scheme, before, a, b) }
+      are_dead_ends(scheme, visited) and stay_apart(scheme, before, sorted, index)
     }
 
-    both = rejoin(scheme, fork(before, short, long), edit visited) else continue
-    if both.first[before.size] == short { return both }
-    return Ambiguity { first: both.second, second: both.first }
+    longer = overlaps(sorted, index)
+    for tried, long in longer {
+      invariant if is_fresh {
+        are_dead_ends(scheme, visited)
+          and every done in longer[..tried] { not can_meet(scheme, before, short, done) }
+      }
+
+      both = rejoin(scheme, fork(before, short, long), edit visited) else continue
+      if both.first[before.size] == short { return both }
+      return Ambiguity { first: both.second, second: both.first }
+    }
+  }
+
+  prove if is_fresh { not can_fork_in(scheme, before, menu) } by {
+    none_meet(scheme, before, menu, sorted)
   }
 
   none
 }
 
-// Returns each two choices where the second's code begins with the first's.
-fn overlaps(menu: Menu) -> List<(Choice, Choice)> {
-  claim result.size <= menu.choices.size
-  claim every (short, long) in result {
-    menu.choices.has(short)
-      and menu.choices.has(long)
-      and short != long
-      and long.code.starts_with(short.code)
+// Returns the later choices whose codes begin with this one's.
+fn overlaps(sorted: [Choice], index: Size) -> List<Choice> {
+  proved require index < sorted.size and are_in_order(sorted)
+  claim result.size <= sorted.size
+  claim every long: Choice {
+    result.has(long)
+      == (sorted[index + 1..].has(long)
+        and long != sorted[index]
+        and long.code.starts_with(sorted[index].code))
   }
 
-  // Two choices with the same code are listed just one way round.
-  claim every short in menu.choices {
-    every long in menu.choices {
-      if short != long and long.code.starts_with(short.code) {
-        result.has((short, long)) or result.has((long, short))
-      }
-    }
+  short = sorted[index]
+  var longer = List<Choice>()
+  for long in sorted[index + 1..] {
+    if not long.code.starts_with(short.code) { break }
+    if long != short { longer.push(long) }
   }
 
-  sorted = menu.choices.sorted_by(choice => choice.code[..])
-  var pairs = List<(Choice, Choice)>()
-  for index, short in sorted {
-    for long in sorted[index + 1..] {
-      invariant lists_overlaps(pairs, sorted, index)
-
-      if not long.code.starts_with(short.code) { break }
-      if long != short { pairs.push((short, long)) }
-    }
-  }
-
-  pairs
+  longer
 }
 
 fn fork(before: [Pick], short: Choice, long: Choice) -> Pair {

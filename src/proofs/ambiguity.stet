@@ -8,12 +8,18 @@
 //   (`loose_end`).
 part of ambiguity
 
-// Whether each of the first choices is paired with every later one whose code begins with its own.
-spec fn lists_overlaps(pairs: [(Choice, Choice)], sorted: [Choice], count: Int) -> Bool {
+spec fn are_in_order(choices: [Choice]) -> Bool {
+  every at, choice in choices {
+    every above in 0..at { choices[above].code <= choice.code }
+  }
+}
+
+// Whether each of the first choices can meet no later one whose code begins with its own.
+spec fn stay_apart(scheme: Scheme, before: [Pick], sorted: [Choice], count: Int) -> Bool {
   every index, short in sorted {
     every later in index + 1..sorted.size {
       if index < count and sorted[later] != short and sorted[later].code.starts_with(short.code) {
-        pairs.has((short, sorted[later]))
+        not can_meet(scheme, before, short, sorted[later])
       }
     }
   }
@@ -195,6 +201,38 @@ spec fn can_meet(scheme: Scheme, before: [Pick], a: Choice, b: Choice) -> Bool {
 spec fn can_fork_in(scheme: Scheme, before: [Pick], menu: Menu) -> Bool {
   any a in menu.choices {
     any b in menu.choices { a != b and can_meet(scheme, before, a, b) }
+  }
+}
+
+// Two choices can only meet if one's code begins with the other's, and that one is sorted later.
+proof fn later_is_longer(scheme: Scheme, before: [Pick], short: Choice, long: Choice) {
+  require short.code <= long.code
+  claim if can_meet(scheme, before, short, long) { long.code.starts_with(short.code) }
+
+  prove every tail: List<u8> {
+    if tail.starts_with(short.code) and tail.starts_with(long.code) {
+      long.code.starts_with(short.code) or short.code.starts_with(long.code)
+    }
+  }
+
+  prove if short.code.starts_with(long.code) { long.code <= short.code }
+  prove if short.code.starts_with(long.code) { long.code == short.code }
+}
+
+proof fn none_meet(scheme: Scheme, before: [Pick], menu: Menu, sorted: [Choice]) {
+  require every choice in menu.choices { sorted.has(choice) }
+  require are_in_order(sorted), stay_apart(scheme, before, sorted, sorted.size)
+  claim not can_fork_in(scheme, before, menu)
+
+  prove every index, short in sorted {
+    every later in index + 1..sorted.size {
+      if short != sorted[later] {
+        not can_meet(scheme, before, short, sorted[later])
+          and not can_meet(scheme, before, sorted[later], short)
+      }
+    }
+  } by {
+    later_is_longer(scheme, before, short, sorted[later])
   }
 }
 
