@@ -3,7 +3,7 @@ import ./decoding { is_only_reading }
 import ./refusal { Problem, Refusal, names_broken_bans }
 import ./rules { Pick, is_allowed, meets, names_clash, spelling }
 import ./scheme { Label, Scheme, has_clear_names }
-import ./selection { fulfills, select }
+import ./selection { fulfills, is_about_request, select }
 
 pub data Part { code: Text, picks: List<Pick> }
 
@@ -50,6 +50,14 @@ pub fn build(scheme: Scheme, wanted: [Label]) -> Part {
   claim every label in wanted {
     if not scheme.lists(label) {
       fails Refusal { problems, .. } and problems.has(:unknown(label))
+    }
+  }
+
+  // A refusal always gives a reason. Unless that's a ban or a second reading, it's about what was
+  // named.
+  claim if fails Refusal { problems, .. } {
+    not problems.is_empty() and every problem in problems {
+      problem is :banned(_) | :ambiguous(_) or is_about_request(scheme, wanted, problem)
     }
   }
 

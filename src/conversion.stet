@@ -142,6 +142,9 @@ pub fn convert(
     }
   }
 
+  // A refusal always gives a reason.
+  claim if fails Refusal { problems, .. } { not problems.is_empty() }
+
   // A code that was never good is refused, and only for what's wrong in the old scheme.
   claim if decode(old_scheme, code) fails {
     fails Refusal { problems, .. } and every problem in problems { problem is :in_old_scheme(_) }

@@ -1,6 +1,6 @@
 // Finds the choices that a code stands for. It doesn't assume that the scheme passed its check,
 // since an old scheme's codes still have to be converted.
-import ./refusal { Ambiguity, DeadEnd, Refusal, names_broken_bans }
+import ./refusal { Ambiguity, DeadEnd, Problem, Refusal, names_broken_bans }
 import ./rules { Pick, is_allowed, is_beginning, is_combination, spelling }
 import ./scheme { Choice, Scheme }
 
@@ -11,6 +11,18 @@ pub spec fn is_reading(scheme: Scheme, code: [u8], picks: [Pick]) -> Bool {
 pub spec fn is_only_reading(scheme: Scheme, code: [u8], picks: [Pick]) -> Bool {
   is_reading(scheme, code, picks) and every other: List<Pick> {
     if is_reading(scheme, code, other) { other == picks }
+  }
+}
+
+// Whether a code that's called unreadable has no reading, and one that's called ambiguous has the
+// two that are shown.
+spec fn is_true_of(scheme: Scheme, code: [u8], problem: Problem) -> Bool {
+  match problem {
+    :unreadable(_) => every picks: List<Pick> { not is_reading(scheme, code, picks) }
+    :ambiguous(both) => both.first != both.second
+      and is_reading(scheme, code, both.first)
+      and is_reading(scheme, code, both.second)
+    else => true
   }
 }
 
@@ -32,6 +44,10 @@ pub fn decode(scheme: Scheme, code: Str) -> List<Pick> {
     }
   }
 
+  claim if fails Refusal { problems, .. } {
+    not problems.is_empty() and every problem in problems { is_true_of(scheme, code, problem) }
+  }
+
   picks = only_reading(scheme, code)
   clashes = rules.clashes(scheme, picks)
   if not clashes.is_empty() {
@@ -46,6 +62,10 @@ pub fn only_reading(scheme: Scheme, code: Str) -> List<Pick> {
   claim if succeeds { is_only_reading(scheme, code, result) }
   claim every picks: List<Pick> {
     if is_only_reading(scheme, code, picks) { succeeds }
+  }
+
+  claim if fails Refusal { problems, .. } {
+    not problems.is_empty() and every problem in problems { is_true_of(scheme, code, problem) }
   }
 
   var picks = List<Pick>(), readings = List<List<Pick>>(), furthest = Progress {}

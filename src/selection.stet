@@ -32,11 +32,13 @@ spec fn adds_only_defaults(scheme: Scheme, wanted: [Label], picks: [Pick]) -> Bo
   }
 }
 
-// Whether it's a problem with the choices that were named, and an unknown one really is unknown.
-pub spec fn is_about_request(scheme: Scheme, problem: Problem) -> Bool {
+// Whether it's a problem with the choices that were named, and refuses none but those.
+pub spec fn is_about_request(scheme: Scheme, wanted: [Label], problem: Problem) -> Bool {
   match problem {
-    :unknown(label) => not scheme.lists(label)
-    :both(_, _) | :not_offered(_) | :undecided(_, _) => true
+    :unknown(label) => wanted.has(label) and not scheme.lists(label)
+    :both(a, b) => wanted.has(a) and wanted.has(b) and a != b and a.segment == b.segment
+    :not_offered(mismatch) => wanted.has(mismatch.label)
+    :undecided(segment, _) => every label in wanted { label.segment != segment }
     else => false
   }
 }
@@ -48,7 +50,7 @@ pub fn select(scheme: Scheme, wanted: [Label]) -> Selection {
     if not scheme.lists(label) { result.problems.has(:unknown(label)) }
   }
 
-  claim every problem in result.problems { is_about_request(scheme, problem) }
+  claim every problem in result.problems { is_about_request(scheme, wanted, problem) }
 
   // If some combination fulfills the request, it's the one that's selected.
   claim every whole: List<Pick> {
@@ -70,7 +72,7 @@ pub fn select(scheme: Scheme, wanted: [Label]) -> Selection {
     wanted.filter(label => not scheme.lists(label)).map(label => :unknown(label))
   for position, segment in scheme.segments {
     invariant picks.size == position
-    invariant every problem in problems { is_about_request(scheme, problem) }
+    invariant every problem in problems { is_about_request(scheme, wanted, problem) }
 
     invariant if problems.is_empty() {
       unsettled.is_empty()
@@ -105,6 +107,7 @@ pub fn select(scheme: Scheme, wanted: [Label]) -> Selection {
     }
 
     pick = pick_for(scheme, segment, asked, picks, unsettled) catch problem {
+      prove is_about_request(scheme, wanted, problem)
       problems.push(problem)
       unsettled.push(position)
       none
@@ -137,6 +140,15 @@ fn pick_for(
     if answers(segment, asked, before, pick)
         and every menu in segment.menus { are_named_for(segment.name, menu.choices) } {
       succeeds and result == pick
+    }
+  }
+
+  claim if fails Problem(problem) {
+    match problem {
+      :both(a, b) => asked.has(a) and asked.has(b) and a != b
+      :not_offered(refused) => asked.has(refused.label)
+      :undecided(name, _) => name == segment.name and asked.is_empty()
+      else => false
     }
   }
 
