@@ -8,6 +8,13 @@
   are shown. The owner may prefer a refusal there.
 - **Which segments are sizes and finishes?** The spec doesn't say, so every segment gets the same
   protection in a conversion.
+- **How does a conversion choose in a segment that's new?** It takes the default, and refuses if
+  there's none or it clashes. The way round is to replace a choice with itself and the new one, as in
+  `--replace finish=walnut:finish=walnut,grade=premium`. The owner may prefer an option for that.
+- **Should a command give up on a scheme that's too hard?** Taken as no, since any limit would refuse
+  some good schemes. So the two cases at the end of README.md run until they're stopped.
+- **Is a menu that can never apply a mistake?** It's only refused if one above it has no `when`. If its
+  `when` is covered by those above, it's ignored, and `check` passes. The owner may prefer a warning.
 
 ## Rules that must always hold
 1. I only get a code for a desk that the scheme allows.

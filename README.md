@@ -88,6 +88,8 @@ Proved for every scheme, once it has been read, and for every call that finishes
   `convert`, that has to be so of the old desk and of the new one.
 - If the only thing wrong is that `forbid` rules are broken, the refusal names the choices that break
   each one, and nothing else. That holds for `build`, for `decode`, and for either scheme in `convert`.
+- Every refusal gives a reason. If `decode` says that a code can't be read, it has no reading, and if
+  it shows two, both are real. `build` only calls a choice unknown or not offered if you named it.
 - Decoding a built code gives exactly the choices that it was built from.
 - A code with two readings is never issued or explained, even if the scheme was never checked. That's
   checked on every call, by a search that's proved to miss no second reading.
@@ -101,6 +103,8 @@ Proved for every scheme, once it has been read, and for every call that finishes
   all, the report says how it came back.
 - If the new scheme doesn't have a choice at all, and you didn't replace it, it's listed as
   discontinued, and no code is issued. No other choice is called discontinued outright.
+- A choice is only called discontinued with other choices if the old desk had them all. If it did, and
+  no missing segment is blamed too, it's never just said not to be offered with them.
 
 The proofs begin with the scheme as it was read, and end with the answer before it's put into words.
 Of the reader, they show only that a name can't stand for two segments, or two choices in one menu.
@@ -112,11 +116,21 @@ Only tested:
   segments, or up to ten choices in a menu.
 - That a broken `forbid` rule is still named when the same request has some other problem too.
 - Which earlier choices are blamed when a choice isn't offered, or is discontinued, only with them,
-  which of those two is said, and which choices a refusal marks as defaults.
-- Where a code that can't be read is said to go wrong.
+  and that such a choice is listed. So is which of the two is said if a missing segment is blamed,
+  what's offered instead, and which choices a refusal marks as defaults.
+- The reasons that `convert` gives for an old code that can't be read, or reads two ways, and the two
+  readings that `build` and `convert` show for a new one.
+- Where a code that can't be read is said to go wrong, and what could have come next.
 - Reading scheme files and the command line, and the wording and printing of every answer.
 
-A scheme of 100,000 choices is checked in under a second. Two unusual kinds can take far longer, since
-the time doubles with each segment: decoding a bad code when some 25 optional segments share one code
-(which `check` rejects at once), and checking a near ambiguity that comes between some 20 segments
-and the later ones that depend on each.
+## Speed
+
+A scheme of 100,000 choices, in menus of 50, is checked in under a second. Some shapes take ten
+seconds or more: 1,000 optional segments, 50,000 segments or `forbid` rules, or two menus of 50,000
+choices whose codes overlap, as 1 and 10 do.
+
+In two cases the work doubles with each segment, and the command has no limit at which it gives up:
+
+- `check`, where some 20 segments each decide a later menu, and two codes among or after them are kept
+  apart only by `when` conditions, or clash only under unusual ones. That can use up the memory too.
+- `decode`, `build` and `convert`, even for a good code, where some 25 optional segments share one code.
