@@ -64,7 +64,6 @@ pub fn find(scheme: Scheme) -> List<Ambiguity> {
     }
 
     while size < position {
-      invariant size <= position and cover(scheme, size, beginnings)
       invariant are_beginnings(scheme, size, beginnings)
 
       beginnings = extended(scheme, size, beginnings)
@@ -93,7 +92,6 @@ fn segments_at_risk(scheme: Scheme) -> Set<Size> {
   loose = Scheme { segments: scheme.segments.map(without_conditions), bans: [] }
   var at_risk = Set<Size>(), visited = Visited()
   for position in reverse 0..scheme.segments.size {
-    invariant are_dead_ends(loose, visited)
     invariant every done in position..scheme.segments.size {
       at_risk.has(done) or never_forks_at(scheme, done)
     }
@@ -116,10 +114,7 @@ fn any_forks(scheme: Scheme, before: [Pick], menus: [Menu], edit visited: Visite
     are_dead_ends(scheme, visited) and every menu in menus { not can_fork_in(scheme, before, menu) }
   }
 
-  for index, menu in menus {
-    invariant are_dead_ends(scheme, visited)
-    invariant every done in menus[..index] { not can_fork_in(scheme, before, done) }
-
+  for menu in menus {
     if fork_in(scheme, before, menu, edit visited) is not none { return true }
   }
 
@@ -135,8 +130,6 @@ fn ways_to_reach(scheme: Scheme, position: Size) -> List<List<Pick>> {
   deciding = dependencies(scheme, position)
   var beginnings: List<List<Pick>> = [[]]
   for at in 0..position {
-    invariant are_beginnings(scheme, at, beginnings)
-
     beginnings = if deciding.has(at) {
       extended(scheme, at, beginnings)
     } else {

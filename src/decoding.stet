@@ -123,6 +123,7 @@ fn search(
       }
     }
 
+    // No reading is lost by skipping a choice whose code doesn't come next.
     prove every whole: List<Pick> {
       if completes(scheme, code, picks, whole) and whole[picks.size] == choice {
         code[at..].starts_with(choice.code)

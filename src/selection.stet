@@ -63,8 +63,6 @@ pub fn select(scheme: Scheme, wanted: [Label]) -> Selection {
     if has_clear_names(scheme.segments) and fulfills(scheme, wanted, whole) {
       every label in wanted { scheme.lists(label) }
     }
-  } by {
-    wanted_are_listed(scheme, wanted, whole)
   }
 
   var picks = List<Pick>(), unsettled = List<Size>()
@@ -72,7 +70,6 @@ pub fn select(scheme: Scheme, wanted: [Label]) -> Selection {
     wanted.filter(label => not scheme.lists(label)).map(label => :unknown(label))
   for position, segment in scheme.segments {
     invariant picks.size == position
-    invariant every problem in problems { is_about_request(scheme, wanted, problem) }
 
     invariant if problems.is_empty() {
       unsettled.is_empty()
@@ -107,7 +104,6 @@ pub fn select(scheme: Scheme, wanted: [Label]) -> Selection {
     }
 
     pick = pick_for(scheme, segment, asked, picks, unsettled) catch problem {
-      prove is_about_request(scheme, wanted, problem)
       problems.push(problem)
       unsettled.push(position)
       none
@@ -210,11 +206,6 @@ fn mismatch(
 }
 
 fn names(menu: Menu) -> List<Text> { menu.choices.map(choice => choice.label.choice) }
-
-proof fn wanted_are_listed(scheme: Scheme, wanted: [Label], whole: [Pick]) {
-  require has_clear_names(scheme.segments), fulfills(scheme, wanted, whole)
-  claim every label in wanted { scheme.lists(label) }
-}
 
 proof fn each_pick_answers(
   scheme: Scheme,

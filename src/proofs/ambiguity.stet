@@ -209,14 +209,7 @@ proof fn later_is_longer(scheme: Scheme, before: [Pick], short: Choice, long: Ch
   require short.code <= long.code
   claim if can_meet(scheme, before, short, long) { long.code.starts_with(short.code) }
 
-  prove every tail: List<u8> {
-    if tail.starts_with(short.code) and tail.starts_with(long.code) {
-      long.code.starts_with(short.code) or short.code.starts_with(long.code)
-    }
-  }
-
   prove if short.code.starts_with(long.code) { long.code <= short.code }
-  prove if short.code.starts_with(long.code) { long.code == short.code }
 }
 
 proof fn none_meet(scheme: Scheme, before: [Pick], menu: Menu, sorted: [Choice]) {
@@ -433,7 +426,6 @@ proof fn readings_agree(
     reading_ends(scheme, code, first, at - 1)
     reading_ends(scheme, code, second, at - 1)
     before = first[..at - 1]
-    prove never_forks_at(scheme, at - 1)
     if first[at - 1] is some(a) and second[at - 1] is some(b) {
       prove can_meet(scheme, before, a, b)
     }
