@@ -229,6 +229,21 @@ test "convert lists every discontinued choice, and doesn't take CH for charcoal"
   })
 }
 
+test "convert says which scheme can't read a code, or reads it two ways" with scenarios {
+  with_tool(() => {
+    write_file("one", "segment top\nL laminate\nsegment finish\n-W walnut")
+    write_file("two", two_ways)
+    readings = "LWN can be read two ways: L|WN (top=laminate finish=walnut) or LW|N (top=linoleum finish=natural)"
+    expect run_command("convert one two L-W") == prints(1, "L-W is refused\n  {readings}")
+    expect run_command("convert two one LWN X") == prints(1, """
+      LWN is refused
+        in the old scheme, {readings}
+      X is refused
+        in the old scheme, at the start, expected top (L, LW), but found X
+      """)
+  })
+}
+
 test "convert doesn't drop a choice whose whole segment is gone" with scenarios {
   with_tool(() => {
     expect run_command("convert 2027 2026 DK-60X30-LWA-E2M")
