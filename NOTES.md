@@ -1,20 +1,10 @@
 # Notes
 
 ## Open questions about the spec
-- **Does a `forbid` rule excuse a code that reads two ways?** Taken as no. A person who reads the
-  code doesn't know the rules, and lifting a rule shouldn't change what a code means.
-- **What makes a choice "the same" in a revised scheme?** Taken as the same segment name and choice
-  name, whatever its code. If its description changed, the code is converted and both descriptions
-  are shown. The owner may prefer a refusal there.
-- **Which segments are sizes and finishes?** The spec doesn't say, so every segment gets the same
-  protection in a conversion.
-- **How does a conversion choose in a segment that's new?** It takes the default, and refuses if
-  there's none or it clashes. The way round is to replace a choice with itself and the new one, as in
-  `--replace finish=walnut:finish=walnut,grade=premium`. The owner may prefer an option for that.
-- **Should a command give up on a scheme that's too hard?** Taken as no, since any limit would refuse
-  some good schemes. So the two cases at the end of README.md run until they're stopped.
-- **Is a menu that can never apply a mistake?** It's only refused if one above it has no `when`. If its
-  `when` is covered by those above, it's ignored, and `check` passes. The owner may prefer a warning.
+- **Is a code cell that has only tabs or line breaks "all spaces"?** Taken as yes, so it's `blank`.
+  `convert` skips such a line too, and the cell would otherwise be read as the empty part number.
+- **What's a CR with no LF after it, outside quotes?** Taken as part of its cell, since rows end only
+  in LF or CR LF. Straight after a closing quote, it's text after the quote.
 
 ## Rules that must always hold
 1. I only get a code for a desk that the scheme allows.
@@ -25,6 +15,9 @@
 5. If `check` passes a scheme, none of its codes can be read two ways.
 6. Converting a code never changes my size, my finish or any other choice without telling me.
 7. If a choice of mine is discontinued, I'm told which, and I get no code unless I replace it.
+8. A plan changes a choice only where I asked, on a desk that meets my conditions, and I'm always told.
+9. Every row of a sheet comes out once, in order, with my cells unchanged and `convert`'s answer.
+10. A row marked `same` has exactly its old choices and descriptions.
 
 ## Other rules that a user would notice
 - A code may be typed in small letters or with spaces around it. Blank lines of input are skipped.
@@ -37,14 +30,34 @@
 - A default that clashes is refused and marked "(the default)". Another choice is never tried for it.
 - A refusal lists every separate problem, but none for a segment that depends on one with a problem.
 - Naming the same choice twice is fine. Naming two for one segment is refused.
+- A `forbid` rule doesn't excuse a code that reads two ways.
+- A menu that can never apply is only a mistake if one above it has no `when`. If its `when` is covered
+  by those above, it's ignored, and `check` passes.
+- No command gives up on a scheme for being too hard. It runs until it's done or stopped.
 - A scheme that fails `check` can still be used. Only its ambiguous codes are refused.
 - `build` prints a refusal on standard error. `decode` and `convert` print it on standard output, in
   its place among the other answers, and go on to the next code.
 - A code that the old scheme forbids isn't converted, even if the new one would allow it.
+- A choice is the same in a revised scheme if its segment's name and its own are, whatever its code.
+  If its description changed, the code is converted and both descriptions are shown.
+- Every segment gets the same protection in a conversion as a size or a finish.
+- A segment that's new takes an incoming choice, or else the plan's `choose`, or else its default. The
+  code is refused if there's none of those, or it clashes.
 - If a revision renames or removes a segment, each of its choices counts as discontinued.
 - `--replace` applies to every code that has the old choice, even where that's still on offer. It
   can't override a choice that's being kept.
-- Dropping a choice leaves its segment to the new scheme's default. That's reported as added, even
-  if it's the very choice that was dropped.
-- A kept choice is only called discontinued with choices that the old desk had too. If a replacement
-  or a new default helps to rule it out, it "isn't offered" with them.
+- Dropping a choice leaves its segment to a `choose`, or else the new scheme's default. That's reported
+  as added, even if it's the very choice that was dropped.
+- A kept choice is only called discontinued with choices that the old desk had too. If a replacement,
+  a `choose` or a new default helps to rule it out, it "isn't offered" with them.
+- A line of a plan replaces, drops or chooses just one choice. A plan may be empty, and a line that can
+  never apply is ignored.
+- What `choose` picks is "as asked", and never marked "(the default)", even if it is the default.
+- Only the first mistake in a plan or a sheet is reported. A sheet with no rows at all lacks its code
+  heading on line 1.
+- A line of a sheet that has only spaces, or only `""`, isn't empty. It's a row of one cell.
+- Only the code heading can't be repeated. A sheet that already has `new_part`, `status` or `notes`
+  keeps them, and gets three more.
+- In notes, as in all that `convert` prints, a control character or a byte that isn't UTF-8 is shown
+  as U+FFFD.
+- A summary counts a row once for each distinct reason that it has, and has no byte order mark.
