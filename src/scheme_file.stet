@@ -2,16 +2,7 @@
 import ./scheme {
   Ban, Choice, Condition, Label, Menu, Scheme, Segment, are_named_for, has_clear_names, read_code,
 }
-
-const spaces = ascii_set_where(c => c.is_space())
-
-// An editor may start a new line at any of these, so a rule that follows one would look as if it
-// applied, while it was being read as part of a comment, a description or a reason.
-const other_line_breaks: List<Text> = ["\r", "\u{b}", "\u{c}", "\u{85}", "\u{2028}", "\u{2029}"]
-
-pub data Mistake { line: Int, message: Text }
-
-type Line { number: Int, text: Str }
+import ./syntax { Line, Mistake, first_word, parse_conditions }
 
 // A `segment` or `forbid` line, and the lines below it as far as the next one.
 type Block { heading: Line, body: List<Line> }
@@ -37,13 +28,8 @@ pub fn parse(text: Str) -> Scheme {
 
 fn blocks(text: Str) -> List<Block> {
   var found = List<Block>()
-  for index, raw in text.trim_prefix("\u{feff}").lines() {
-    line = Line { number: index + 1, text: raw.trim() }
-    if other_line_breaks.any(each => line.text.contains(each)) {
-      fail line.mistake("this has a line break in it that isn't LF or CR LF")
-    }
-
-    if line.text.is_empty() or line.text.starts_with("#") { continue }
+  for line in syntax.lines(text) {
+    if line.is_skipped() { continue }
     if first_word(line.text).0 is "segment" | "forbid" {
       found.push(Block { heading: line, body: [] })
     } else {
@@ -72,7 +58,7 @@ fn add_menu(edit segments: List<Segment>, block: Block) {
     fail line.mistake("this has to come straight after the other `segment {name}`")
   }
 
-  menu = parse_menu(name, parse_conditions(segments[..position], tests, line), block)
+  menu = parse_menu(name, parse_conditions(segments[..position], :lines_above, tests, line), block)
   if position == segments.size { segments.push(Segment { name, menus: [] }) }
   if segments[position].menus.any(above => above.conditions.is_empty()) {
     fail line.mistake("this never applies, since a `segment {name}` above it has no `when`")
@@ -127,35 +113,10 @@ fn parse_choice(segment: Str, line: Line) -> Choice {
 fn parse_ban(segments: [Segment], block: Block) -> Ban {
   line = block.heading
   (tests, reason) = first_word(line.text).1.cut(':')
-  conditions = parse_conditions(segments, tests, line)
+  conditions = parse_conditions(segments, :lines_above, tests, line)
   if conditions.is_empty() { fail line.mistake("expected `forbid SEGMENT=CHOICE`") }
   if block.body.first() is some(stray) { fail stray.mistake("expected `segment` or `forbid`") }
   Ban { conditions, reason: (reason else "").trim() }
-}
-
-// Reads words such as `top=glass legs=crank,electric`, which can name only the earlier segments.
-fn parse_conditions(earlier: [Segment], text: Str, line: Line) -> List<Condition> {
-  var conditions = List<Condition>()
-  for word in text.words() {
-    (segment, some(names)) =
-      word.cut('=') else fail line.mistake("expected SEGMENT=CHOICE, but found `{word}`")
-
-    position = earlier.find_where(each => each.name == segment)
-      else fail line.mistake("`{segment}` isn't an earlier segment")
-
-    if conditions.any(condition => condition.position == position) {
-      fail line.mistake("{segment} is named twice: to mean either, write {segment}=A,B")
-    }
-
-    labels = names.split(',').map(choice => Label { segment, choice })
-    if labels.first_where(label => not earlier[position].lists(label)) is some(unknown) {
-      fail line.mistake("{unknown} isn't a choice above this line")
-    }
-
-    conditions.push(Condition { position, labels })
-  }
-
-  conditions
 }
 
 fn check_name(name: Str, line: Line) {
@@ -167,11 +128,3 @@ fn check_name(name: Str, line: Line) {
     )
   }
 }
-
-// Splits trimmed text into its first word and the rest.
-fn first_word(text: Str) -> (Str, Str) {
-  end = text.find_in(spaces) else text.size
-  (text[..end], text[end..].trim())
-}
-
-fn Line.mistake(self, message: Str) -> Mistake { Mistake { line: @number, message } }
