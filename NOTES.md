@@ -52,6 +52,7 @@
   a `choose` or a new default helps to rule it out, it "isn't offered" with them.
 - A line of a plan replaces, drops or chooses just one choice. A plan may be empty, and a line that can
   never apply is ignored.
+- Only `--replace` may be given more than once. A second `--plan` is a mistake.
 - What `choose` picks is "as asked", and never marked "(the default)", even if it is the default.
 - Only the first mistake in a plan or a sheet is reported. A sheet with no rows at all lacks its code
   heading on line 1.

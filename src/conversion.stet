@@ -2,13 +2,11 @@
 // codes, since a revision may give an old code to a different size or finish.
 import ./building { Part, build, can_be_issued }
 import ./decoding { decode, is_only_reading }
+import ./plan { Plan, Replacement, is_used, leave_alone }
 import ./refusal { Mismatch, Problem, Refusal, names_broken_bans }
-import ./rules { Pick, chosen, is_allowed, is_combination }
+import ./rules { Pick, chosen, is_allowed, is_combination, meets }
 import ./scheme { Choice, Label, Scheme, has_clear_names }
 import ./selection { fulfills, includes, is_default, select }
-
-// The user's instruction to put other choices, or none, in place of an old one.
-pub data Replacement { outgoing: Label, incoming: List<Label> }
 
 // A way in which the new desk differs from the old one.
 pub type Change =
@@ -18,43 +16,27 @@ pub type Change =
 
 pub data Conversion { part: Part, changes: List<Change> }
 
-// Reads `OLD:NEW`, where NEW is any number of labels with commas between them.
-pub fn Replacement.parse(text: Str) -> Replacement? {
-  (before, some(after)) = text.cut(':') else return none
-  var incoming = List<Label>()
-  if not after.is_empty() {
-    for each in after.split(',') { incoming.push(try Label.parse(each)) }
-  }
-
-  Replacement { outgoing: try Label.parse(before), incoming }
-}
-
-spec fn is_kept(label: Label, old_picks: [Pick], replacements: [Replacement]) -> Bool {
-  includes(old_picks, label) and every each in replacements { each.outgoing != label }
+spec fn is_kept(label: Label, old_picks: [Pick], plan: Plan) -> Bool {
+  includes(old_picks, label) and leave_alone(plan.replacements, label, old_picks)
 }
 
 // Whether the new desk is meant to have this choice: it's kept, or it replaces one of the old
 // desk's.
-spec fn is_carried(label: Label, old_picks: [Pick], replacements: [Replacement]) -> Bool {
-  is_kept(label, old_picks, replacements) or any each in replacements {
-    includes(old_picks, each.outgoing) and each.incoming.has(label)
+spec fn is_carried(label: Label, old_picks: [Pick], plan: Plan) -> Bool {
+  is_kept(label, old_picks, plan) or any each in plan.replacements {
+    is_used(each, old_picks, plan.replacements) and each.incoming.has(label)
   }
 }
 
 // Whether the new desk has every choice that it's meant to have, and otherwise only defaults.
-spec fn is_successor(
-  old_picks: [Pick],
-  replacements: [Replacement],
-  new_scheme: Scheme,
-  new_picks: [Pick],
-) -> Bool {
+spec fn is_successor(old_picks: [Pick], plan: Plan, new_scheme: Scheme, new_picks: [Pick]) -> Bool {
   is_combination(new_scheme, new_picks)
     and (every label: Label {
-      if is_carried(label, old_picks, replacements) { includes(new_picks, label) }
+      if is_carried(label, old_picks, plan) { includes(new_picks, label) }
     })
     and every at in 0..new_picks.size {
       if new_picks[at] is some(now) {
-        is_carried(now.label, old_picks, replacements)
+        is_carried(now.label, old_picks, plan)
           or is_default(new_scheme.segments[at], new_picks[..at], now.label)
       }
     }
@@ -64,15 +46,14 @@ spec fn is_successor(
 spec fn is_true(
   change: Change,
   old_picks: [Pick],
-  replacements: [Replacement],
+  plan: Plan,
   new_scheme: Scheme,
   new_picks: [Pick],
 ) -> Bool {
   match change {
-    :replaced(replacement) => replacements.has(replacement)
-      and includes(old_picks, replacement.outgoing)
+    :replaced(replacement) => is_used(replacement, old_picks, plan.replacements)
       and every label in replacement.incoming { includes(new_picks, label) }
-    :added(now) => not is_carried(now.label, old_picks, replacements)
+    :added(now) => not is_carried(now.label, old_picks, plan)
       and any at in 0..min(new_picks.size, new_scheme.segments.size) {
         new_picks[at] == now and is_default(new_scheme.segments[at], new_picks[..at], now.label)
       }
@@ -104,8 +85,8 @@ spec fn announces(changes: [Change], now: Choice) -> Bool {
 }
 
 // Whether the old desk had the refused choice together with each one that's blamed for it.
-spec fn went_together(mismatch: Mismatch, old_picks: [Pick], replacements: [Replacement]) -> Bool {
-  is_kept(mismatch.label, old_picks, replacements)
+spec fn went_together(mismatch: Mismatch, old_picks: [Pick], plan: Plan) -> Bool {
+  is_kept(mismatch.label, old_picks, plan)
     and every label in mismatch.clashing { includes(old_picks, label) }
 }
 
@@ -113,27 +94,21 @@ spec fn about_old_scheme(problems: [Problem]) -> [Problem] {
   problems.filter_map(problem => if problem is :in_old_scheme(inner) { inner } else { none })
 }
 
-pub fn convert(
-  old_scheme: Scheme,
-  new_scheme: Scheme,
-  replacements: [Replacement],
-  code: Str,
-) -> Conversion {
+pub fn convert(old_scheme: Scheme, new_scheme: Scheme, plan: Plan, code: Str) -> Conversion {
   claim if succeeds {
     is_allowed(new_scheme, result.part.picks)
       and is_only_reading(new_scheme, result.part.code, result.part.picks)
   }
 
   claim if succeeds {
-    is_successor(decode(old_scheme, code), replacements, new_scheme, result.part.picks)
+    is_successor(decode(old_scheme, code), plan, new_scheme, result.part.picks)
   }
 
   // A good code is converted if the new scheme can issue its successor. If that's banned, the code
   // is refused with the choices that clash.
   claim if decode(old_scheme, code) returns old_picks {
     every picks: List<Pick> {
-      if has_clear_names(new_scheme.segments)
-          and is_successor(old_picks, replacements, new_scheme, picks) {
+      if has_clear_names(new_scheme.segments) and is_successor(old_picks, plan, new_scheme, picks) {
         (if can_be_issued(new_scheme, picks) { succeeds and result.part.picks == picks })
           and if not is_allowed(new_scheme, picks) {
             fails Refusal { problems, .. } and names_broken_bans(problems, new_scheme, picks)
@@ -158,19 +133,21 @@ pub fn convert(
     }
   }
 
-  // Each old choice is kept, unless the user asked to replace it and is told that it was.
+  // Each old choice is kept, unless the user asked to replace it on such a desk, and is told.
   claim if succeeds {
     every was in chosen(decode(old_scheme, code)) {
-      includes(result.part.picks, was.label) or any replacement in replacements {
-        replacement.outgoing == was.label and result.changes.has(:replaced(replacement))
+      includes(result.part.picks, was.label) or any replacement in plan.replacements {
+        replacement.outgoing == was.label
+          and meets(decode(old_scheme, code), replacement.conditions)
+          and result.changes.has(:replaced(replacement))
       }
     }
   }
 
-  // Each replacement of a choice that the old desk has is reported.
+  // The first replacement that applies to each of the old desk's choices is reported.
   claim if succeeds {
-    every replacement in replacements {
-      if includes(decode(old_scheme, code), replacement.outgoing) {
+    every replacement in plan.replacements {
+      if is_used(replacement, decode(old_scheme, code), plan.replacements) {
         result.changes.has(:replaced(replacement))
       }
     }
@@ -190,7 +167,7 @@ pub fn convert(
   // All that's reported is true.
   claim if succeeds {
     every change in result.changes {
-      is_true(change, decode(old_scheme, code), replacements, new_scheme, result.part.picks)
+      is_true(change, decode(old_scheme, code), plan, new_scheme, result.part.picks)
     }
   }
 
@@ -208,8 +185,7 @@ pub fn convert(
   // Each choice that the new scheme doesn't have is listed, and no code is issued.
   claim if decode(old_scheme, code) returns picks {
     every was in chosen(picks) {
-      if not new_scheme.lists(was.label)
-          and every each in replacements { each.outgoing != was.label } {
+      if not new_scheme.lists(was.label) and leave_alone(plan.replacements, was.label, picks) {
         fails Refusal { problems, .. } and problems.has(:discontinued(was.label))
       }
     }
@@ -221,10 +197,10 @@ pub fn convert(
   claim if decode(old_scheme, code) returns picks and fails Refusal { problems, .. } {
     every problem in problems {
       match problem {
-        :discontinued(label) => is_kept(label, picks, replacements) and not new_scheme.lists(label)
-        :discontinued_with(mismatch) => went_together(mismatch, picks, replacements)
+        :discontinued(label) => is_kept(label, picks, plan) and not new_scheme.lists(label)
+        :discontinued_with(mismatch) => went_together(mismatch, picks, plan)
         :not_offered(mismatch) if mismatch.lacking.is_empty() =>
-          not went_together(mismatch, picks, replacements)
+          not went_together(mismatch, picks, plan)
         else => true
       }
     }
@@ -234,7 +210,7 @@ pub fn convert(
     fail Refusal { problems: refusal.problems.map(problem => :in_old_scheme(problem)) }
   }
 
-  request = Request(old_picks, replacements)
+  request = Request(old_picks, plan)
   part = rebuild(new_scheme, request)
   Conversion { changes: report(request, old_picks, part.picks), part }
 }
@@ -247,22 +223,20 @@ type Request {
   wanted: List<Label>,
 }
 
-fn Request.new(old_picks: [Pick], replacements: [Replacement]) -> Request {
+fn Request.new(old_picks: [Pick], plan: Plan) -> Request {
   claim every label: Label { result.old_labels.has(label) == includes(old_picks, label) }
   claim every each: Replacement {
-    result.used.has(each) == (replacements.has(each) and includes(old_picks, each.outgoing))
+    result.used.has(each) == is_used(each, old_picks, plan.replacements)
   }
 
-  claim every label: Label {
-    result.kept.has(label) == is_kept(label, old_picks, replacements)
-  }
+  claim every label: Label { result.kept.has(label) == is_kept(label, old_picks, plan) }
 
   claim every label: Label {
-    result.wanted.has(label) == is_carried(label, old_picks, replacements)
+    result.wanted.has(label) == is_carried(label, old_picks, plan)
   }
 
   old_labels = chosen(old_picks).map(choice => choice.label)
-  used = replacements.filter(replacement => old_labels.has(replacement.outgoing))
+  used = plan.replacements_for(old_picks)
   kept = old_labels.filter(label => not used.any(replacement => replacement.outgoing == label))
   wanted = kept + used.flat_map(replacement => replacement.incoming)
   Request { old_labels, used, kept, wanted }

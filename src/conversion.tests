@@ -1,9 +1,13 @@
 import random
-import ./model { Desk, Sketch }
+import ./model { Conditions, Desk, Sketch }
+import ./plan_file
 import ./scheme_file
 
 // A replacement, in the model's terms.
-type Swap { outgoing: Text, incoming: List<Text> }
+type Swap { outgoing: Text, incoming: List<Text>, conditions: Conditions = [] }
+
+// What the user asks for, by `--replace` and in a plan's lines.
+type Wishes { options: List<Swap> = [], lines: List<Swap> = [] }
 
 fn Swap.text(self) -> Text { "{@outgoing}:{@incoming.join(",")}" }
 
@@ -20,6 +24,41 @@ fn some_swaps(edit rng: random.Rng, before: Sketch, after: Sketch) -> List<Swap>
   }
 
   swaps
+}
+
+// A plan's lines may be for the same choice as each other, or as an option.
+fn some_wishes(edit rng: random.Rng, before: Sketch, after: Sketch) -> Wishes {
+  var wishes = Wishes {}
+  if rng.below(2) == 0 { wishes.options = some_swaps(edit rng, before, after) }
+  for _ in 0..rng.below(3) { wishes.lines.append(some_swaps(edit rng, before, after)) }
+  for edit swap in wishes.lines { swap.conditions = before.some_conditions(edit rng) }
+  wishes
+}
+
+fn Wishes.plan(self, old_scheme: Scheme, new_scheme: Scheme) -> Plan {
+  var text = ""
+  for swap in @lines {
+    when = model.when(swap.conditions)
+    if swap.incoming.is_empty() {
+      text.add("drop {swap.outgoing}{when}\n")
+    } else {
+      text.add("replace {swap.outgoing} with {swap.incoming.join(" ")}{when}\n")
+    }
+  }
+
+  written = plan_file.parse(old_scheme, new_scheme, text)
+  options = @options.map(swap => Replacement.parse(swap.text()) else panic("it's well formed"))
+  Plan { replacements: options + written.replacements }
+}
+
+// Returns the first replacement that applies to each of the desk's choices.
+fn Wishes.used_on(self, desk: Desk) -> List<Swap> {
+  swaps = @options + @lines
+  positions = desk.labels.filter_map(label => {
+    swaps.find_where(swap => swap.outgoing == label and desk.meets(swap.conditions))
+  })
+
+  positions.sorted().map(position => swaps[position])
 }
 
 // Returns the desk's choices that no replacement is for.
@@ -71,13 +110,13 @@ fn as_reported(desk: Desk, changes: [Change]) -> Set<Text> {
 }
 
 // Converts every code of a random scheme, and counts each kind of answer in `seen`.
-fn compare(before: Sketch, after: Sketch, swaps: [Swap], edit seen: Map<Text, Int>) {
+fn compare(before: Sketch, after: Sketch, wishes: Wishes, edit seen: Map<Text, Int>) {
   old_scheme = scheme_file.parse(before.text())
   new_scheme = scheme_file.parse(after.text())
-  replacements = swaps.map(swap => Replacement.parse(swap.text()) else panic("it's well formed"))
+  plan = wishes.plan(old_scheme, new_scheme)
   for desk in before.desks() {
     if before.desk_with(desk.code) is none {
-      expect convert(old_scheme, new_scheme, replacements, desk.code) fails Refusal {
+      expect convert(old_scheme, new_scheme, plan, desk.code) fails Refusal {
         problems: [:in_old_scheme(_), ..],
         ..,
       }
@@ -85,10 +124,10 @@ fn compare(before: Sketch, after: Sketch, swaps: [Swap], edit seen: Map<Text, In
       continue
     }
 
-    used = swaps.filter(swap => desk.labels.has(swap.outgoing))
+    used = wishes.used_on(desk)
     kept = kept_by(used, desk)
     expected = after.desk_for(kept + used.flat_map(swap => swap.incoming))
-    conversion = convert(old_scheme, new_scheme, replacements, desk.code) catch refusal {
+    conversion = convert(old_scheme, new_scheme, plan, desk.code) catch refusal {
       expect expected is none and not refusal.problems.is_empty()
       discontinued = refusal.problems.filter_map(problem => {
         if problem is :discontinued(label) { "{label}" } else { none }
@@ -117,7 +156,14 @@ fn compare(before: Sketch, after: Sketch, swaps: [Swap], edit seen: Map<Text, In
     expect as_reported(desk, conversion.changes) == Set.of(new_desk.labels)
     seen.increment("converted")
     for line in report { seen.increment(line.cut(' ').0) }
+    for swap in wishes.lines {
+      if desk.labels.has(swap.outgoing) and not used.has(swap) {
+        seen.increment(if desk.meets(swap.conditions) { "outranked" } else { "condition not met" })
+      }
+    }
+
     for swap in used {
+      if not swap.conditions.is_empty() { seen.increment("condition met") }
       if swap.incoming.is_empty() { seen.increment("dropped") }
       if swap.incoming.size > 1 { seen.increment("replaced by two") }
       if report.any(line => line.starts_with("added {swap.outgoing} ")) {
@@ -133,8 +179,9 @@ fn compare_with_model(old_seed: u32, new_seed: u32, edit seen: Map<Text, Int>) {
   before = model.sketch(old_seed)
   var rng = random.new(new_seed)
   for after in [model.sketch(new_seed), before.revised(new_seed)] {
-    compare(before, after, [], edit seen)
-    compare(before, after, some_swaps(edit rng, before, after), edit seen)
+    compare(before, after, Wishes {}, edit seen)
+    compare(before, after, Wishes { options: some_swaps(edit rng, before, after) }, edit seen)
+    compare(before, after, some_wishes(edit rng, before, after), edit seen)
   }
 }
 
@@ -155,6 +202,9 @@ test "the random conversions include plenty of each kind" {
     "added",
     "redescribed",
     "discontinued with",
+    "condition met",
+    "condition not met",
+    "outranked",
   ] {
     expect seen[kind] > 100
   }

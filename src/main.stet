@@ -5,11 +5,14 @@ import printf
 import system
 import ./ambiguity
 import ./building
-import ./conversion { Replacement }
+import ./conversion
 import ./decoding
+import ./plan { Plan, Replacement }
+import ./plan_file
 import ./refusal { Refusal }
 import ./scheme { Label, Scheme, read_code, shown_code }
 import ./scheme_file
+import ./syntax { Mistake }
 import ./wording
 
 // Works with configurable part numbers.
@@ -27,6 +30,7 @@ type Command =
 data Convert {
   // swap a choice, as in finish=cherry:finish=walnut, or drop it if NEW is empty
   replace: List<Text>,
+  plan: cli.File?,  // a file that says what to change, and on which desks
 }
 
 Convert is cli.Cli { replace as "--replace OLD:NEW" }
@@ -34,12 +38,14 @@ Convert is cli.Cli { replace as "--replace OLD:NEW" }
 // The command couldn't be tried at all, as opposed to being refused by the scheme.
 type BadInput { message: Text }
 
-fn load(file: cli.File) -> Scheme {
+fn parse_file<T: Owned>(file: cli.File, parse: fn(Str) -> T fails Mistake) -> T {
   text = io.read_text(file.path()) catch e { fail BadInput { message: e.unquoted() } }
-  scheme_file.parse(text) catch e {
+  parse(text) catch e {
     fail BadInput { message: "{file.text()}:{e.line}: {e.message}" }
   }
 }
+
+fn load(file: cli.File) -> Scheme { parse_file(file, scheme_file.parse) }
 
 // Schemes and codes are other people's text, which mustn't be able to control the terminal.
 fn print(line: Str) { Console.print(printf.replace_control_chars(line)) }
@@ -132,10 +138,18 @@ fn parse_replacements(old_scheme: Scheme, new_scheme: Scheme, texts: [Text]) -> 
   replacements
 }
 
+// Each `--replace` goes before the file's lines, so that it outranks them and is reported first.
+fn load_plan(old_scheme: Scheme, new_scheme: Scheme, replace: [Text], file: cli.File?) -> Plan {
+  replacements = parse_replacements(old_scheme, new_scheme, replace)
+  given = file else return Plan { replacements }
+  written = parse_file(given, text => plan_file.parse(old_scheme, new_scheme, text))
+  Plan { replacements: replacements + written.replacements }
+}
+
 fn run_convert(old_scheme: Scheme, new_scheme: Scheme, codes: [Text], options: Convert) -> u8 {
-  replacements = parse_replacements(old_scheme, new_scheme, options.replace)
+  plan = load_plan(old_scheme, new_scheme, options.replace, options.plan)
   answer_each(codes, code => {
-    converted = conversion.convert(old_scheme, new_scheme, replacements, code)
+    converted = conversion.convert(old_scheme, new_scheme, plan, code)
     print("{shown_code(code)} -> {shown_code(converted.part.code)}")
     print_details(converted.changes.map(wording.change))
   })
@@ -162,7 +176,8 @@ fn run(command: Command) -> u8 {
 }
 
 fn main() -> u8 {
-  options = cli.read<Options>("partno") catch e { return cli.report(e) }
+  // A second `--plan` would otherwise silently take the place of the first.
+  options = cli.read<Options>("partno", reject_repeats: true) catch e { return cli.report(e) }
   run(options.command) catch e {
     complain(e.message)
     2

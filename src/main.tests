@@ -394,3 +394,43 @@ test "a mistyped replacement stops the command" with scenarios {
     }
   })
 }
+
+test "a plan replaces a choice only on the old desks that meet its conditions" with scenarios {
+  with_tool(() => {
+    write_file(
+      "plan",
+      """
+        replace top=veneer with top=laminate when width=48in
+        replace finish=cherry with finish=walnut when top=laminate
+        """,
+    )
+    expect run_command("convert 2026 2027 --plan plan DK6030LCH-F DK6030VCH-F DK4830VCH-F")
+      == prints(1, """
+        DK6030LCH-F -> DK-60X30-LWA-F
+          replaced finish=cherry with finish=walnut, as asked
+        DK6030VCH-F -> DK-60X30-VCH-F
+        DK4830VCH-F is refused
+          finish=cherry isn't offered with top=laminate: choose from white, walnut, charcoal
+        """)
+  })
+}
+
+test "a plan that can't be read stops the command" with scenarios {
+  with_tool(() => {
+    write_file(
+      "plan",
+      """
+        # A condition is about the old desk.
+        drop legs=crank
+        drop grommet=center when handset=memory
+        """,
+    )
+    command = "convert 2026 2027 DK6030LWH-F"
+    expect run_command("{command} --plan plan")
+      == bad_input("plan:3: `handset` isn't a segment of the old scheme")
+    expect run_command("{command} --plan missing") == bad_input("missing: no such file or folder")
+    write_file("empty", "")
+    twice = run_command("{command} --plan empty --plan empty")
+    expect twice.exit_code == 2 and twice.stdout == "" and twice.stderr.contains("--plan")
+  })
+}

@@ -3,7 +3,7 @@
 import random
 
 // A label is text here, such as "s0=a". A condition holds if the desk has one of its labels.
-type Conditions = List<List<Text>>
+pub type Conditions = List<List<Text>>
 type Option { label: Text, code: Text, description: Text }
 type Menu { conditions: Conditions, options: List<Option>, default: Text? }
 
@@ -95,12 +95,15 @@ fn some_conditions(edit rng: random.Rng, segments: [List<Menu>]) -> Conditions {
   conditions
 }
 
+pub fn Sketch.some_conditions(self, edit rng: random.Rng) -> Conditions {
+  some_conditions(edit rng, @segments)
+}
+
 pub fn Sketch.text(self) -> Text {
   var text = ""
   for position, menus in @segments {
     for menu in menus {
-      when = if menu.conditions.is_empty() { "" } else { " when {written(menu.conditions)}" }
-      text.add("segment s{position}{when}\n")
+      text.add("segment s{position}{when(menu.conditions)}\n")
       for option in menu.options {
         code = if option.code.is_empty() { `""` } else { option.code }
         text.add("{code} {option.label[3..]} {option.description}\n")
@@ -112,6 +115,10 @@ pub fn Sketch.text(self) -> Text {
 
   for ban in @bans { text.add("forbid {written(ban)}\n") }
   text
+}
+
+pub fn when(conditions: Conditions) -> Text {
+  if conditions.is_empty() { "" } else { " when {written(conditions)}" }
 }
 
 fn written(conditions: Conditions) -> Text {
@@ -151,7 +158,7 @@ pub fn Sketch.desks(self) -> List<Desk> {
   desks
 }
 
-fn Desk.meets(self, conditions: Conditions) -> Bool {
+pub fn Desk.meets(self, conditions: Conditions) -> Bool {
   conditions.all(labels => labels.any(label => @labels.has(label)))
 }
 

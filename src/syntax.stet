@@ -1,4 +1,4 @@
-// Lines, comments and conditions, as the design team writes them.
+// Lines, comments and conditions, which are the same in a scheme and in a plan.
 import ./scheme { Condition, Label, Segment }
 
 const spaces = ascii_set_where(c => c.is_space())
@@ -12,8 +12,9 @@ pub data Mistake { line: Int, message: Text }
 pub data Line { number: Int, text: Str }
 
 // What a condition may name, and what's said of a name that's outside that.
-pub table Scope | lacks_segment: Str         | lacks_choice: Str {
-  lines_above   | "isn't an earlier segment" | "isn't a choice above this line"
+pub table Scope | lacks_segment: Str                  | lacks_choice: Str {
+  lines_above   | "isn't an earlier segment"          | "isn't a choice above this line"
+  old_scheme    | "isn't a segment of the old scheme" | "isn't in the old scheme"
 }
 
 // Returns every line, trimmed.

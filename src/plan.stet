@@ -1,0 +1,59 @@
+// What the user wants done differently in a conversion. Every condition is about the old desk.
+import ./rules { Pick, all_hold, meets }
+import ./scheme { Condition, Label }
+import ./selection { includes }
+
+// The user's instruction to put other choices, or none, in place of an old one.
+pub data Replacement { outgoing: Label, incoming: List<Label>, conditions: List<Condition> = [] }
+
+// An instruction outranks those that come after it.
+pub data Plan { replacements: List<Replacement> = [] }
+
+// Reads `OLD:NEW`, where NEW is any number of labels with commas between them.
+pub fn Replacement.parse(text: Str) -> Replacement? {
+  (before, some(after)) = text.cut(':') else return none
+  var incoming = List<Label>()
+  if not after.is_empty() {
+    for each in after.split(',') { incoming.push(try Label.parse(each)) }
+  }
+
+  Replacement { outgoing: try Label.parse(before), incoming }
+}
+
+// Whether none of the replacements for this choice has conditions that the old desk meets.
+pub spec fn leave_alone(replacements: [Replacement], label: Label, old_picks: [Pick]) -> Bool {
+  every each in replacements {
+    each.outgoing != label or not meets(old_picks, each.conditions)
+  }
+}
+
+// Whether it's the first replacement, for one of the old desk's choices, whose conditions are met.
+pub spec fn is_used(each: Replacement, old_picks: [Pick], replacements: [Replacement]) -> Bool {
+  includes(old_picks, each.outgoing)
+    and meets(old_picks, each.conditions)
+    and any at in 0..replacements.size {
+      replacements[at] == each and leave_alone(replacements[..at], each.outgoing, old_picks)
+    }
+}
+
+// Returns the replacements that are used on this desk, in the plan's order.
+pub fn Plan.replacements_for(self, old_picks: [Pick]) -> List<Replacement> {
+  claim every each: Replacement { result.has(each) == is_used(each, old_picks, @replacements) }
+
+  // If any replacement applies to a choice, one of them is used.
+  claim every label: Label {
+    result.any(each => each.outgoing == label)
+      == (includes(old_picks, label) and not leave_alone(@replacements, label, old_picks))
+  }
+
+  var used = List<Replacement>()
+  for each in @replacements {
+    if old_picks.any(pick => pick is some(choice) and choice.label == each.outgoing)
+        and all_hold(each.conditions, old_picks)
+        and not used.any(above => above.outgoing == each.outgoing) {
+      used.push(each)
+    }
+  }
+
+  used
+}

@@ -1,0 +1,47 @@
+// Reads a plan's text. README.md describes the format.
+import ./plan { Plan, Replacement }
+import ./scheme { Label, Scheme }
+import ./syntax { Line }
+
+// Checks each name against its scheme, since a mistyped one might never be used or noticed.
+pub fn parse(old_scheme: Scheme, new_scheme: Scheme, text: Str) -> Plan {
+  var plan = Plan {}
+  for line in syntax.lines(text) {
+    if not line.is_skipped() { add_line(edit plan, old_scheme, new_scheme, line) }
+  }
+
+  plan
+}
+
+fn add_line(edit plan: Plan, old_scheme: Scheme, new_scheme: Scheme, line: Line) {
+  (words, tests) = cut_at_when(line)
+  conditions = syntax.parse_conditions(old_scheme.segments, :old_scheme, tests, line)
+  match words {
+    ["replace", word, "with", _, ..] => {
+      outgoing = parse_label(word, old_scheme, "old", line)
+      incoming = words[3..].map(each => parse_label(each, new_scheme, "new", line))
+      plan.replacements.push(Replacement { outgoing, incoming, conditions })
+    }
+    ["drop", word] => {
+      outgoing = parse_label(word, old_scheme, "old", line)
+      plan.replacements.push(Replacement { outgoing, incoming: [], conditions })
+    }
+    ["replace", ..] => fail line.mistake("expected `replace SEGMENT=CHOICE with SEGMENT=CHOICE`")
+    ["drop", ..] => fail line.mistake("expected `drop SEGMENT=CHOICE`")
+    else => fail line.mistake("expected `replace` or `drop`")
+  }
+}
+
+// Returns the words before `when`, and the text after it.
+fn cut_at_when(line: Line) -> (List<Str>, Text) {
+  words = line.text.words().list()
+  at = words.find("when") else return (words, "")
+  if at == words.size - 1 { fail line.mistake("expected SEGMENT=CHOICE after `when`") }
+  (copy words[..at], words[at + 1..].join(" "))
+}
+
+fn parse_label(word: Str, scheme: Scheme, which: Str, line: Line) -> Label {
+  label = Label.parse(word) else fail line.mistake("expected SEGMENT=CHOICE, but found `{word}`")
+  if not scheme.lists(label) { fail line.mistake("{label} isn't in the {which} scheme") }
+  label
+}
