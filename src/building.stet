@@ -11,9 +11,10 @@ pub spec fn can_be_issued(scheme: Scheme, picks: [Pick]) -> Bool {
   is_allowed(scheme, picks) and is_only_reading(scheme, spelling(picks), picks)
 }
 
-pub fn build(scheme: Scheme, wanted: [Label]) -> Part {
+// A preferred choice takes the place of its segment's default.
+pub fn build(scheme: Scheme, wanted: [Label], preferred: [Label] = []) -> Part {
   claim if succeeds {
-    is_allowed(scheme, result.picks) and fulfills(scheme, wanted, result.picks)
+    is_allowed(scheme, result.picks) and fulfills(scheme, wanted, preferred, result.picks)
   }
 
   // No other desk has this code.
@@ -22,7 +23,7 @@ pub fn build(scheme: Scheme, wanted: [Label]) -> Part {
   // Any desk that's allowed, and has a code of its own, can be had by asking for it.
   claim every picks: List<Pick> {
     if has_clear_names(scheme.segments)
-        and fulfills(scheme, wanted, picks)
+        and fulfills(scheme, wanted, preferred, picks)
         and can_be_issued(scheme, picks) {
       succeeds and result.picks == picks
     }
@@ -31,7 +32,7 @@ pub fn build(scheme: Scheme, wanted: [Label]) -> Part {
   // A request for a banned desk is refused with the choices that clash.
   claim every picks: List<Pick> {
     if has_clear_names(scheme.segments)
-        and fulfills(scheme, wanted, picks)
+        and fulfills(scheme, wanted, preferred, picks)
         and not is_allowed(scheme, picks) {
       fails Refusal { problems, .. } and names_broken_bans(problems, scheme, picks)
     }
@@ -40,9 +41,10 @@ pub fn build(scheme: Scheme, wanted: [Label]) -> Part {
   // Whatever else is wrong, a refusal names the bans that the settled segments break, and each
   // choice that the scheme doesn't have.
   claim every ban in scheme.bans {
-    if meets(select(scheme, wanted).picks, ban.conditions) {
+    if meets(select(scheme, wanted, preferred).picks, ban.conditions) {
       fails Refusal { problems, .. } and any problem in problems {
-        problem is :banned(clash) and names_clash(clash, ban, select(scheme, wanted).picks)
+        problem is :banned(clash)
+          and names_clash(clash, ban, select(scheme, wanted, preferred).picks)
       }
     }
   }
@@ -57,17 +59,18 @@ pub fn build(scheme: Scheme, wanted: [Label]) -> Part {
   // named.
   claim if fails Refusal { problems, .. } {
     not problems.is_empty() and every problem in problems {
-      problem is :banned(_) | :ambiguous(_) or is_about_request(scheme, wanted, problem)
+      problem is :banned(_) | :ambiguous(_) or is_about_request(scheme, wanted, preferred, problem)
     }
   }
 
-  selection = select(scheme, wanted)
+  selection = select(scheme, wanted, preferred)
   picks = selection.picks
   banned: List<Problem> = rules.clashes(scheme, picks).map(clash => :banned(clash))
   problems = selection.problems + banned
   if not problems.is_empty() {
     labels = rules.chosen(picks).map(choice => choice.label)
-    fail Refusal { problems, defaults: labels.filter(label => not wanted.has(label)) }
+    defaults = labels.filter(label => not wanted.has(label) and not preferred.has(label))
+    fail Refusal { problems, defaults }
   }
 
   code = rules.spell(picks)
@@ -75,9 +78,12 @@ pub fn build(scheme: Scheme, wanted: [Label]) -> Part {
   Part { code, picks }
 }
 
-pub proof fn decoding_undoes_building(scheme: Scheme, wanted: [Label]) {
-  claim if build(scheme, wanted) returns part { not (decoding.decode(scheme, part.code) fails) }
-  claim if build(scheme, wanted) returns part {
+pub proof fn decoding_undoes_building(scheme: Scheme, wanted: [Label], preferred: [Label]) {
+  claim if build(scheme, wanted, preferred) returns part {
+    not (decoding.decode(scheme, part.code) fails)
+  }
+
+  claim if build(scheme, wanted, preferred) returns part {
     if decoding.decode(scheme, part.code) returns picks { picks == part.picks }
   }
 }

@@ -60,3 +60,29 @@ test "a broken ban is named even if a later choice has some other problem" (seed
     }
   }
 }
+
+fn outcome(scheme: Scheme, wanted: [Label], preferred: [Label]) -> (Part?, Refusal?) {
+  part = build(scheme, wanted, preferred) catch refusal { return (none, refusal) }
+  (part, none)
+}
+
+test "a preferred choice is as good as named, unless its segment is named or left out" (seed: u32) {
+  sketch = model.sketch(seed)
+  scheme = scheme_file.parse(sketch.text())
+  for index, desk in sketch.desks() {
+    wanted = parsed(desk.labels)
+      .filter(label => label.segment != "s{index % 4}" and label.segment != "s{index % 3}")
+    for label in parsed(sketch.labels()) {
+      named = outcome(scheme, wanted + [label], [])
+      is_left_out = named.1 is some(refusal) and refusal.problems.any(problem => {
+        problem is :not_offered(mismatch)
+          and mismatch.label == label
+          and mismatch.offered.is_empty()
+      })
+
+      is_idle = is_left_out or wanted.any(other => other.segment == label.segment)
+      expected = if is_idle { outcome(scheme, wanted, []) } else { named }
+      expect outcome(scheme, wanted, [label]) == expected
+    }
+  }
+}

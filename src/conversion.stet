@@ -2,16 +2,17 @@
 // codes, since a revision may give an old code to a different size or finish.
 import ./building { Part, build, can_be_issued }
 import ./decoding { decode, is_only_reading }
-import ./plan { Plan, Replacement, is_used, leave_alone }
+import ./plan { Plan, Replacement, is_preferred, is_used, leave_alone }
 import ./refusal { Mismatch, Problem, Refusal, names_broken_bans }
 import ./rules { Pick, chosen, is_allowed, is_combination, meets }
-import ./scheme { Choice, Label, Scheme, has_clear_names }
+import ./scheme { Choice, Label, Scheme, Segment, has_clear_names }
 import ./selection { fulfills, includes, is_default, select }
 
 // A way in which the new desk differs from the old one.
 pub type Change =
   | replaced(Replacement)
-  | added(Choice)  // This is a default, for a segment that had no choice to carry over.
+  | added(Choice)           // This is a default, for a segment that had no choice to carry over.
+  | added_as_asked(Choice)  // The plan chose this in place of any default.
   | redescribed(was: Choice, now: Choice)
 
 pub data Conversion { part: Part, changes: List<Change> }
@@ -28,7 +29,24 @@ spec fn is_carried(label: Label, old_picks: [Pick], plan: Plan) -> Bool {
   }
 }
 
-// Whether the new desk has every choice that it's meant to have, and otherwise only defaults.
+// Whether it's what the plan chooses for the segment, or it chooses nothing and this is the
+// default.
+spec fn fills(
+  label: Label,
+  old_picks: [Pick],
+  plan: Plan,
+  segment: Segment,
+  before: [Pick],
+) -> Bool {
+  (every other: Label {
+    if other.segment == segment.name and is_preferred(other, old_picks, plan.preferences) {
+      other == label
+    }
+  }) and (is_preferred(label, old_picks, plan.preferences) or is_default(segment, before, label))
+}
+
+// Whether the new desk has every choice that it's meant to have, and otherwise only what fills a
+// gap.
 spec fn is_successor(old_picks: [Pick], plan: Plan, new_scheme: Scheme, new_picks: [Pick]) -> Bool {
   is_combination(new_scheme, new_picks)
     and (every label: Label {
@@ -37,7 +55,7 @@ spec fn is_successor(old_picks: [Pick], plan: Plan, new_scheme: Scheme, new_pick
     and every at in 0..new_picks.size {
       if new_picks[at] is some(now) {
         is_carried(now.label, old_picks, plan)
-          or is_default(new_scheme.segments[at], new_picks[..at], now.label)
+          or fills(now.label, old_picks, plan, new_scheme.segments[at], new_picks[..at])
       }
     }
 }
@@ -54,9 +72,13 @@ spec fn is_true(
     :replaced(replacement) => is_used(replacement, old_picks, plan.replacements)
       and every label in replacement.incoming { includes(new_picks, label) }
     :added(now) => not is_carried(now.label, old_picks, plan)
+      and not is_preferred(now.label, old_picks, plan.preferences)
       and any at in 0..min(new_picks.size, new_scheme.segments.size) {
         new_picks[at] == now and is_default(new_scheme.segments[at], new_picks[..at], now.label)
       }
+    :added_as_asked(now) => not is_carried(now.label, old_picks, plan)
+      and is_preferred(now.label, old_picks, plan.preferences)
+      and new_picks.has(now)
     :redescribed(was, now) => is_redescribed(was, now, old_picks, new_picks)
   }
 }
@@ -79,7 +101,7 @@ spec fn is_compared(now: Choice, old_picks: [Pick], changes: [Change]) -> Bool {
 
 // Whether the changes say that the new desk was given this choice.
 spec fn announces(changes: [Change], now: Choice) -> Bool {
-  changes.has(:added(now)) or any change in changes {
+  changes.has(:added(now)) or changes.has(:added_as_asked(now)) or any change in changes {
     change is :replaced(replacement) and replacement.incoming.has(now.label)
   }
 }
@@ -221,6 +243,7 @@ type Request {
   used: List<Replacement>,
   kept: List<Label>,
   wanted: List<Label>,
+  preferred: List<Label>,
 }
 
 fn Request.new(old_picks: [Pick], plan: Plan) -> Request {
@@ -235,11 +258,15 @@ fn Request.new(old_picks: [Pick], plan: Plan) -> Request {
     result.wanted.has(label) == is_carried(label, old_picks, plan)
   }
 
+  claim every label: Label {
+    result.preferred.has(label) == is_preferred(label, old_picks, plan.preferences)
+  }
+
   old_labels = chosen(old_picks).map(choice => choice.label)
   used = plan.replacements_for(old_picks)
   kept = old_labels.filter(label => not used.any(replacement => replacement.outgoing == label))
   wanted = kept + used.flat_map(replacement => replacement.incoming)
-  Request { old_labels, used, kept, wanted }
+  Request { old_labels, used, kept, wanted, preferred: plan.preferred_for(old_picks) }
 }
 
 fn rebuild(scheme: Scheme, request: Request) -> Part {
@@ -247,9 +274,13 @@ fn rebuild(scheme: Scheme, request: Request) -> Part {
     is_allowed(scheme, result.picks) and is_only_reading(scheme, result.code, result.picks)
   }
 
-  claim if succeeds { fulfills(scheme, request.wanted, result.picks) }
+  claim if succeeds {
+    fulfills(scheme, request.wanted, request.preferred, result.picks)
+  }
+
   claim every picks: List<Pick> {
-    if has_clear_names(scheme.segments) and fulfills(scheme, request.wanted, picks) {
+    if has_clear_names(scheme.segments)
+        and fulfills(scheme, request.wanted, request.preferred, picks) {
       (if can_be_issued(scheme, picks) { succeeds and result.picks == picks })
         and if not is_allowed(scheme, picks) {
           fails Refusal { problems, .. } and names_broken_bans(problems, scheme, picks)
@@ -274,7 +305,7 @@ fn rebuild(scheme: Scheme, request: Request) -> Part {
     }
   }
 
-  build(scheme, request.wanted) catch refusal {
+  build(scheme, request.wanted, request.preferred) catch refusal {
     unreplaced = select(scheme, request.old_labels).problems
     fail Refusal {
       ..refusal,
@@ -286,7 +317,17 @@ fn rebuild(scheme: Scheme, request: Request) -> Part {
 fn report(request: Request, old_picks: [Pick], new_picks: [Pick]) -> List<Change> {
   claim every each: Replacement { result.has(:replaced(each)) == request.used.has(each) }
   claim every now: Choice {
-    result.has(:added(now)) == (new_picks.has(now) and not request.wanted.has(now.label))
+    result.has(:added(now))
+      == (new_picks.has(now)
+        and not request.wanted.has(now.label)
+        and not request.preferred.has(now.label))
+  }
+
+  claim every now: Choice {
+    result.has(:added_as_asked(now))
+      == (new_picks.has(now)
+        and not request.wanted.has(now.label)
+        and request.preferred.has(now.label))
   }
 
   claim every change in result {
@@ -299,13 +340,16 @@ fn report(request: Request, old_picks: [Pick], new_picks: [Pick]) -> List<Change
 
   old_choices = chosen(old_picks)
   replaced: List<Change> = request.used.map(replacement => :replaced(replacement))
-  replaced + chosen(new_picks).flat_map(now => changes_in(now, old_choices, request.wanted))
+  replaced + chosen(new_picks).flat_map(now => changes_in(now, old_choices, request))
 }
 
-// A choice that isn't wanted is a default, even if the old desk had it before it was dropped.
-fn changes_in(now: Choice, old_choices: [Choice], wanted: [Label]) -> List<Change> {
+// A choice that isn't wanted was added, even if the old desk had it before it was dropped.
+fn changes_in(now: Choice, old_choices: [Choice], request: Request) -> List<Change> {
   var changes = List<Change>()
-  if not wanted.has(now.label) { changes.push(:added(now)) }
+  if not request.wanted.has(now.label) {
+    changes.push(if request.preferred.has(now.label) { :added_as_asked(now) } else { :added(now) })
+  }
+
   if old_choices.first_where(choice => choice.label == now.label) is some(was)
       and was.description != now.description {
     changes.push(:redescribed(was, now))

@@ -6,8 +6,10 @@ import ./scheme_file
 // A replacement, in the model's terms.
 type Swap { outgoing: Text, incoming: List<Text>, conditions: Conditions = [] }
 
+type Choose { label: Text, conditions: Conditions }
+
 // What the user asks for, by `--replace` and in a plan's lines.
-type Wishes { options: List<Swap> = [], lines: List<Swap> = [] }
+type Wishes { options: List<Swap> = [], lines: List<Swap> = [], chooses: List<Choose> = [] }
 
 fn Swap.text(self) -> Text { "{@outgoing}:{@incoming.join(",")}" }
 
@@ -32,6 +34,12 @@ fn some_wishes(edit rng: random.Rng, before: Sketch, after: Sketch) -> Wishes {
   if rng.below(2) == 0 { wishes.options = some_swaps(edit rng, before, after) }
   for _ in 0..rng.below(3) { wishes.lines.append(some_swaps(edit rng, before, after)) }
   for edit swap in wishes.lines { swap.conditions = before.some_conditions(edit rng) }
+  labels = after.labels()
+  for _ in 0..rng.below(4) {
+    label = labels[rng.below(labels.size)]
+    wishes.chooses.push(Choose { label, conditions: before.some_conditions(edit rng) })
+  }
+
   wishes
 }
 
@@ -46,9 +54,13 @@ fn Wishes.plan(self, old_scheme: Scheme, new_scheme: Scheme) -> Plan {
     }
   }
 
+  for each in @chooses {
+    text.add("choose {each.label}{model.when(each.conditions)}\n")
+  }
+
   written = plan_file.parse(old_scheme, new_scheme, text)
   options = @options.map(swap => Replacement.parse(swap.text()) else panic("it's well formed"))
-  Plan { replacements: options + written.replacements }
+  Plan { ..written, replacements: options + written.replacements }
 }
 
 // Returns the first replacement that applies to each of the desk's choices.
@@ -66,12 +78,16 @@ fn kept_by(swaps: [Swap], desk: Desk) -> List<Text> {
   desk.labels.filter(label => swaps.all(swap => swap.outgoing != label))
 }
 
-fn expected_report(desk: Desk, new_desk: Desk, used: [Swap]) -> List<Text> {
+fn expected_report(desk: Desk, new_desk: Desk, used: [Swap], asked: [Text]) -> List<Text> {
   var lines = used.map(swap => "replaced {swap.text()}")
   for label, now in new_desk.descriptions {
     if not kept_by(used, desk).has(label) and used.all(swap => not swap.incoming.has(label)) {
-      expect new_desk.defaults.has(label)
-      lines.push("added {label} ({now})")
+      if asked.has(label) {
+        lines.push("chose {label} ({now})")
+      } else {
+        expect new_desk.defaults.has(label)
+        lines.push("added {label} ({now})")
+      }
     }
 
     if desk.descriptions.get(label) is some(was) and was != now {
@@ -87,6 +103,7 @@ fn reported(change: Change) -> Text {
     :replaced(replacement) =>
       "replaced {replacement.outgoing}:{replacement.incoming.map(label => "{label}").join(",")}"
     :added(now) => "added {now.label} ({now.description})"
+    :added_as_asked(now) => "chose {now.label} ({now.description})"
     :redescribed(was, now) =>
       "redescribed {was.label} ({was.description}) as {now.label} ({now.description})"
   }
@@ -101,7 +118,7 @@ fn as_reported(desk: Desk, changes: [Change]) -> Set<Text> {
         labels.retain(label => label != "{replacement.outgoing}")
         arriving.extend(replacement.incoming)
       }
-      :added(now) => arriving.push(now.label)
+      :added(now) | :added_as_asked(now) => arriving.push(now.label)
       :redescribed(_, _) => {}
     }
   }
@@ -126,7 +143,8 @@ fn compare(before: Sketch, after: Sketch, wishes: Wishes, edit seen: Map<Text, I
 
     used = wishes.used_on(desk)
     kept = kept_by(used, desk)
-    expected = after.desk_for(kept + used.flat_map(swap => swap.incoming))
+    asked = wishes.chooses.filter(each => desk.meets(each.conditions)).map(each => each.label)
+    expected = after.desk_for(kept + used.flat_map(swap => swap.incoming), asked)
     conversion = convert(old_scheme, new_scheme, plan, desk.code) catch refusal {
       expect expected is none and not refusal.problems.is_empty()
       discontinued = refusal.problems.filter_map(problem => {
@@ -135,7 +153,7 @@ fn compare(before: Sketch, after: Sketch, wishes: Wishes, edit seen: Map<Text, I
 
       expect discontinued == kept.filter(label => not after.labels().has(label))
       for problem in refusal.problems {
-        if problem is :not_offered(mismatch) and used.is_empty() {
+        if problem is :not_offered(mismatch) and used.is_empty() and asked.is_empty() {
           expect mismatch.clashing.any(label => refusal.defaults.has(label))
         }
 
@@ -152,7 +170,7 @@ fn compare(before: Sketch, after: Sketch, wishes: Wishes, edit seen: Map<Text, I
     new_desk = expected else panic("the model refuses {desk.code}")
     report = conversion.changes.map(reported)
     expect conversion.part.code == new_desk.code
-    expect report == expected_report(desk, new_desk, used)
+    expect report == expected_report(desk, new_desk, used, asked)
     expect as_reported(desk, conversion.changes) == Set.of(new_desk.labels)
     seen.increment("converted")
     for line in report { seen.increment(line.cut(' ').0) }
@@ -205,6 +223,7 @@ test "the random conversions include plenty of each kind" {
     "condition met",
     "condition not met",
     "outranked",
+    "chose",
   ] {
     expect seen[kind] > 100
   }

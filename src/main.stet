@@ -143,7 +143,7 @@ fn load_plan(old_scheme: Scheme, new_scheme: Scheme, replace: [Text], file: cli.
   replacements = parse_replacements(old_scheme, new_scheme, replace)
   given = file else return Plan { replacements }
   written = parse_file(given, text => plan_file.parse(old_scheme, new_scheme, text))
-  Plan { replacements: replacements + written.replacements }
+  Plan { ..written, replacements: replacements + written.replacements }
 }
 
 fn run_convert(old_scheme: Scheme, new_scheme: Scheme, codes: [Text], options: Convert) -> u8 {

@@ -4,11 +4,13 @@ import ./model
 
 const desks_2026: [u8] = embed "../examples/desks-2026.scheme"
 const desks_2027: [u8] = embed "../examples/desks-2027.scheme"
+const revision: [u8] = embed "../examples/2026-to-2027.plan"
 
 fn with_tool(scene: fn()) {
   scenarios.run(main, autostart: false, () => {
     write_file("2026", desks_2026)
     write_file("2027", desks_2027)
+    write_file("revision", revision)
     scene()
   })
 }
@@ -432,5 +434,80 @@ test "a plan that can't be read stops the command" with scenarios {
     write_file("empty", "")
     twice = run_command("{command} --plan empty --plan empty")
     expect twice.exit_code == 2 and twice.stdout == "" and twice.stderr.contains("--plan")
+  })
+}
+
+test "the first line that applies is used, and choose fills only a segment that's open"
+    with scenarios {
+  with_tool(() => {
+    input = "DK6030LCH-C\nDK6030VCH-F\nDK7230LWH-C\nCN6030LWH-C\nCN6030LWH-F\nDK6030LWN-E2\n"
+    expect run_command("convert 2026 2027 --plan revision", input: input) == prints(0, """
+      DK6030LCH-C -> DK-60X30-LWA-E1
+        replaced finish=cherry with finish=walnut, as asked
+        replaced legs=crank with legs=electric, as asked
+      DK6030VCH-F -> DK-60X30-VCH-F
+      DK7230LWH-C -> DK-72X30-LWH-E2M
+        replaced legs=crank with legs=electric2 and handset=memory, as asked
+      CN6030LWH-C -> CN-60X30-LWH-E2M
+        replaced legs=crank with legs=electric2, as asked
+        added handset=memory (Four stored heights), as asked
+      CN6030LWH-F -> CN-60X30-LWH-F
+      DK6030LWN-E2 -> DK-60X30-LWA-E2B
+        added handset=basic (Up and down buttons), the new scheme's default
+      """)
+  })
+}
+
+test "--replace outranks a plan, nothing is replaced twice, and no second choose is tried"
+    with scenarios {
+  with_tool(() => {
+    lines = """
+      drop grommet=center when width=48in
+      replace width=42in with width=48in
+      replace width=48in with width=60in when family=desk,corner depth=30in
+      replace legs=crank with legs=electric
+      drop finish=cherry
+      choose finish=charcoal
+      choose finish=oak
+      """
+    write_file("plan", lines)
+    command = "convert 2026 2027 --plan plan --replace legs=crank:legs=fixed"
+    input = "DK4230LWH-CG\nDK4830LWH-FG\nDK6030LCH-F\nDK6030VCH-F\n"
+    expect run_command(command, input: input) == prints(1, """
+      DK4230LWH-CG -> DK-48X30-LWH-F-G
+        replaced legs=crank with legs=fixed, as asked
+        replaced width=42in with width=48in, as asked
+      DK4830LWH-FG -> DK-60X30-LWH-F
+        dropped grommet=center, as asked
+        replaced width=48in with width=60in, as asked
+        added grommet=none (No cable hole), the new scheme's default
+      DK6030LCH-F -> DK-60X30-LCH-F
+        dropped finish=cherry, as asked
+        added finish=charcoal (Charcoal), as asked
+      DK6030VCH-F is refused
+        finish=charcoal isn't offered with top=veneer: choose from oak, walnut, cherry
+      """)
+  })
+}
+
+test "a choose is never called the default, and doesn't make a choice discontinued" with scenarios {
+  with_tool(() => {
+    lines = """
+      drop top=veneer
+      choose top=laminate
+      drop legs=crank
+      choose legs=electric
+      choose handset=basic
+      """
+    write_file("plan", lines)
+    input = "DK6030LWH-E2\nDK6030VOK-F\nDK7230LWH-C\n"
+    expect run_command("convert 2026 2027 --plan plan", input: input) == prints(1, """
+      DK6030LWH-E2 -> DK-60X30-LWH-E2B
+        added handset=basic (Up and down buttons), as asked
+      DK6030VOK-F is refused
+        finish=oak isn't offered with top=laminate: choose from white, walnut, charcoal
+      DK7230LWH-C is refused
+        width=72in with legs=electric can't be built: one motor can't lift a 72 inch top
+      """)
   })
 }

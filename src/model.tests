@@ -174,12 +174,18 @@ pub fn Sketch.desk_with(self, code: Str) -> Desk? {
   if @bans.any(ban => desk.meets(ban)) { none } else { desk }
 }
 
-// Returns the desk that someone gets by naming these choices, if they get one.
-pub fn Sketch.desk_for(self, wanted: [Text]) -> Desk? {
+// Returns the desk that someone gets by naming these choices, if they get one. A segment that they
+// don't name has to have the first of its choices in `chosen`, or its default if there's none.
+pub fn Sketch.desk_for(self, wanted: [Text], chosen: [Text] = []) -> Desk? {
   desk = try @desks().first_where(each => {
     wanted.all(label => each.labels.has(label))
-      and each.labels.all(label => wanted.has(label) or each.defaults.has(label))
+      and each.labels.all(label => wanted.has(label) or each.falls_back_on(label, chosen))
   })
 
   @desk_with(desk.code)
+}
+
+fn Desk.falls_back_on(self, label: Str, chosen: [Text]) -> Bool {
+  first = chosen.first_where(each => each[..3] == label[..3]) else return @defaults.has(label)
+  first == label
 }

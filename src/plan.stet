@@ -6,8 +6,11 @@ import ./selection { includes }
 // The user's instruction to put other choices, or none, in place of an old one.
 pub data Replacement { outgoing: Label, incoming: List<Label>, conditions: List<Condition> = [] }
 
+// A `choose` line, whose choice takes the place of its segment's default.
+pub data Preference { label: Label, conditions: List<Condition> }
+
 // An instruction outranks those that come after it.
-pub data Plan { replacements: List<Replacement> = [] }
+pub data Plan { replacements: List<Replacement> = [], preferences: List<Preference> = [] }
 
 // Reads `OLD:NEW`, where NEW is any number of labels with commas between them.
 pub fn Replacement.parse(text: Str) -> Replacement? {
@@ -56,4 +59,33 @@ pub fn Plan.replacements_for(self, old_picks: [Pick]) -> List<Replacement> {
   }
 
   used
+}
+
+// Whether it's the choice of the first `choose` for its segment whose conditions the old desk
+// meets.
+pub spec fn is_preferred(label: Label, old_picks: [Pick], preferences: [Preference]) -> Bool {
+  any at in 0..preferences.size {
+    preferences[at].label == label
+      and meets(old_picks, preferences[at].conditions)
+      and every above in preferences[..at] {
+        above.label.segment != label.segment or not meets(old_picks, above.conditions)
+      }
+  }
+}
+
+// Returns at most one choice for each segment, whether or not the new desk will need it.
+pub fn Plan.preferred_for(self, old_picks: [Pick]) -> List<Label> {
+  claim every label: Label {
+    result.has(label) == is_preferred(label, old_picks, @preferences)
+  }
+
+  var preferred = List<Label>()
+  for each in @preferences {
+    if all_hold(each.conditions, old_picks)
+        and not preferred.any(above => above.segment == each.label.segment) {
+      preferred.push(each.label)
+    }
+  }
+
+  preferred
 }

@@ -1,5 +1,5 @@
 // Reads a plan's text. README.md describes the format.
-import ./plan { Plan, Replacement }
+import ./plan { Plan, Preference, Replacement }
 import ./scheme { Label, Scheme }
 import ./syntax { Line }
 
@@ -26,9 +26,14 @@ fn add_line(edit plan: Plan, old_scheme: Scheme, new_scheme: Scheme, line: Line)
       outgoing = parse_label(word, old_scheme, "old", line)
       plan.replacements.push(Replacement { outgoing, incoming: [], conditions })
     }
+    ["choose", word] => {
+      label = parse_label(word, new_scheme, "new", line)
+      plan.preferences.push(Preference { label, conditions })
+    }
     ["replace", ..] => fail line.mistake("expected `replace SEGMENT=CHOICE with SEGMENT=CHOICE`")
     ["drop", ..] => fail line.mistake("expected `drop SEGMENT=CHOICE`")
-    else => fail line.mistake("expected `replace` or `drop`")
+    ["choose", ..] => fail line.mistake("expected `choose SEGMENT=CHOICE`")
+    else => fail line.mistake("expected `replace`, `drop` or `choose`")
   }
 }
 

@@ -21,6 +21,7 @@ const sample = """
 
     # Another
   drop top=glass when when=now top=glass,laminate
+  choose handset=memory when legs=crank
   """
 
 test "reads each kind of line, with a condition on any old segment" {
@@ -33,6 +34,10 @@ test "reads each kind of line, with a condition on any old segment" {
     Condition { position: 2, labels: labels("when=now") },
     Condition { position: 0, labels: labels("top=glass top=laminate") },
   ]
+
+  cranked = Condition { position: 1, labels: labels("legs=crank") }
+  expect plan.preferences
+    == [Preference { label: labels("handset=memory")[0], conditions: [cranked] }]
 }
 
 expect parsed("") == Plan {}
@@ -40,8 +45,8 @@ expect parsed("") == Plan {}
 test "a mistake is reported with its line" {
   replace_form = "expected `replace SEGMENT=CHOICE with SEGMENT=CHOICE`"
   for (line, expected) in [
-    ("swap legs=crank", "expected `replace` or `drop`"),
-    ("when top=glass", "expected `replace` or `drop`"),
+    ("swap legs=crank", "expected `replace`, `drop` or `choose`"),
+    ("when top=glass", "expected `replace`, `drop` or `choose`"),
     ("replace legs=crank", replace_form),
     ("replace legs=crank with when top=glass", replace_form),
     ("replace legs=crank top=glass with legs=electric", replace_form),
@@ -60,6 +65,10 @@ test "a mistake is reported with its line" {
       "drop top=glass when top=glass top=glass",
       "top is named twice: to mean either, write top=A,B",
     ),
+    ("choose when top=glass", "expected `choose SEGMENT=CHOICE`"),
+    ("choose legs=electric handset=memory", "expected `choose SEGMENT=CHOICE`"),
+    ("choose legs=crank", "legs=crank isn't in the new scheme"),
+    ("choose handset=memory when legs=electric", "legs=electric isn't in the old scheme"),
     ("# Hidden\rdrop top=glass", "this has a line break in it that isn't LF or CR LF"),
   ] {
     expect mistake_in("drop legs=crank\n\n{line}\nanother\rmistake") == "3: {expected}"

@@ -17,50 +17,75 @@ pub spec fn is_default(segment: Segment, before: [Pick], label: Label) -> Bool {
   }
 }
 
-// Whether the combination has every choice that's wanted, and otherwise only defaults.
-pub spec fn fulfills(scheme: Scheme, wanted: [Label], picks: [Pick]) -> Bool {
-  is_combination(scheme, picks)
-    and (every label in wanted { includes(picks, label) })
-    and adds_only_defaults(scheme, wanted, picks)
+// Whether the segment takes this choice when none is named: it's the one that's preferred there, or
+// none is and it's the default.
+pub spec fn is_fallback(
+  segment: Segment,
+  before: [Pick],
+  preferred: [Label],
+  label: Label,
+) -> Bool {
+  (every each in preferred {
+    if each.segment == segment.name { each == label }
+  }) and (preferred.has(label) or is_default(segment, before, label))
 }
 
-spec fn adds_only_defaults(scheme: Scheme, wanted: [Label], picks: [Pick]) -> Bool {
+// Whether the combination has every choice that's wanted, and otherwise only fallbacks.
+pub spec fn fulfills(scheme: Scheme, wanted: [Label], preferred: [Label], picks: [Pick]) -> Bool {
+  is_combination(scheme, picks)
+    and (every label in wanted { includes(picks, label) })
+    and adds_only_fallbacks(scheme, wanted, preferred, picks)
+}
+
+spec fn adds_only_fallbacks(
+  scheme: Scheme,
+  wanted: [Label],
+  preferred: [Label],
+  picks: [Pick],
+) -> Bool {
   picks.size <= scheme.segments.size and every at in 0..picks.size {
     if picks[at] is some(choice) {
-      wanted.has(choice.label) or is_default(scheme.segments[at], picks[..at], choice.label)
+      wanted.has(choice.label)
+        or is_fallback(scheme.segments[at], picks[..at], preferred, choice.label)
     }
   }
 }
 
 // Whether it's a problem with the choices that were named, and refuses none but those.
-pub spec fn is_about_request(scheme: Scheme, wanted: [Label], problem: Problem) -> Bool {
+pub spec fn is_about_request(
+  scheme: Scheme,
+  wanted: [Label],
+  preferred: [Label],
+  problem: Problem,
+) -> Bool {
   match problem {
     :unknown(label) => wanted.has(label) and not scheme.lists(label)
     :both(a, b) => wanted.has(a) and wanted.has(b) and a != b and a.segment == b.segment
-    :not_offered(mismatch) => wanted.has(mismatch.label)
-    :undecided(segment, _) => every label in wanted { label.segment != segment }
+    :not_offered(mismatch) => wanted.has(mismatch.label) or preferred.has(mismatch.label)
+    :undecided(segment, _) => every label in wanted + preferred { label.segment != segment }
     else => false
   }
 }
 
+// A preferred choice counts as named if the desk has its segment, and nothing is wanted there.
 // It goes on past a problem, so that one refusal can list them all.
-pub fn select(scheme: Scheme, wanted: [Label]) -> Selection {
-  claim if result.problems.is_empty() { fulfills(scheme, wanted, result.picks) }
+pub fn select(scheme: Scheme, wanted: [Label], preferred: [Label] = []) -> Selection {
+  claim if result.problems.is_empty() { fulfills(scheme, wanted, preferred, result.picks) }
   claim every label in wanted {
     if not scheme.lists(label) { result.problems.has(:unknown(label)) }
   }
 
-  claim every problem in result.problems { is_about_request(scheme, wanted, problem) }
+  claim every problem in result.problems { is_about_request(scheme, wanted, preferred, problem) }
 
   // If some combination fulfills the request, it's the one that's selected.
   claim every whole: List<Pick> {
-    if has_clear_names(scheme.segments) and fulfills(scheme, wanted, whole) {
+    if has_clear_names(scheme.segments) and fulfills(scheme, wanted, preferred, whole) {
       result.problems.is_empty() and result.picks == whole
     }
   }
 
   prove every whole: List<Pick> {
-    if has_clear_names(scheme.segments) and fulfills(scheme, wanted, whole) {
+    if has_clear_names(scheme.segments) and fulfills(scheme, wanted, preferred, whole) {
       every label in wanted { scheme.lists(label) }
     }
   }
@@ -74,7 +99,7 @@ pub fn select(scheme: Scheme, wanted: [Label]) -> Selection {
     invariant if problems.is_empty() {
       unsettled.is_empty()
         and is_beginning(scheme, picks)
-        and adds_only_defaults(scheme, wanted, picks)
+        and adds_only_fallbacks(scheme, wanted, preferred, picks)
         and every label in wanted {
           if scheme.segments[..position].any(done => done.name == label.segment) {
             includes(picks, label)
@@ -83,21 +108,22 @@ pub fn select(scheme: Scheme, wanted: [Label]) -> Selection {
     }
 
     invariant every whole: List<Pick> {
-      if has_clear_names(scheme.segments) and fulfills(scheme, wanted, whole) {
+      if has_clear_names(scheme.segments) and fulfills(scheme, wanted, preferred, whole) {
         problems.is_empty() and picks == whole[..position]
       }
     }
 
-    asked = wanted.filter(label => label.segment == segment.name)
+    asked = asked_of(segment, wanted, preferred, picks)
     prove every whole: List<Pick> {
-      if has_clear_names(scheme.segments) and fulfills(scheme, wanted, whole) {
+      if has_clear_names(scheme.segments) and fulfills(scheme, wanted, preferred, whole) {
         answers(segment, asked, picks, whole[position])
       }
     } by {
-      each_pick_answers(scheme, wanted, whole, position, asked)
+      each_pick_answers(scheme, wanted, preferred, whole, position, asked)
     }
 
-    if asked.any(label => not scheme.lists(label)) or is_in_doubt(segment, picks, unsettled) {
+    if asked.any(label => not scheme.lists(label) and wanted.has(label))
+        or is_in_doubt(segment, picks, unsettled) {
       unsettled.push(position)
       picks.push(none)
       continue
@@ -113,6 +139,30 @@ pub fn select(scheme: Scheme, wanted: [Label]) -> Selection {
   }
 
   Selection { picks, problems }
+}
+
+spec fn is_asked(
+  label: Label,
+  segment: Segment,
+  wanted: [Label],
+  preferred: [Label],
+  before: [Pick],
+) -> Bool {
+  label.segment == segment.name
+    and (wanted.has(label)
+      or (preferred.has(label)
+        and not is_offered(segment, before, none)
+        and every other in wanted { other.segment != segment.name }))
+}
+
+fn asked_of(segment: Segment, wanted: [Label], preferred: [Label], before: [Pick]) -> List<Label> {
+  claim every label: Label {
+    result.has(label) == is_asked(label, segment, wanted, preferred, before)
+  }
+
+  named = wanted.filter(label => label.segment == segment.name)
+  if not named.is_empty() or rules.menu_for(segment, before) is none { return named }
+  preferred.filter(label => label.segment == segment.name)
 }
 
 // Whether the pick is on offer, and is what's asked of its segment, or else the default.
@@ -210,13 +260,16 @@ fn names(menu: Menu) -> List<Text> { menu.choices.map(choice => choice.label.cho
 proof fn each_pick_answers(
   scheme: Scheme,
   wanted: [Label],
+  preferred: [Label],
   whole: [Pick],
   at: Int,
   asked: [Label],
 ) {
-  require has_clear_names(scheme.segments), fulfills(scheme, wanted, whole), 0 <= at < whole.size
+  require has_clear_names(scheme.segments),
+    fulfills(scheme, wanted, preferred, whole),
+    0 <= at < whole.size
   require every label: Label {
-    asked.has(label) == (wanted.has(label) and label.segment == scheme.segments[at].name)
+    asked.has(label) == is_asked(label, scheme.segments[at], wanted, preferred, whole[..at])
   }
 
   claim answers(scheme.segments[at], asked, whole[..at], whole[at])

@@ -3,7 +3,7 @@ import unicode
 import ./conversion { Change }
 import ./refusal { Ambiguity, DeadEnd, Mismatch, Problem, Refusal }
 import ./rules { Pick, chosen, spell }
-import ./scheme { Label, shown_code }
+import ./scheme { Choice, Label, shown_code }
 
 // Returns a line for each segment of the code, with its choice and description.
 pub fn explanation(picks: [Pick]) -> List<Text> {
@@ -49,13 +49,16 @@ pub fn change(change: Change) -> Text {
         "replaced {replacement.outgoing} with {incoming}, as asked"
       }
     }
-    :added(choice) => {
-      description = if choice.description.is_empty() { "" } else { " ({choice.description})" }
-      "added {choice.label}{description}, the new scheme's default"
-    }
+    :added(choice) => "added {described(choice)}, the new scheme's default"
+    :added_as_asked(choice) => "added {described(choice)}, as asked"
     :redescribed(was, now) =>
       "{now.label} was \"{was.description}\" and is now \"{now.description}\""
   }
+}
+
+fn described(choice: Choice) -> Text {
+  if choice.description.is_empty() { return "{choice.label}" }
+  "{choice.label} ({choice.description})"
 }
 
 pub fn ambiguity(both: Ambiguity) -> Text {
