@@ -5,13 +5,15 @@ import printf
 import system
 import ./ambiguity
 import ./building
+import ./carrying
 import ./conversion
 import ./decoding
 import ./plan { Plan, Replacement }
 import ./plan_file
 import ./refusal { Refusal }
-import ./scheme { Label, Scheme, read_code, shown_code }
+import ./scheme { Label, Scheme, shown_code, typed_code }
 import ./scheme_file
+import ./sheet { Sheet }
 import ./syntax { Mistake }
 import ./wording
 
@@ -26,6 +28,8 @@ type Command =
   | build(scheme: cli.File, choices: List<Text>)  // make a code from choices such as top=glass
   // carry codes over to a revised scheme
   | convert(old_scheme: cli.File, new_scheme: cli.File, codes: List<Text>, Convert)
+  // convert the code in each row of a CSV sheet, from standard input
+  | carry(old_scheme: cli.File, new_scheme: cli.File, Carry)
 
 data Convert {
   // swap a choice, as in finish=cherry:finish=walnut, or drop it if NEW is empty
@@ -34,6 +38,15 @@ data Convert {
 }
 
 Convert is cli.Cli { replace as "--replace OLD:NEW" }
+
+data Carry {
+  // swap a choice, as in finish=cherry:finish=walnut, or drop it if NEW is empty
+  replace: List<Text>,
+  plan: cli.File?,        // a file that says what to change, and on which desks
+  column: Text = "part",  // the heading that the codes are under
+}
+
+Carry is cli.Cli { replace as "--replace OLD:NEW", column as "--column NAME" }
 
 // The command couldn't be tried at all, as opposed to being refused by the scheme.
 type BadInput { message: Text }
@@ -66,7 +79,7 @@ fn answer_each(codes: [Text], answer: fn(Str) fails Refusal) -> u8 {
 
   if codes.is_empty() {
     io.each_stdin_line(line => {
-      if not line.trim().is_empty() and not answer_one(line.utf8_lossy(), answer) { refused = true }
+      if not line.trim().is_empty() and not answer_one(line, answer) { refused = true }
     }) catch e {
       fail BadInput { message: e.unquoted() }
     }
@@ -75,8 +88,8 @@ fn answer_each(codes: [Text], answer: fn(Str) fails Refusal) -> u8 {
   if refused { 1 } else { 0 }
 }
 
-fn answer_one(typed: Str, answer: fn(Str) fails Refusal) -> Bool {
-  code = read_code(typed.trim()).upper_ascii()
+fn answer_one(typed: [u8], answer: fn(Str) fails Refusal) -> Bool {
+  code = typed_code(typed)
   answer(code) catch refusal {
     print("{shown_code(code)} is refused")
     print_details(wording.reasons(refusal))
@@ -155,6 +168,21 @@ fn run_convert(old_scheme: Scheme, new_scheme: Scheme, codes: [Text], options: C
   })
 }
 
+fn read_sheet(heading: Str) -> Sheet {
+  input = io.read_stdin() catch e { fail BadInput { message: e.unquoted() } }
+  sheet.parse(input, heading) catch e { fail BadInput { message: "line {e.line}: {e.message}" } }
+}
+
+// The whole sheet is read first, so that a mistake in any row means no output.
+fn run_carry(old_scheme: Scheme, new_scheme: Scheme, options: Carry) -> u8 {
+  plan = load_plan(old_scheme, new_scheme, options.replace, options.plan)
+  orders = read_sheet(options.column)
+  answers = carrying.carry(old_scheme, new_scheme, plan, orders)
+  output = carrying.with_answers(orders, answers).csv()
+  io.with_stdout(add => add(output)) catch e { fail BadInput { message: e.unquoted() } }
+  if answers.any(answer => answer.status is :refused) { 1 } else { 0 }
+}
+
 fn run_check(scheme: Scheme) -> u8 {
   claim if result == 0 { ambiguity.is_unambiguous(scheme) }
 
@@ -172,6 +200,7 @@ fn run(command: Command) -> u8 {
     :build(file, choices) => run_build(load(file), choices)
     :convert(old_file, new_file, codes, options) =>
       run_convert(load(old_file), load(new_file), codes, options)
+    :carry(old_file, new_file, options) => run_carry(load(old_file), load(new_file), options)
   }
 }
 

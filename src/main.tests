@@ -1,4 +1,5 @@
 // These tests run the real main on a simulated machine.
+import shlex
 import server/scenarios { CommandResult, run_command, write_file }
 import ./model
 
@@ -509,5 +510,111 @@ test "a choose is never called the default, and doesn't make a choice discontinu
       DK7230LWH-C is refused
         width=72in with legs=electric can't be built: one motor can't lift a 72 inch top
       """)
+  })
+}
+
+test "carry adds each row's new code, status and notes" with scenarios {
+  with_tool(() => {
+    input = """
+      customer,part,qty
+      "Acme, Inc.",DK6030VCH-F,4
+      60" desk, dk6030lch-c ,007
+      "Lobby",DK6030GF-F,1
+      Freight,,1
+      Annex,DK4230LWH-F,2
+      """
+    expect run_command("carry 2026 2027 --plan revision", input: "{input}\n") == prints(1, """
+      customer,part,qty,new_part,status,notes
+      "Acme, Inc.",DK6030VCH-F,4,DK-60X30-VCH-F,same,
+      "60"" desk", dk6030lch-c ,007,DK-60X30-LWA-E1,changed,"replaced finish=cherry with finish=walnut, as asked; replaced legs=crank with legs=electric, as asked"
+      Lobby,DK6030GF-F,1,DK-60X30-GFR-F,changed,"finish=frosted was ""Frosted"" and is now ""Acid etched\"\"\"
+      Freight,,1,,blank,
+      Annex,DK4230LWH-F,2,,refused,width=42in is discontinued
+      """)
+  })
+}
+
+test "carry finds the codes under another heading, and copies a byte order mark" with scenarios {
+  with_tool(() => {
+    input = """
+      \u{feff}"Item No",part\r
+      RD36GC-P,"Café\r
+      \r
+      floor ""2\"\"\"\r
+      \r
+        ,a\tb\r
+      DK6030LWH-FG,
+      """
+    expect run_command("carry 2026 2027 --column 'Item No'", input: input) == prints(0, """
+      \u{feff}Item No,part,new_part,status,notes
+      RD36GC-P,"Café\r
+      \r
+      floor ""2\"\"\",RD-36-GCL-P,same,
+        ,a\tb,,blank,
+      DK6030LWH-FG,,DK-60X30-LWH-F-G,same,
+      """)
+  })
+}
+
+test "a mistake in any row of a sheet means no output" with scenarios {
+  with_tool(() => {
+    input = "part,note\nDK6030LWH-F,\"two\nlines\"\n\nDK6030LWN-F,Acme, Inc.\n"
+    expect run_command("carry 2026 2027", input: input)
+      == bad_input("line 5: expected 2 cells, as in the headings, but found 3")
+    expect run_command("carry 2026 2027", input: "part,qty,part\nDK6030LWH-F,1,DK6030LWN-F\n")
+      == bad_input("line 1: the heading `part` is repeated")
+  })
+}
+
+test "a blank cell isn't taken for the empty part number" with scenarios {
+  with_tool(() => {
+    write_file("extras", "segment tray\n\"\" none\nT tray")
+    empty_code = as_cell(`""`)
+    expect run_command("carry extras extras", input: "part\n\"\"\n \t\n{empty_code}")
+      == prints(0, """
+        part,new_part,status,notes
+        ,,blank,
+         \t,,blank,
+        {empty_code},{empty_code},same,
+        """)
+  })
+}
+
+fn as_cell(text: Str) -> Text {
+  if not [",", `"`, "\r", "\n"].any(special => text.contains(special)) { return text }
+  `"` + text.replace(`"`, `""`) + `"`
+}
+
+// Returns the three cells that `carry` should add for each code, given what `convert` printed.
+fn added_cells(printed: Str) -> List<Text> {
+  printed.replace("\n  ", "\t").lines().map(answer => {
+    lines = answer.split('\t').list()
+    code = lines[0].cut_text(" -> ").1
+    status = if code is none { "refused" } else if lines.size == 1 { "same" } else { "changed" }
+    "{as_cell(code else "")},{status},{as_cell(lines[1..].join("; "))}"
+  })
+}
+
+test "carry gives every row what convert prints for its code" (seed: u32) with scenarios {
+  before = model.sketch(seed)
+  labels = before.labels()
+  good = before.desks().map(desk => copy shown_code(desk.code))
+  odd: List<Text> = ["A\u{1b}", "A\nB", "a,\"", "é"]
+  codes = good + odd + good.reversed().map(code => " {code.lower_ascii()}\t") + good
+  with_tool(() => {
+    write_file("old", before.text())
+    write_file("new", each(before.text(), before.revised(seed).text()))
+    write_file("plan", "drop {labels[labels.size - 1]}\nchoose {labels[labels.size / 2]}")
+    arguments = "old new --plan plan --replace {labels[0]}:"
+    converted = run_command("convert {arguments} {shlex.join(codes)}")
+    var input = "order,part\n", expected = "order,part,new_part,status,notes\n"
+    added = added_cells(converted.stdout)
+    for number, code in codes {
+      input.add("{number},{as_cell(code)}\n")
+      expected.add("{number},{as_cell(code)},{added[number]}\n")
+    }
+
+    expect run_command("carry {arguments}", input: input)
+      == CommandResult { exit_code: converted.exit_code, stdout: expected }
   })
 }

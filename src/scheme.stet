@@ -57,6 +57,9 @@ pub fn read_code(written: Str) -> Str {
   if written == `""` { "" } else { written }
 }
 
+// A person may type a part number in small letters, or with spaces around it.
+pub fn typed_code(typed: [u8]) -> Text { read_code(typed.utf8_lossy().trim()).upper_ascii() }
+
 pub fn Menu.find(self, label: Label) -> read Choice? {
   @choices.first_where(choice => choice.label == label)
 }

@@ -41,3 +41,10 @@ sed -e 's/WN walnut/WA walnut/' -e 's/CH cherry/CH charcoal/' old > new
 expect 0 'LWN-E -> LWA-E' convert old new LWN-E
 expect 1 'finish=cherry is discontinued' convert old new LCH-E
 expect 0 'replaced finish=cherry' convert old new LCH-E --replace finish=cherry:finish=walnut
+
+# Cells that aren't UTF-8 keep their bytes, even in the headings and the codes.
+printf 'caf\351,part\r\n"\377,\000",LWN-E\r\n\303,L\351\r\n' > sheet
+printf 'caf\351,part,new_part,status,notes\n"\377,\000",LWN-E,LWA-E,same,\n\303,L\351,,refused,' > wanted
+printf '"in the old scheme, after L, expected finish (WN, CH), but found \357\277\275"\n' >> wanted
+expect 1 refused carry old new < sheet
+cmp out wanted
