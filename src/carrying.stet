@@ -45,3 +45,27 @@ pub fn with_answers(take sheet: Sheet, answers: [Answer]) -> Sheet {
 fn Answer.cells(self) -> Row { cells([@code, @status.name, @notes.join("; ")]) }
 
 fn cells(texts: [Str]) -> Row { texts.map(text => copy text.bytes) }
+
+// Counts the rows of each status, and then those with each reason for refusal.
+pub fn summary(answers: [Answer]) -> Text {
+  var text = "rows {answers.size}"
+  for status in Status.all {
+    text.add(", {status.name} {answers.count(answer => answer.status == status)}")
+  }
+
+  text.add("\n")
+  var rows_with = Map<Text, Int>()
+  for answer in answers {
+    if answer.status is not :refused { continue }
+
+    // Two bans can give one row the same reason.
+    for reason in Set.of(answer.notes) { rows_with.increment(reason) }
+  }
+
+  // The sort is stable, so ties stay in their order of first appearance.
+  for entry in rows_with.entry_list().sorted_by(each => -each.value) {
+    text.add("{entry.value} {entry.key}\n")
+  }
+
+  text
+}

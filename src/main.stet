@@ -44,6 +44,7 @@ data Carry {
   replace: List<Text>,
   plan: cli.File?,        // a file that says what to change, and on which desks
   column: Text = "part",  // the heading that the codes are under
+  summary: Bool,          // print counts, and the reasons for refusal, in place of the sheet
 }
 
 Carry is cli.Cli { replace as "--replace OLD:NEW", column as "--column NAME" }
@@ -178,7 +179,12 @@ fn run_carry(old_scheme: Scheme, new_scheme: Scheme, options: Carry) -> u8 {
   plan = load_plan(old_scheme, new_scheme, options.replace, options.plan)
   orders = read_sheet(options.column)
   answers = carrying.carry(old_scheme, new_scheme, plan, orders)
-  output = carrying.with_answers(orders, answers).csv()
+  output = if options.summary {
+    carrying.summary(answers).into_bytes()
+  } else {
+    carrying.with_answers(orders, answers).csv()
+  }
+
   io.with_stdout(add => add(output)) catch e { fail BadInput { message: e.unquoted() } }
   if answers.any(answer => answer.status is :refused) { 1 } else { 0 }
 }

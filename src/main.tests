@@ -618,3 +618,39 @@ test "carry gives every row what convert prints for its code" (seed: u32) with s
       == CommandResult { exit_code: converted.exit_code, stdout: expected }
   })
 }
+
+test "a summary gives the commonest reason first, and ties as they first appear" with scenarios {
+  with_tool(() => {
+    input = """
+      part,qty
+      DK6030LWH-C,9
+      DK4230LCH-F,1
+      DK4230LCH-F,1
+      DK6030LWH-F,1
+      ,1
+      DK6030LWN-E2,1
+      DK4224LWH-F,1
+      DK7230VOK-C,1
+      """
+    expect run_command("carry 2026 2027 --summary", input: "{input}\n") == prints(1, """
+      rows 8, same 1, changed 1, refused 5, blank 1
+      3 width=42in is discontinued
+      2 legs=crank is discontinued
+      2 finish=cherry is discontinued with top=laminate: choose from white, walnut, charcoal
+      """)
+    expect run_command("carry 2026 2027 --summary", input: "\u{feff}part")
+      == prints(0, "rows 0, same 0, changed 0, refused 0, blank 0")
+  })
+}
+
+test "a summary counts a row once for a reason that it has twice" with scenarios {
+  with_tool(() => {
+    tops = "segment top\nG glass\nM marble\n"
+    write_file("old", tops)
+    write_file("new", "{tops}forbid top=glass: heavy; frail\nforbid top=glass,marble: heavy; frail")
+    expect run_command("carry old new --summary", input: "part\nG\ng\n") == prints(1, """
+      rows 2, same 0, changed 0, refused 2, blank 0
+      2 top=glass can't be built: heavy; frail
+      """)
+  })
+}
