@@ -3,7 +3,7 @@ import printf
 import ./conversion { convert }
 import ./plan { Plan }
 import ./scheme { Scheme, shown_code, typed_code }
-import ./sheet { Row, Sheet }
+import ./sheet { Cell, Row, Sheet }
 import ./wording
 
 pub type Status = same | changed | refused | blank
@@ -11,9 +11,16 @@ pub type Status = same | changed | refused | blank
 // What's said of one row. The code and the notes are as `convert` prints them.
 pub data Answer { status: Status, code: Text = "", notes: List<Text> = [] }
 
-// Returns an answer for each row.
+// Returns an answer for each row. An order book repeats its codes, so each is converted only once.
 pub fn carry(old_scheme: Scheme, new_scheme: Scheme, plan: Plan, sheet: Sheet) -> List<Answer> {
-  sheet.rows.map(row => answer_for(old_scheme, new_scheme, plan, row[sheet.column]))
+  var answers = List<Answer>(), known = Map<Cell, Answer>()
+  for row in sheet.rows {
+    cell = row[sheet.column]
+    if not known.has(cell) { known[cell] = answer_for(old_scheme, new_scheme, plan, cell) }
+    answers.push(known[cell])
+  }
+
+  answers
 }
 
 fn answer_for(old_scheme: Scheme, new_scheme: Scheme, plan: Plan, cell: [u8]) -> Answer {

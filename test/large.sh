@@ -24,6 +24,26 @@ sed 's/^-/./' wide > revised
 timeout 60 "$PROGRAM" convert wide revised < codes > converted
 test "$(grep -cxF "$code -> $(echo "$code" | tr - .)" converted)" = 10000
 
+# 200,000 orders for 2,500 different desks, of which the plan changes one in 50.
+awk -v stem="${code%-1-10}" 'BEGIN {
+  print "order,part"
+  for (r = 0; r < 200000; r++) printf "\"No. %d, rush\",%s-%d-%d\n", r, stem, r / 50 % 50, r % 50
+}' > orders
+echo "replace s19=c7 with s19=c8 when family=f99" > plan
+timeout 60 "$PROGRAM" carry wide revised --plan plan < orders > carried
+test "$(grep -c '\.8,changed,' carried)" = 4000
+test "$(grep -c ',same,$' carried)" = 196000
+sed -e 's/,new_part,.*//' -e 's/,F099\..*//' carried | cmp - orders
+
+# 200,000 orders, each refused for a reason of its own.
+printf 'segment top\nL laminate\n' > small
+awk 'BEGIN { print "part"; for (r = 0; r < 200000; r++) print "X" r }' > strays
+status=0
+timeout 60 "$PROGRAM" carry small small --summary < strays > summary || status=$?
+test "$status" = 1
+test "$(head -n 1 summary)" = "rows 200000, same 0, changed 0, refused 200000, blank 0"
+sed -e '1s/.*/part/' -e 's/^1 .* but found //' summary | cmp - strays
+
 # 40 accessories, and then a color for each one that was chosen: 2^40 different things can follow.
 awk 'BEGIN {
   for (s = 0; s < 40; s++) printf "segment a%d\n\"\" no\n-A%02d yes\n", s, s
