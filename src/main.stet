@@ -171,7 +171,9 @@ fn run_convert(old_scheme: Scheme, new_scheme: Scheme, codes: [Text], options: C
 
 fn read_sheet(heading: Str) -> Sheet {
   input = io.read_stdin() catch e { fail BadInput { message: e.unquoted() } }
-  sheet.parse(input, heading) catch e { fail BadInput { message: "line {e.line}: {e.message}" } }
+  sheet.parse(input, system.raw_name_bytes(heading)) catch e {
+    fail BadInput { message: "line {e.line}: {e.message}" }
+  }
 }
 
 // The whole sheet is read first, so that a mistake in any row means no output.

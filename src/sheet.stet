@@ -11,19 +11,20 @@ pub type Row = List<Cell>
 pub data Sheet { has_mark: Bool, headings: Row, column: Size, rows: List<Row> }
 
 // `heading` is the one that the codes are under.
-pub fn parse(input: [u8], heading: Str) -> Sheet {
+pub fn parse(input: [u8], heading: [u8]) -> Sheet {
+  name = heading.utf8_lossy()
   has_mark = input.starts_with(byte_order_mark)
   start = skip_line_ends(input, if has_mark { byte_order_mark.size } else { 0 })
   if start == input.size {
-    fail Mistake { line: 1, message: "there's no heading `{heading}`" }
+    fail Mistake { line: 1, message: "there's no heading `{name}`" }
   }
 
   (headings, headings_end) = read_row(input, start)
-  column = headings.find_where(cell => cell == heading.bytes)
-    else fail mistake_at(input, start, "there's no heading `{heading}`")
+  column = headings.find_where(cell => cell == heading)
+    else fail mistake_at(input, start, "there's no heading `{name}`")
 
-  if headings[column + 1..].any(cell => cell == heading.bytes) {
-    fail mistake_at(input, start, "the heading `{heading}` is repeated")
+  if headings[column + 1..].any(cell => cell == heading) {
+    fail mistake_at(input, start, "the heading `{name}` is repeated")
   }
 
   var rows = List<Row>(), at = skip_line_ends(input, headings_end)

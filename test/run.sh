@@ -48,3 +48,5 @@ printf 'caf\351,part,new_part,status,notes\n"\377,\000",LWN-E,LWA-E,same,\n\303,
 printf '"in the old scheme, after L, expected finish (WN, CH), but found \357\277\275"\n' >> wanted
 expect 1 refused carry old new < sheet
 cmp out wanted
+printf 'r\351f\nLWN-E\n' > sheet
+expect 0 LWA-E,same carry old new --column "$(printf 'r\351f')" < sheet
