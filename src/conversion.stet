@@ -233,6 +233,19 @@ pub fn convert(old_scheme: Scheme, new_scheme: Scheme, plan: Plan, code: Str) ->
   }
 
   request = Request(old_picks, plan)
+  prove every picks: List<Pick> {
+    if is_successor(old_picks, plan, new_scheme, picks) {
+      fulfills(new_scheme, request.wanted, request.preferred, picks)
+    }
+  }
+
+  prove every was in chosen(old_picks) { request.old_labels.has(was.label) }
+  prove every was in chosen(old_picks) {
+    if leave_alone(plan.replacements, was.label, old_picks) {
+      request.kept.has(was.label) and request.wanted.has(was.label)
+    }
+  }
+
   part = rebuild(new_scheme, request)
   Conversion { changes: report(request, old_picks, part.picks), part }
 }
@@ -262,10 +275,27 @@ fn Request.new(old_picks: [Pick], plan: Plan) -> Request {
     result.preferred.has(label) == is_preferred(label, old_picks, plan.preferences)
   }
 
+  claim every label in result.old_labels {
+    result.wanted.has(label) or any each in plan.replacements {
+      each.outgoing == label and meets(old_picks, each.conditions) and result.used.has(each)
+    }
+  }
+
   old_labels = chosen(old_picks).map(choice => choice.label)
   used = plan.replacements_for(old_picks)
+  prove every each in used { plan.replacements.has(each) }
   kept = old_labels.filter(label => not used.any(replacement => replacement.outgoing == label))
   wanted = kept + used.flat_map(replacement => replacement.incoming)
+  prove every label in wanted {
+    kept.has(label) or any each in used { each.incoming.has(label) }
+  }
+
+  prove every each in used {
+    every label in each.incoming { is_carried(label, old_picks, plan) }
+  }
+
+  prove every label in kept { is_kept(label, old_picks, plan) }
+  prove every label in wanted { is_carried(label, old_picks, plan) }
   Request { old_labels, used, kept, wanted, preferred: plan.preferred_for(old_picks) }
 }
 
@@ -345,6 +375,25 @@ fn report(request: Request, old_picks: [Pick], new_picks: [Pick]) -> List<Change
 
 // A choice that isn't wanted was added, even if the old desk had it before it was dropped.
 fn changes_in(now: Choice, old_choices: [Choice], request: Request) -> List<Change> {
+  claim every choice: Choice {
+    result.has(:added(choice))
+      == (choice == now
+        and not request.wanted.has(now.label)
+        and not request.preferred.has(now.label))
+  }
+
+  claim every choice: Choice {
+    result.has(:added_as_asked(choice))
+      == (choice == now and not request.wanted.has(now.label) and request.preferred.has(now.label))
+  }
+
+  claim if old_choices.any(was => was.label == now.label) {
+    any was in old_choices {
+      was.label == now.label
+        and (was.description == now.description or result.has(:redescribed(was, now)))
+    }
+  }
+
   var changes = List<Change>()
   if not request.wanted.has(now.label) {
     changes.push(if request.preferred.has(now.label) { :added_as_asked(now) } else { :added(now) })

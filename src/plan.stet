@@ -50,7 +50,16 @@ pub fn Plan.replacements_for(self, old_picks: [Pick]) -> List<Replacement> {
   }
 
   var used = List<Replacement>()
-  for each in @replacements {
+  for at, each in @replacements {
+    invariant every other: Replacement {
+      used.has(other) == is_used(other, old_picks, @replacements[..at])
+    }
+
+    invariant every label: Label {
+      used.any(other => other.outgoing == label)
+        == (includes(old_picks, label) and not leave_alone(@replacements[..at], label, old_picks))
+    }
+
     if old_picks.any(pick => pick is some(choice) and choice.label == each.outgoing)
         and all_hold(each.conditions, old_picks)
         and not used.any(above => above.outgoing == each.outgoing) {
@@ -80,7 +89,17 @@ pub fn Plan.preferred_for(self, old_picks: [Pick]) -> List<Label> {
   }
 
   var preferred = List<Label>()
-  for each in @preferences {
+  for at, each in @preferences {
+    invariant every label: Label {
+      preferred.has(label) == is_preferred(label, old_picks, @preferences[..at])
+    }
+
+    invariant every above in @preferences[..at] {
+      if meets(old_picks, above.conditions) {
+        any label in preferred { label.segment == above.label.segment }
+      }
+    }
+
     if all_hold(each.conditions, old_picks)
         and not preferred.any(above => above.segment == each.label.segment) {
       preferred.push(each.label)

@@ -60,7 +60,9 @@ pub spec fn is_about_request(
 ) -> Bool {
   match problem {
     :unknown(label) => wanted.has(label) and not scheme.lists(label)
-    :both(a, b) => wanted.has(a) and wanted.has(b) and a != b and a.segment == b.segment
+    :both(a, b) => ((wanted.has(a) and wanted.has(b)) or (preferred.has(a) and preferred.has(b)))
+      and a != b
+      and a.segment == b.segment
     :not_offered(mismatch) => wanted.has(mismatch.label) or preferred.has(mismatch.label)
     :undecided(segment, _) => every label in wanted + preferred { label.segment != segment }
     else => false
