@@ -1,8 +1,9 @@
 // Converts the code in each row of an order book.
 import printf
-import ./conversion { convert }
+import ./conversion { convert, is_within }
+import ./decoding { decode }
 import ./plan { Plan }
-import ./scheme { Scheme, shown_code, typed_code }
+import ./scheme { Scheme, has_clear_names, shown_code, typed_code }
 import ./sheet { Cell, Row, Sheet }
 import ./wording
 
@@ -13,8 +14,15 @@ pub data Answer { status: Status, code: Text = "", notes: List<Text> = [] }
 
 // Returns an answer for each row. An order book repeats its codes, so each is converted only once.
 pub fn carry(old_scheme: Scheme, new_scheme: Scheme, plan: Plan, sheet: Sheet) -> List<Answer> {
+  claim result.size == sheet.rows.size
+  claim every at, row in sheet.rows {
+    result[at] == answer_for(old_scheme, new_scheme, plan, row[sheet.column])
+  }
+
   var answers = List<Answer>(), known = Map<Cell, Answer>()
   for row in sheet.rows {
+    invariant every key, answer in known { answer == answer_for(old_scheme, new_scheme, plan, key) }
+
     cell = row[sheet.column]
     if not known.has(cell) { known[cell] = answer_for(old_scheme, new_scheme, plan, cell) }
     answers.push(known[cell])
@@ -24,6 +32,27 @@ pub fn carry(old_scheme: Scheme, new_scheme: Scheme, plan: Plan, sheet: Sheet) -
 }
 
 fn answer_for(old_scheme: Scheme, new_scheme: Scheme, plan: Plan, cell: [u8]) -> Answer {
+  claim (result.status is :blank) == cell.trim().is_empty()
+  claim if result.status is :blank | :refused { result.code.is_empty() }
+  claim (result.status is :blank | :same) == result.notes.is_empty()
+  claim if result.status is not :blank {
+    (result.status is :refused) == (convert(old_scheme, new_scheme, plan, typed_code(cell)) fails)
+  }
+
+  claim if result.status is not :blank
+      and convert(old_scheme, new_scheme, plan, typed_code(cell)) returns converted {
+    result.code == shown_code(converted.part.code) and result.notes.size == converted.changes.size
+  }
+
+  // A row that's marked `same` has exactly its old choices and descriptions.
+  claim if result.status is :same
+      and has_clear_names(old_scheme.segments)
+      and convert(old_scheme, new_scheme, plan, typed_code(cell)) returns converted {
+    is_within(converted.part.picks, decode(old_scheme, typed_code(cell)))
+      and is_within(decode(old_scheme, typed_code(cell)), converted.part.picks)
+  }
+
+  proof conversion.no_report_means_no_change(old_scheme, new_scheme, plan, typed_code(cell))
   if cell.trim().is_empty() { return Answer { status: :blank } }
   converted = convert(old_scheme, new_scheme, plan, typed_code(cell)) catch refusal {
     return Answer { status: :refused, notes: as_notes(wording.reasons(refusal)) }
@@ -43,6 +72,8 @@ fn as_notes(lines: [Text]) -> List<Text> {
 // Adds the three columns.
 pub fn with_answers(take sheet: Sheet, answers: [Answer]) -> Sheet {
   require answers.size == sheet.rows.size
+  claim result.rows.size == answers.size and result.has_mark == (old sheet).has_mark
+  claim every at, row in (old sheet).rows { result.rows[at] == row + answers[at].cells() }
 
   sheet.headings.append(cells(["new_part", "status", "notes"]))
   for at, answer in answers { sheet.rows[at].append(answer.cells()) }

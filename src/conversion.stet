@@ -425,3 +425,65 @@ fn as_discontinued(problem: Problem, request: Request, unreplaced: [Problem]) ->
 fn Request.had_all(self, mismatch: Mismatch) -> Bool {
   @kept.has(mismatch.label) and mismatch.clashing.all(label => @old_labels.has(label))
 }
+
+// Whether each of the first desk's choices is on the second, with the same description.
+pub spec fn is_within(picks: [Pick], others: [Pick]) -> Bool {
+  every choice: Choice {
+    if picks.has(choice) {
+      any other in others {
+        other is some(twin)
+          and twin.label == choice.label
+          and twin.description == choice.description
+      }
+    }
+  }
+}
+
+pub proof fn no_report_means_no_change(
+  old_scheme: Scheme,
+  new_scheme: Scheme,
+  plan: Plan,
+  code: Str,
+) {
+  claim if has_clear_names(old_scheme.segments)
+      and convert(old_scheme, new_scheme, plan, code) returns converted
+      and converted.changes.is_empty() {
+    is_within(converted.part.picks, decode(old_scheme, code))
+      and is_within(decode(old_scheme, code), converted.part.picks)
+  }
+
+  if has_clear_names(old_scheme.segments)
+      and convert(old_scheme, new_scheme, plan, code) returns converted
+      and converted.changes.is_empty() {
+    within_both_ways(old_scheme, decode(old_scheme, code), converted.part.picks)
+  }
+}
+
+// A desk has no label twice, so a label that's kept can only have been compared with itself.
+proof fn within_both_ways(scheme: Scheme, old_picks: [Pick], new_picks: [Pick]) {
+  require has_clear_names(scheme.segments), is_combination(scheme, old_picks)
+  require is_within(new_picks, old_picks)
+  require every was: Choice {
+    if old_picks.has(was) { includes(new_picks, was.label) }
+  }
+
+  claim is_within(old_picks, new_picks)
+
+  prove every at, pick in old_picks {
+    if pick is some(choice) { choice.label.segment == scheme.segments[at].name }
+  }
+
+  prove every was: Choice {
+    every twin: Choice {
+      if old_picks.has(was) and old_picks.has(twin) and was.label == twin.label { was == twin }
+    }
+  }
+
+  prove every pick in new_picks {
+    if pick is some(now) {
+      new_picks.has(now) and any twin: Choice {
+        old_picks.has(twin) and twin.label == now.label and twin.description == now.description
+      }
+    }
+  }
+}
