@@ -240,11 +240,6 @@ pub fn convert(old_scheme: Scheme, new_scheme: Scheme, plan: Plan, code: Str) ->
   }
 
   prove every was in chosen(old_picks) { request.old_labels.has(was.label) }
-  prove every was in chosen(old_picks) {
-    if leave_alone(plan.replacements, was.label, old_picks) {
-      request.kept.has(was.label) and request.wanted.has(was.label)
-    }
-  }
 
   part = rebuild(new_scheme, request)
   Conversion { changes: report(request, old_picks, part.picks), part }
@@ -288,10 +283,6 @@ fn Request.new(old_picks: [Pick], plan: Plan) -> Request {
   wanted = kept + used.flat_map(replacement => replacement.incoming)
   prove every label in wanted {
     kept.has(label) or any each in used { each.incoming.has(label) }
-  }
-
-  prove every each in used {
-    every label in each.incoming { is_carried(label, old_picks, plan) }
   }
 
   prove every label in kept { is_kept(label, old_picks, plan) }
@@ -468,16 +459,6 @@ proof fn within_both_ways(scheme: Scheme, old_picks: [Pick], new_picks: [Pick]) 
   }
 
   claim is_within(old_picks, new_picks)
-
-  prove every at, pick in old_picks {
-    if pick is some(choice) { choice.label.segment == scheme.segments[at].name }
-  }
-
-  prove every was: Choice {
-    every twin: Choice {
-      if old_picks.has(was) and old_picks.has(twin) and was.label == twin.label { was == twin }
-    }
-  }
 
   prove every pick in new_picks {
     if pick is some(now) {

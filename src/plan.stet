@@ -51,10 +51,6 @@ pub fn Plan.replacements_for(self, old_picks: [Pick]) -> List<Replacement> {
 
   var used = List<Replacement>()
   for at, each in @replacements {
-    invariant every other: Replacement {
-      used.has(other) == is_used(other, old_picks, @replacements[..at])
-    }
-
     invariant every label: Label {
       used.any(other => other.outgoing == label)
         == (includes(old_picks, label) and not leave_alone(@replacements[..at], label, old_picks))

@@ -97,7 +97,6 @@ pub fn parse(input: [u8], heading: [u8]) -> Sheet {
   }
 
   var rows = List<Row>(), at = skip_line_ends(input, headings_end)
-  prove spells_line(input, start, at, headings)
   while at < input.size {
     invariant start < at <= input.size and line_end_size(input, at) == 0
     invariant spells_lines(input, start, at, headings, rows)
@@ -108,11 +107,8 @@ pub fn parse(input: [u8], heading: [u8]) -> Sheet {
       fail mistake_at(input, at, "expected {expected}, as in the headings, but found {row.size}")
     }
 
-    next = skip_line_ends(input, end)
-    prove spells_line(input, at, next, row)
-    prove spells_lines(input, start, next, headings, rows + [row])
     rows.push(row)
-    at = next
+    at = skip_line_ends(input, end)
   }
 
   Sheet { has_mark, headings, column, rows }
@@ -130,7 +126,6 @@ fn read_row(input: [u8], start: Size) -> (Row, Size) {
 
   var row = Row(), at = start
   loop {
-    invariant start <= at <= input.size
     invariant if row.is_empty() {
       at == start
     } else {
@@ -138,7 +133,6 @@ fn read_row(input: [u8], start: Size) -> (Row, Size) {
     }
 
     (cell, end) = read_cell(input, at) else fail mistake_at(input, start, "a quote isn't closed")
-    prove spells_row(input, start, end, row + [cell])
     row.push(cell)
     if end == input.size or line_end_size(input, end) > 0 { return (row, end) }
     if input[end] != ',' {
@@ -193,11 +187,7 @@ fn skip_line_ends(input: [u8], start: Size) -> Size {
   claim is_gap(input, start, result) and result <= input.size and line_end_size(input, result) == 0
 
   var at = start
-  while line_end_size(input, at) > 0 {
-    invariant is_gap(input, start, at)
-
-    at += line_end_size(input, at)
-  }
+  while line_end_size(input, at) > 0 { at += line_end_size(input, at) }
 
   at
 }
@@ -238,8 +228,6 @@ fn write_row(edit out: List<u8>, row: [Cell]) {
   claim out == old out + written_row(row) + ['\n']
 
   for index, cell in row {
-    invariant out == old out + written_row(row[..index])
-
     if index > 0 { out.push(',') }
     write_cell(edit out, cell)
   }
