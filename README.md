@@ -1,7 +1,7 @@
 # partno
 
 Explains and builds furniture part numbers such as `DK6030LWN-E2`, checks that a scheme can't be read
-two ways, and converts old numbers to a revised scheme.
+two ways, and converts old numbers, or a whole order book, to a revised scheme.
 
 `stet build` writes the program to tmp/main. The examples below call it `partno`, and run in examples/.
 
@@ -47,8 +47,28 @@ commas between them, or nothing, to drop the old one.
     DK6030LCH-F -> DK-60X30-LWA-F
       replaced finish=cherry with finish=walnut, as asked
 
+`--plan FILE` takes such instructions from a file, where each can be limited to certain desks.
+
+`carry OLD NEW` converts an order book. It reads CSV from standard input, and takes `--plan` and
+`--replace`. The codes are under the heading `part`, or the one that `--column NAME` gives.
+
+    $ partno carry desks-2026.scheme desks-2027.scheme --plan 2026-to-2027.plan < orders.csv
+    customer,part,qty,new_part,status,notes
+    "Acme, Inc.",DK6030VCH-F,4,DK-60X30-VCH-F,same,
+    Studio,DK6030LCH-F,7,DK-60X30-LWA-F,changed,"replaced finish=cherry with finish=walnut, as asked"
+    Freight,,1,,blank,
+    Annex,DK4230LWH-F,2,,refused,width=42in is discontinued
+    $ partno carry desks-2026.scheme desks-2027.scheme --summary < orders.csv
+    rows 4, same 1, changed 0, refused 2, blank 1
+    1 finish=cherry is discontinued with top=laminate: choose from white, walnut, charcoal
+    1 width=42in is discontinued
+
+Your cells keep their bytes, even if they aren't UTF-8. If the code heading is missing or repeated, a
+row has the wrong width, or a quoted cell doesn't end properly, you get that row's line and no output.
+
 With no codes, `decode` and `convert` read one from each line of standard input. The exit code is 0 if
-all went well, 1 if anything was refused or ambiguous, and 2 for a bad command line or scheme file.
+all went well, 1 if anything was refused or ambiguous, and 2 for a bad command line, scheme, plan
+or sheet.
 
 ## Writing a scheme
 
@@ -78,6 +98,21 @@ all went well, 1 if anything was refused or ambiguous, and 2 for a bad command l
 - `forbid` bans a combination of the choices above it, with an optional reason.
 - After `when` or `forbid`, every condition has to hold, and a comma means "or".
 
+## Writing a plan
+
+    replace finish=cherry with finish=walnut when top=laminate
+    replace legs=crank with legs=electric2 handset=memory when width=60in,72in
+    drop grommet=center
+    choose handset=memory when family=corner
+
+- Comments, blank lines and `when` are as in a scheme. Conditions are about the old desk, and may name
+  any of its segments.
+- For each old choice, the first `replace` or `drop` that applies is used, and a `--replace` comes
+  before them all. An incoming choice is never replaced again.
+- `choose` takes the place of the default, in a segment that the new desk has and that no kept or
+  incoming choice names. The first that applies is used. If it isn't offered, or clashes, the code is
+  refused.
+
 ## What's proved, and what's only tested
 
 Proved for every scheme, once it has been read, and for every call that finishes:
@@ -95,19 +130,29 @@ Proved for every scheme, once it has been read, and for every call that finishes
   checked on every call, by a search that's proved to miss no second reading.
 - If `check` passes a scheme, none of its codes can be read two ways. Each example that it finds
   really has two readings.
-- A converted code has each choice that you didn't ask to replace, the new side of each replacement
-  that applies, and only the new scheme's defaults besides.
+- A converted code has each choice that you didn't ask to replace, and the new side of the first
+  replacement that applies to each of the others. Every other segment has the first `choose` that
+  applies to it, or the new scheme's default if none does.
 - A conversion reports each replacement, added choice and changed description, and each of those
-  reports is true. A replacement is one that you asked for, of a choice that the old desk had. An
-  added choice is the new scheme's default. If a dropped or replaced choice is on the new desk after
-  all, the report says how it came back.
+  reports is true. A replacement is one that you asked for, of a choice that the old desk had, and
+  that desk meets its conditions. An added choice is the plan's or the new scheme's default, whichever
+  is said. If a dropped or replaced choice is on the new desk after all, the report says how it came
+  back.
 - If the new scheme doesn't have a choice at all, and you didn't replace it, it's listed as
   discontinued, and no code is issued. No other choice is called discontinued outright.
 - A choice is only called discontinued with other choices if the old desk had them all. If it did, and
   no missing segment is blamed too, it's never just said not to be offered with them.
+- If a sheet is accepted, its rows account for all of the input, byte for byte. Each is as wide as the
+  headings, and just one of those is the code heading.
+- Adding the answers to a sheet, and writing it, keep each row once, in order, with its cells
+  unchanged. A cell is quoted just if it has a comma, quote, CR or LF.
+- A row is `blank` just if its code cell is. Any other row is `refused`, with no code, just if `convert`
+  refuses it. Otherwise it has `convert`'s code, and as many notes as `convert` has reports.
+- A row marked `same` has exactly its old choices and descriptions.
 
-The proofs begin with the scheme as it was read, and end with the answer before it's put into words.
-Of the reader, they show only that a name can't stand for two segments, or two choices in one menu.
+The proofs begin with the scheme and the plan as they were read, and end with the answer before it's
+put into words. Of the scheme reader, they show only that a name can't stand for two segments, or two
+choices in one menu.
 
 Only tested:
 
@@ -121,13 +166,22 @@ Only tested:
 - The reasons that `convert` gives for an old code that can't be read, or reads two ways, and the two
   readings that `build` and `convert` show for a new one.
 - Where a code that can't be read is said to go wrong, and what could have come next.
-- Reading scheme files and the command line, and the wording and printing of every answer.
+- The order of a conversion's reports, and that a `choose` that isn't offered is refused in the same
+  words as if it were named in `build`.
+- That every good sheet is accepted, and what's said of a bad one.
+- That `carry` joins up its proved steps, the words in its notes, the order and headings of its three
+  columns, its summary and its exit code.
+- Reading schemes, plans and the command line, and the wording and printing of every answer.
 
 ## Speed
 
 A scheme of 100,000 choices, in menus of 50, is checked in under a second. Some shapes take ten
 seconds or more: 1,000 optional segments, 50,000 segments or `forbid` rules, or two menus of 50,000
 choices whose codes overlap, as 1 and 10 do.
+
+`carry` holds the whole sheet in memory, and converts each distinct code once. With the example schemes,
+200,000 rows of 20 columns take under a second and 400 MB. With that scheme of 100,000 choices, each
+distinct code takes half a millisecond, so 200,000 that all differ take a minute and a half.
 
 In two cases the work doubles with each segment, and the command has no limit at which it gives up:
 
