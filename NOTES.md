@@ -1,10 +1,15 @@
 # Notes
 
 ## Open questions about the spec
-- **Is a code cell that has only tabs or line breaks "all spaces"?** Taken as yes, so it's `blank`.
-  `convert` skips such a line too, and the cell would otherwise be read as the empty part number.
-- **What's a CR with no LF after it, outside quotes?** Taken as part of its cell, since rows end only
-  in LF or CR LF. Straight after a closing quote, it's text after the quote.
+- **With `--mixed`, what's a code that's good in both schemes?** The ticket would both pass it through
+  and convert it, and nothing says which was meant. If `CH` was cherry and is now charcoal, either guess
+  could silently change a finish, against rules 4, 6 and 7. So it's taken this way:
+  - If it has the same choices and descriptions in both, it's `current`, and no plan touches it.
+  - If they differ, but converting it gives that very code, it's converted, with the usual reports.
+  - Otherwise it's refused, with any reasons that it has without `--mixed`, and then one that says it
+    "could be old or new" and how the two desks differ.
+- **Is a new code `current` if the old scheme forbids it, or reads it two ways?** Taken as yes, since
+  the old scheme never issues such a code.
 
 ## Rules that must always hold
 1. I only get a code for a desk that the scheme allows.
@@ -16,8 +21,10 @@
 6. Converting a code never changes my size, my finish or any other choice without telling me.
 7. If a choice of mine is discontinued, I'm told which, and I get no code unless I replace it.
 8. A plan changes a choice only where I asked, on a desk that meets my conditions, and I'm always told.
-9. Every row of a sheet comes out once, in order, with my cells unchanged and `convert`'s answer.
+9. Every row of a sheet comes out once, in order, with my cells unchanged and `convert`'s answer,
+   with or without `--mixed`.
 10. A row marked `same` has exactly its old choices and descriptions.
+11. A code that's called current comes back as that very code, and the new scheme allows its desk.
 
 ## Other rules that a user would notice
 - A code may be typed in small letters or with spaces around it. Blank lines of input are skipped.
@@ -37,7 +44,8 @@
 - A scheme that fails `check` can still be used. Only its ambiguous codes are refused.
 - `build` prints a refusal on standard error. `decode` and `convert` print it on standard output, in
   its place among the other answers, and go on to the next code.
-- A code that the old scheme forbids isn't converted, even if the new one would allow it.
+- A code that the old scheme forbids isn't converted, even if the new one would allow it. With
+  `--mixed`, it's current if it's a good new code as it stands.
 - A choice is the same in a revised scheme if its segment's name and its own are, whatever its code.
   If its description changed, the code is converted and both descriptions are shown.
 - Every segment gets the same protection in a conversion as a size or a finish.
@@ -57,6 +65,9 @@
 - Only the first mistake in a plan or a sheet is reported. A sheet with no rows at all lacks its code
   heading on line 1.
 - A line of a sheet that has only spaces, or only `""`, isn't empty. It's a row of one cell.
+- A code cell of only spaces, tabs or line breaks is `blank`.
+- Outside quotes, a CR with no LF after it is a mistake in the sheet, even straight after a closing
+  quote or at the very end. Inside quotes it's kept, and doesn't count as a new line in `line N`.
 - Only the code heading can't be repeated. A sheet that already has `new_part`, `status` or `notes`
   keeps them, and gets three more.
 - In notes, as in all that `convert` prints, a control character or a byte that isn't UTF-8 is shown
