@@ -64,7 +64,8 @@ commas between them, or nothing, to drop the old one.
     1 width=42in is discontinued
 
 Your cells keep their bytes, even if they aren't UTF-8. If the code heading is missing or repeated, a
-row has the wrong width, or a quoted cell doesn't end properly, you get that row's line and no output.
+row has the wrong width, a quoted cell doesn't end properly, or a CR outside quotes has no LF after it,
+you get that row's line and no output.
 
 With no codes, `decode` and `convert` read one from each line of standard input. The exit code is 0 if
 all went well, 1 if anything was refused or ambiguous, and 2 for a bad command line, scheme, plan

@@ -566,6 +566,22 @@ test "a mistake in any row of a sheet means no output" with scenarios {
   })
 }
 
+test "a sheet whose rows end in a bare CR isn't taken for one with no rows" with scenarios {
+  with_tool(() => {
+    input = "part,qty\rDK6030LWN-E2,1\rDK4230LWN-E2,2\r"
+    expect run_command("carry 2026 2027 --summary", input: input)
+      == bad_input("line 1: there's a CR with no LF after it, outside quotes")
+  })
+}
+
+test "a code cell of only tabs or line breaks is blank" with scenarios {
+  with_tool(() => {
+    cell = as_cell(each("\t\t", "\n", "\r", " \r\n\t"))
+    expect run_command("carry 2026 2027", input: "part\n{cell}\n")
+      == prints(0, "part,new_part,status,notes\n{cell},,blank,")
+  })
+}
+
 test "a blank cell isn't taken for the empty part number" with scenarios {
   with_tool(() => {
     write_file("extras", "segment tray\n\"\" none\nT tray")

@@ -19,7 +19,7 @@ spec fn quoted(cell: [u8]) -> [u8] { ['"'] + doubled(cell) + ['"'] }
 // Whether the text is a way to write the cell.
 spec fn spells_cell(text: [u8], cell: [u8]) -> Bool {
   if text.first() == '"' { return text == quoted(cell) }
-  text == cell and not cell.has(',') and not cell.has('\n')
+  text == cell and not cell.has(',') and not cell.has('\r') and not cell.has('\n')
 }
 
 // Whether the input from `start` to `end` is the row's cells, with a comma between each two.
@@ -135,6 +135,10 @@ fn read_row(input: [u8], start: Size) -> (Row, Size) {
     (cell, end) = read_cell(input, at) else fail mistake_at(input, start, "a quote isn't closed")
     row.push(cell)
     if end == input.size or line_end_size(input, end) > 0 { return (row, end) }
+    if input[end] == '\r' {
+      fail mistake_at(input, start, "there's a CR with no LF after it, outside quotes")
+    }
+
     if input[end] != ',' {
       fail mistake_at(input, start, "there's text after a closing quote")
     }
@@ -153,7 +157,7 @@ fn read_cell(input: [u8], start: Size) -> (Cell, Size)? {
 
   if input.get(start) == '"' { return read_quoted(input, start) }
   var end = start
-  while end < input.size and input[end] != ',' and line_end_size(input, end) == 0 { end += 1 }
+  while end < input.size and input[end] is not ',' | '\r' | '\n' { end += 1 }
   (copy input[start..end], end)
 }
 

@@ -13,7 +13,7 @@ test "a cell is quoted only if it has to be, and rows end in LF" {
     ("part,,\n\"A\", a\tb ,\"\"\n,,", "part,,\nA, a\tb ,\n,,\n"),
     ("part\n60\" desk\n \"a\"", "part\n\"60\"\" desk\"\n\" \"\"a\"\"\"\n"),
     ("part\n\"a,b\"\n\"a\n\nb\"\n\"\"\"\"", "part\n\"a,b\"\n\"a\n\nb\"\n\"\"\"\"\n"),
-    ("part\na\rb\n\r\r\nc\r", "part\n\"a\rb\"\n\"\r\"\n\"c\r\"\n"),
+    ("part\n\"a\rb\"\n\"\r\"\r\n\"c\r\"", "part\n\"a\rb\"\n\"\r\"\n\"c\r\"\n"),
     ("part\n\u{feff}A", "part\n\u{feff}A\n"),
   ] {
     expect rewritten(input) == expected
@@ -31,9 +31,23 @@ test "the first mistake is reported, with the line where its row begins" {
     ("part,qty\n\"\"\n", "2: expected 2 cells, as in the headings, but found 1"),
     ("part,qty\n\"a\nb\",\"c\"\"\n", "2: a quote isn't closed"),
     ("part\n\"a\nb\" \n", "2: there's text after a closing quote"),
-    ("\"part\"\r", "1: there's text after a closing quote"),
   ] {
     expect rewritten(input) == expected
+  }
+}
+
+test "outside quotes, a CR with no LF after it is a mistake in its row" {
+  for (input, line) in [
+    ("\rpart", 1),
+    ("\"part\"\r", 1),
+    ("part\na\rb\n\r\r\nc\r", 2),
+    ("part\r\n\r\n\r\r\n", 3),
+    ("part\nA\n\r", 3),
+    ("part\n\"a\rb\"\nc\r", 3),
+    ("part,qty\n\"a\nb\",\r1\n", 2),
+    ("part,qty\nA\r,1\n", 2),
+  ] {
+    expect rewritten(input) == "{line}: there's a CR with no LF after it, outside quotes"
   }
 }
 
@@ -58,9 +72,9 @@ fn some_spelling(edit rng: random.Rng, sheet: Sheet) -> List<u8> {
     for index, cell in row {
       if index > 0 { out.push(',') }
       must_quote = cell.has(',')
+        or cell.has('\r')
         or cell.has('\n')
         or cell.starts_with("\"")
-        or (index == row.size - 1 and cell.ends_with("\r"))
         or (row.size == 1 and cell.is_empty())
       if must_quote or rng.below(3) == 0 {
         out.extend(concat(["\"", cell.replace("\"", "\"\""), "\""]))
