@@ -6,8 +6,8 @@ import system
 import ./ambiguity
 import ./building
 import ./carrying
-import ./conversion
 import ./decoding
+import ./mixing
 import ./plan { Plan, Replacement }
 import ./plan_file
 import ./refusal { Refusal }
@@ -35,6 +35,7 @@ data Convert {
   // swap a choice, as in finish=cherry:finish=walnut, or drop it if NEW is empty
   replace: List<Text>,
   plan: cli.File?,  // a file that says what to change, and on which desks
+  mixed: Bool,      // let codes that are already in the new scheme pass through
 }
 
 Convert is cli.Cli { replace as "--replace OLD:NEW" }
@@ -163,9 +164,13 @@ fn load_plan(old_scheme: Scheme, new_scheme: Scheme, replace: [Text], file: cli.
 fn run_convert(old_scheme: Scheme, new_scheme: Scheme, codes: [Text], options: Convert) -> u8 {
   plan = load_plan(old_scheme, new_scheme, options.replace, options.plan)
   answer_each(codes, code => {
-    converted = conversion.convert(old_scheme, new_scheme, plan, code)
-    print("{shown_code(code)} -> {shown_code(converted.part.code)}")
-    print_details(converted.changes.map(wording.change))
+    match mixing.update(old_scheme, new_scheme, plan, options.mixed, code) {
+      :current => print("{shown_code(code)} is current")
+      :converted(converted) => {
+        print("{shown_code(code)} -> {shown_code(converted.part.code)}")
+        print_details(converted.changes.map(wording.change))
+      }
+    }
   })
 }
 

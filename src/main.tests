@@ -670,3 +670,114 @@ test "a summary counts a row once for a reason that it has twice" with scenarios
       """)
   })
 }
+
+test "convert --mixed passes a new code through, however it's typed" with scenarios {
+  with_tool(() => {
+    codes = "DK-60X30-LWA-E2B ' dk-72x24-vok-f-g ' DK6030LWN-E2"
+    expect run_command("convert 2026 2027 --mixed {codes}") == prints(0, """
+      DK-60X30-LWA-E2B is current
+      DK-72X24-VOK-F-G is current
+      DK6030LWN-E2 -> DK-60X30-LWA-E2B
+        added handset=basic (Up and down buttons), the new scheme's default
+      """)
+  })
+}
+
+test "a plan and --replace don't touch a current code" with scenarios {
+  with_tool(() => {
+    write_file("plan", "replace depth=30in with depth=24in\nchoose handset=memory\n")
+    command = "convert 2026 2027 --mixed --plan plan --replace finish=cherry:finish=walnut"
+    expect run_command(command, input: "DK-60X30-VCH-E2B\nDK6030VCH-E2\n") == prints(0, """
+      DK-60X30-VCH-E2B is current
+      DK6030VCH-E2 -> DK-60X24-VWA-E2M
+        replaced finish=cherry with finish=walnut, as asked
+        replaced depth=30in with depth=24in, as asked
+        added handset=memory (Four stored heights), as asked
+      """)
+  })
+}
+
+test "only a code that's good in neither scheme gets the reasons of both" with scenarios {
+  with_tool(() => {
+    input = "DK4230LWH-F\nCN-60X30-LWH-E1\nDK-60X30-LWN-F\n"
+    expect run_command("convert 2026 2027 --mixed", input: input) == prints(1, """
+      DK4230LWH-F is refused
+        width=42in is discontinued
+      CN-60X30-LWH-E1 is refused
+        in the old scheme, after CN, expected width (42, 48, 60, 72), but found -60X30-LWH-E1
+        in the new scheme, family=corner with legs=electric can't be built: a corner frame needs two motors
+      DK-60X30-LWN-F is refused
+        in the old scheme, after DK, expected width (42, 48, 60, 72), but found -60X30-LWN-F
+        in the new scheme, after DK-60X30-L, expected finish (WH, WA, CH), but found WN-F
+      """)
+  })
+}
+
+// Writes two schemes that have the same codes. Only "" and WH mean just what they did.
+fn write_overlapping_schemes() {
+  write_file(
+    "old",
+    """
+      segment finish
+        "" bare
+        WH white
+        CH cherry
+        A  ash
+        B  beech
+        F  frosted Frosted
+      """,
+  )
+  write_file(
+    "new",
+    """
+      segment finish
+        "" bare
+        WH white
+        CH charcoal
+        A  beech
+        B  ash
+        F  frosted Acid etched
+      """,
+  )
+}
+
+test "a code that's the same desk in both schemes is current, whatever the plan" with scenarios {
+  with_tool(() => {
+    write_overlapping_schemes()
+    expect run_command(`convert old new --mixed --replace finish=white:finish=ash WH '""'`)
+      == prints(0, "WH is current\n\"\" is current")
+  })
+}
+
+test "a code whose meaning changed is never silently taken as old or as new" with scenarios {
+  with_tool(() => {
+    write_overlapping_schemes()
+    expect run_command("convert old new --mixed CH A F") == prints(1, """
+      CH is refused
+        finish=cherry is discontinued
+        CH could be old or new: only the old desk has finish=cherry, and only the new desk has finish=charcoal
+      A is refused
+        A could be old or new: only the old desk has finish=ash, and only the new desk has finish=beech
+      F -> F
+        finish=frosted was "Frosted" and is now "Acid etched"
+      """)
+    command = "convert old new --mixed CH --replace finish=cherry"
+    expect run_command("{command}:finish=charcoal")
+      == prints(0, "CH -> CH\n  replaced finish=cherry with finish=charcoal, as asked")
+    expect run_command("{command}:finish=white") == prints(1, """
+      CH is refused
+        CH could be old or new: only the old desk has finish=cherry, and only the new desk has finish=charcoal
+      """)
+  })
+}
+
+test "a code that one scheme never issues belongs to the other" with scenarios {
+  with_tool(() => {
+    one_way = "segment top\nL laminate\nsegment finish\nWN walnut\n"
+    write_file("one", one_way)
+    write_file("other", each(copy two_ways, "{one_way}forbid top=laminate"))
+    expect run_command("convert other one --mixed LWN") == prints(0, "LWN is current")
+    plain = run_command("convert one other LWN")
+    expect plain.exit_code == 1 and run_command("convert one other --mixed LWN") == plain
+  })
+}

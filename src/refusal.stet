@@ -12,6 +12,10 @@ pub data Ambiguity { first: List<Pick>, second: List<Pick> }
 // A choice that isn't offered with these earlier choices, or when these segments are left out.
 pub data Mismatch { label: Label, clashing: List<Label>, lacking: List<Text>, offered: List<Text> }
 
+// A code that's good in both schemes, and the choices that only one of its two desks has. A choice
+// whose description changed is in both lists.
+pub data Overlap { code: Text, only_old: List<Choice>, only_new: List<Choice> }
+
 pub type Problem =
   | unreadable(DeadEnd)
   | ambiguous(Ambiguity)
@@ -23,6 +27,8 @@ pub type Problem =
   | discontinued(Label)  // The revised scheme doesn't have this choice at all.
   | discontinued_with(Mismatch)  // It has it only with other earlier choices.
   | in_old_scheme(Problem)  // The code to convert was never a good one.
+  | in_new_scheme(Problem)  // Nor is it a good one in the revised scheme.
+  | old_or_new(Overlap)
 
 // `defaults` are the choices that nobody named, so that a clash with one of them can say so.
 pub data Refusal { problems: List<Problem>, defaults: List<Label> = [] }

@@ -1,7 +1,7 @@
 // Puts the other modules' answers into words, as lines for a person to read.
 import unicode
 import ./conversion { Change }
-import ./refusal { Ambiguity, DeadEnd, Mismatch, Problem, Refusal }
+import ./refusal { Ambiguity, DeadEnd, Mismatch, Overlap, Problem, Refusal }
 import ./rules { Pick, chosen, spell }
 import ./scheme { Choice, Label, shown_code }
 
@@ -36,6 +36,8 @@ fn reason(problem: Problem, defaults: [Label]) -> Text {
     :discontinued_with(mismatch) =>
       "{mismatch.label} is discontinued with {circumstances(mismatch, defaults)}"
     :in_old_scheme(inner) => "in the old scheme, {reason(inner, defaults)}"
+    :in_new_scheme(inner) => "in the new scheme, {reason(inner, defaults)}"
+    :old_or_new(overlap) => old_or_new(overlap)
   }
 }
 
@@ -72,6 +74,16 @@ fn split_code(picks: [Pick], other: [Pick]) -> Text {
   pieces = choices.filter(choice => not choice.code.is_empty()).map(choice => choice.code)
   own = choices.filter(choice => not other.has(choice)).map(choice => "{choice.label}")
   "{shown_code(pieces.join("|"))} ({own.join(" ")})"
+}
+
+fn old_or_new(overlap: Overlap) -> Text {
+  var differences = List<Text>()
+  for (age, choices) in [("old", overlap.only_old), ("new", overlap.only_new)] {
+    if choices.is_empty() { continue }
+    differences.push("only the {age} desk has {choices.map(described).join(" and ")}")
+  }
+
+  "{shown_code(overlap.code)} could be old or new: {differences.join(", and ")}"
 }
 
 fn unreadable(dead_end: DeadEnd) -> Text {
