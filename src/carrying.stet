@@ -1,63 +1,91 @@
 // Converts the code in each row of an order book.
 import printf
-import ./conversion { convert, is_within }
+import ./conversion { is_within }
 import ./decoding { decode }
+import ./mixing { update }
 import ./plan { Plan }
 import ./scheme { Scheme, has_clear_names, shown_code, typed_code }
 import ./sheet { Cell, Row, Sheet }
 import ./wording
 
-pub type Status = same | changed | refused | blank
+pub type Status = same | changed | refused | blank | current
 
 // What's said of one row. The code and the notes are as `convert` prints them.
 pub data Answer { status: Status, code: Text = "", notes: List<Text> = [] }
 
 // Returns an answer for each row. An order book repeats its codes, so each is converted only once.
-pub fn carry(old_scheme: Scheme, new_scheme: Scheme, plan: Plan, sheet: Sheet) -> List<Answer> {
+pub fn carry(
+  old_scheme: Scheme,
+  new_scheme: Scheme,
+  plan: Plan,
+  mixed: Bool,
+  sheet: Sheet,
+) -> List<Answer> {
   claim result.size == sheet.rows.size
   claim every at, row in sheet.rows {
-    result[at] == answer_for(old_scheme, new_scheme, plan, row[sheet.column])
+    result[at] == answer_for(old_scheme, new_scheme, plan, mixed, row[sheet.column])
   }
 
   var answers = List<Answer>(), known = Map<Cell, Answer>()
   for row in sheet.rows {
-    invariant every key, answer in known { answer == answer_for(old_scheme, new_scheme, plan, key) }
+    invariant every key, answer in known {
+      answer == answer_for(old_scheme, new_scheme, plan, mixed, key)
+    }
 
     cell = row[sheet.column]
-    if not known.has(cell) { known[cell] = answer_for(old_scheme, new_scheme, plan, cell) }
+    if not known.has(cell) {
+      known[cell] = answer_for(old_scheme, new_scheme, plan, mixed, cell)
+    }
+
     answers.push(known[cell])
   }
 
   answers
 }
 
-fn answer_for(old_scheme: Scheme, new_scheme: Scheme, plan: Plan, cell: [u8]) -> Answer {
+fn answer_for(
+  old_scheme: Scheme,
+  new_scheme: Scheme,
+  plan: Plan,
+  mixed: Bool,
+  cell: [u8],
+) -> Answer {
   claim (result.status is :blank) == cell.trim().is_empty()
   claim if result.status is :blank | :refused { result.code.is_empty() }
-  claim (result.status is :blank | :same) == result.notes.is_empty()
+  claim (result.status is :blank | :same | :current) == result.notes.is_empty()
   claim if result.status is not :blank {
-    (result.status is :refused) == (convert(old_scheme, new_scheme, plan, typed_code(cell)) fails)
+    (result.status is :refused)
+      == (update(old_scheme, new_scheme, plan, mixed, typed_code(cell)) fails)
   }
 
   claim if result.status is not :blank
-      and convert(old_scheme, new_scheme, plan, typed_code(cell)) returns converted {
-    result.code == shown_code(converted.part.code) and result.notes.size == converted.changes.size
+      and update(old_scheme, new_scheme, plan, mixed, typed_code(cell)) returns outcome {
+    match outcome {
+      :current => result.status is :current and result.code == shown_code(typed_code(cell))
+      :converted(converted) => result.status is :same | :changed
+        and result.code == shown_code(converted.part.code)
+        and result.notes.size == converted.changes.size
+    }
   }
 
   // A row that's marked `same` has exactly its old choices and descriptions.
   claim if result.status is :same
       and has_clear_names(old_scheme.segments)
-      and convert(old_scheme, new_scheme, plan, typed_code(cell)) returns converted {
+      and update(old_scheme, new_scheme, plan, mixed, typed_code(cell)) returns :converted(
+        converted
+      ) {
     is_within(converted.part.picks, decode(old_scheme, typed_code(cell)))
       and is_within(decode(old_scheme, typed_code(cell)), converted.part.picks)
   }
 
   proof conversion.no_report_means_no_change(old_scheme, new_scheme, plan, typed_code(cell))
   if cell.trim().is_empty() { return Answer { status: :blank } }
-  converted = convert(old_scheme, new_scheme, plan, typed_code(cell)) catch refusal {
+  code = typed_code(cell)
+  outcome = update(old_scheme, new_scheme, plan, mixed, code) catch refusal {
     return Answer { status: :refused, notes: as_notes(wording.reasons(refusal)) }
   }
 
+  :converted(converted) = outcome else return Answer { status: :current, code: shown_code(code) }
   Answer {
     status: if converted.changes.is_empty() { :same } else { :changed },
     code: shown_code(converted.part.code),
@@ -85,9 +113,10 @@ fn Answer.cells(self) -> Row { cells([@code, @status.name, @notes.join("; ")]) }
 fn cells(texts: [Str]) -> Row { texts.map(text => copy text.bytes) }
 
 // Counts the rows of each status, and then those with each reason for refusal.
-pub fn summary(answers: [Answer]) -> Text {
+pub fn summary(answers: [Answer], mixed: Bool) -> Text {
   var text = "rows {answers.size}"
   for status in Status.all {
+    if status is :current and not mixed { continue }
     text.add(", {status.name} {answers.count(answer => answer.status == status)}")
   }
 

@@ -44,6 +44,7 @@ data Carry {
   // swap a choice, as in finish=cherry:finish=walnut, or drop it if NEW is empty
   replace: List<Text>,
   plan: cli.File?,        // a file that says what to change, and on which desks
+  mixed: Bool,            // let codes that are already in the new scheme pass through
   column: Text = "part",  // the heading that the codes are under
   summary: Bool,          // print counts, and the reasons for refusal, in place of the sheet
 }
@@ -185,9 +186,9 @@ fn read_sheet(heading: Str) -> Sheet {
 fn run_carry(old_scheme: Scheme, new_scheme: Scheme, options: Carry) -> u8 {
   plan = load_plan(old_scheme, new_scheme, options.replace, options.plan)
   orders = read_sheet(options.column)
-  answers = carrying.carry(old_scheme, new_scheme, plan, orders)
+  answers = carrying.carry(old_scheme, new_scheme, plan, options.mixed, orders)
   output = if options.summary {
-    carrying.summary(answers).into_bytes()
+    carrying.summary(answers, options.mixed).into_bytes()
   } else {
     carrying.with_answers(orders, answers).csv()
   }

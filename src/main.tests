@@ -569,7 +569,7 @@ test "a mistake in any row of a sheet means no output" with scenarios {
 test "a sheet whose rows end in a bare CR isn't taken for one with no rows" with scenarios {
   with_tool(() => {
     input = "part,qty\rDK6030LWN-E2,1\rDK4230LWN-E2,2\r"
-    expect run_command("carry 2026 2027 --summary", input: input)
+    expect run_command("carry 2026 2027 --summary {each("", "--mixed")}", input: input)
       == bad_input("line 1: there's a CR with no LF after it, outside quotes")
   })
 }
@@ -577,7 +577,7 @@ test "a sheet whose rows end in a bare CR isn't taken for one with no rows" with
 test "a code cell of only tabs or line breaks is blank" with scenarios {
   with_tool(() => {
     cell = as_cell(each("\t\t", "\n", "\r", " \r\n\t"))
-    expect run_command("carry 2026 2027", input: "part\n{cell}\n")
+    expect run_command("carry 2026 2027 {each("", "--mixed")}", input: "part\n{cell}\n")
       == prints(0, "part,new_part,status,notes\n{cell},,blank,")
   })
 }
@@ -605,6 +605,7 @@ fn as_cell(text: Str) -> Text {
 fn added_cells(printed: Str) -> List<Text> {
   printed.replace("\n  ", "\t").lines().map(answer => {
     lines = answer.split('\t').list()
+    if lines[0].strip_suffix(" is current") is some(kept) { return "{as_cell(kept)},current," }
     code = lines[0].cut_text(" -> ").1
     status = if code is none { "refused" } else if lines.size == 1 { "same" } else { "changed" }
     "{as_cell(code else "")},{status},{as_cell(lines[1..].join("; "))}"
@@ -613,15 +614,16 @@ fn added_cells(printed: Str) -> List<Text> {
 
 test "carry gives every row what convert prints for its code" (seed: u32) with scenarios {
   before = model.sketch(seed)
+  after = each(copy before, before.revised(seed))
   labels = before.labels()
-  good = before.desks().map(desk => copy shown_code(desk.code))
+  good = (before.desks() + after.desks()).map(desk => copy shown_code(desk.code))
   odd: List<Text> = ["A\u{1b}", "A\nB", "a,\"", "é"]
   codes = good + odd + good.reversed().map(code => " {code.lower_ascii()}\t") + good
   with_tool(() => {
     write_file("old", before.text())
-    write_file("new", each(before.text(), before.revised(seed).text()))
+    write_file("new", after.text())
     write_file("plan", "drop {labels[labels.size - 1]}\nchoose {labels[labels.size / 2]}")
-    arguments = "old new --plan plan --replace {labels[0]}:"
+    arguments = "old new --plan plan --replace {labels[0]}: {each("", "--mixed")}"
     converted = run_command("convert {arguments} {shlex.join(codes)}")
     var input = "order,part\n", expected = "order,part,new_part,status,notes\n"
     added = added_cells(converted.stdout)
@@ -779,5 +781,53 @@ test "a code that one scheme never issues belongs to the other" with scenarios {
     expect run_command("convert other one --mixed LWN") == prints(0, "LWN is current")
     plain = run_command("convert one other LWN")
     expect plain.exit_code == 1 and run_command("convert one other --mixed LWN") == plain
+  })
+}
+
+test "carry --mixed marks a new code current, which isn't a refusal" with scenarios {
+  with_tool(() => {
+    input = """
+      customer,part,qty
+      "Acme, Inc.",DK6030VCH-F,4
+      Studio, rd-36-gfr-p ,1
+      Lobby,RD36GF-P,2
+      Freight,,1
+      """
+    expect run_command("carry 2026 2027 --mixed", input: "{input}\n") == prints(0, """
+      customer,part,qty,new_part,status,notes
+      "Acme, Inc.",DK6030VCH-F,4,DK-60X30-VCH-F,same,
+      Studio, rd-36-gfr-p ,1,RD-36-GFR-P,current,
+      Lobby,RD36GF-P,2,RD-36-GFR-P,changed,"finish=frosted was ""Frosted"" and is now ""Acid etched\"\"\"
+      Freight,,1,,blank,
+      """)
+  })
+}
+
+test "carry --mixed keeps a CR inside quotes, and takes a tab as blank" with scenarios {
+  with_tool(() => {
+    input = "part,note\nDK-60X30-LWA-F,\"one\rtwo\"\n\t,freight\n"
+    expect run_command("carry 2026 2027 --mixed", input: input) == prints(0, """
+      part,note,new_part,status,notes
+      DK-60X30-LWA-F,"one\rtwo",DK-60X30-LWA-F,current,
+      \t,freight,,blank,
+      """)
+  })
+}
+
+test "a summary counts current rows just if it's --mixed, even if there are none" with scenarios {
+  with_tool(() => {
+    command = "carry 2026 2027 --summary"
+    first_rows = "part,qty\nDK6030LWH-F,1\nDK-60X30-LWA-F,2\n"
+    input = "{first_rows}DK4230LWH-F,3\n,4\nDK-60X30-LWA-F,5\n"
+    expect run_command("{command} --mixed", input: input) == prints(1, """
+      rows 5, same 1, changed 0, refused 1, blank 1, current 2
+      1 width=42in is discontinued
+      """)
+    expect run_command("{command} --mixed", input: "part")
+      == prints(0, "rows 0, same 0, changed 0, refused 0, blank 0, current 0")
+    expect run_command(command, input: first_rows) == prints(1, """
+      rows 2, same 1, changed 0, refused 1, blank 0
+      1 in the old scheme, after DK, expected width (42, 48, 60, 72), but found -60X30-LWA-F
+      """)
   })
 }

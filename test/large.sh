@@ -35,6 +35,11 @@ test "$(grep -c '\.8,changed,' carried)" = 4000
 test "$(grep -c ',same,$' carried)" = 196000
 sed -e 's/,new_part,.*//' -e 's/,F099\..*//' carried | cmp - orders
 
+# The same, with every other order already in the new scheme. The plan doesn't touch those.
+awk 'NR % 2 { gsub(/-/, ".") } { print }' orders > mixed
+timeout 60 "$PROGRAM" carry wide revised --plan plan --mixed --summary < mixed > summary
+test "$(cat summary)" = "rows 200000, same 100000, changed 0, refused 0, blank 0, current 100000"
+
 # 200,000 orders, each refused for a reason of its own.
 printf 'segment top\nL laminate\n' > small
 awk 'BEGIN { print "part"; for (r = 0; r < 200000; r++) print "X" r }' > strays
