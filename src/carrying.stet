@@ -78,6 +78,13 @@ fn answer_for(
       and is_within(decode(old_scheme, typed_code(cell)), converted.part.picks)
   }
 
+  // A row that's marked `current` has the very code that was typed, and that's a good new one.
+  claim if result.status is :current {
+    mixed
+      and result.code == shown_code(typed_code(cell))
+      and decode(new_scheme, typed_code(cell)) returns _
+  }
+
   proof conversion.no_report_means_no_change(old_scheme, new_scheme, plan, typed_code(cell))
   if cell.trim().is_empty() { return Answer { status: :blank } }
   code = typed_code(cell)

@@ -1,9 +1,9 @@
 // Decides what becomes of a code, where `--mixed` says that it may already be in the new scheme.
-import ./conversion { Conversion, convert }
-import ./decoding { decode }
+import ./conversion { Conversion, convert, is_within }
+import ./decoding { decode, is_only_reading }
 import ./plan { Plan }
 import ./refusal { Overlap, Problem, Refusal }
-import ./rules { Pick, chosen }
+import ./rules { Pick, chosen, is_allowed }
 import ./scheme { Choice, Scheme }
 
 pub type Outcome = current | converted(Conversion)
@@ -16,6 +16,65 @@ pub fn update(
   mixed: Bool,
   code: Str,
 ) -> Outcome {
+  // A code that's called current stands for just one desk in the new scheme, which allows it.
+  claim if succeeds and result is :current {
+    decode(new_scheme, code) returns picks
+      and is_allowed(new_scheme, picks)
+      and is_only_reading(new_scheme, code, picks)
+  }
+
+  // Whatever the plan, a new code is current, unless it stood for another desk in the old scheme.
+  claim (succeeds and result is :current)
+    == (mixed
+      and decode(new_scheme, code) returns new_picks
+      and if decode(old_scheme, code) returns old_picks {
+        is_within(old_picks, new_picks) and is_within(new_picks, old_picks)
+      })
+
+  // Someone who quoted a new code is never given another.
+  claim if mixed
+      and decode(new_scheme, code) returns _
+      and succeeds
+      and result is :converted(converted) {
+    converted.part.code == code
+  }
+
+  // All that's claimed of a conversion holds here too.
+  claim if succeeds and result is :converted(converted) {
+    convert(old_scheme, new_scheme, plan, code) returns plain and converted == plain
+  }
+
+  claim if (not mixed or decode(new_scheme, code) fails)
+      and convert(old_scheme, new_scheme, plan, code) returns _ {
+    succeeds
+  }
+
+  // A code that can only be an old one is refused as `convert` refuses it.
+  claim if (not mixed or (decode(old_scheme, code) returns _ and decode(new_scheme, code) fails))
+      and convert(old_scheme, new_scheme, plan, code) fails Refusal {
+        problems: plain,
+        defaults: marked,
+      } {
+    fails Refusal { problems, defaults } and problems == plain and defaults == marked
+  }
+
+  // No refusal loses a reason, such as a discontinued choice.
+  claim if fails Refusal { problems, .. }
+      and convert(old_scheme, new_scheme, plan, code) fails Refusal { problems: plain, .. } {
+    every problem in plain { problems.has(problem) }
+  }
+
+  claim if fails Refusal { problems, .. } { not problems.is_empty() }
+
+  // A code that's good in neither scheme gets the old one's reasons, and then the new one's.
+  claim if mixed
+      and (decode(old_scheme, code) fails)
+      and convert(old_scheme, new_scheme, plan, code) fails Refusal { problems: as_old, .. }
+      and decode(new_scheme, code) fails Refusal { problems: as_new, .. } {
+    fails Refusal { problems, .. }
+      and problems == as_old + as_new.map(problem => Problem.in_new_scheme(problem))
+  }
+
   if not mixed {
     return :converted(convert(old_scheme, new_scheme, plan, code))
   }
@@ -75,6 +134,8 @@ fn convert_in_place(
 
 // Returns the other desk's choices that this one lacks, or describes differently.
 fn missing_from(picks: [Pick], others: [Pick]) -> List<Choice> {
+  claim result.is_empty() == is_within(others, picks)
+
   chosen(others).filter(other => not picks.any(pick => {
     pick is some(twin) and twin.label == other.label and twin.description == other.description
   }))
