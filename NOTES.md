@@ -52,8 +52,8 @@
 - A segment that's new takes an incoming choice, or else the plan's `choose`, or else its default. The
   code is refused if there's none of those, or it clashes.
 - If a revision renames or removes a segment, each of its choices counts as discontinued.
-- `--replace` applies to every code that has the old choice, even where that's still on offer. It
-  can't override a choice that's being kept.
+- `--replace` applies to every code that has the old choice, even where that's still on offer,
+  unless the code is current. It can't override a choice that's being kept.
 - Dropping a choice leaves its segment to a `choose`, or else the new scheme's default. That's reported
   as added, even if it's the very choice that was dropped.
 - A kept choice is only called discontinued with choices that the old desk had too. If a replacement,

@@ -67,6 +67,21 @@ Your cells keep their bytes, even if they aren't UTF-8. If the code heading is m
 row has the wrong width, a quoted cell doesn't end properly, or a CR outside quotes has no LF after it,
 you get that row's line and no output.
 
+With `--mixed`, `convert` and `carry` let a code that's already in the new scheme pass through, and the
+plan and `--replace` don't touch it. `carry` gives it the status `current`, and a summary counts those
+rows last. A code that's good in neither scheme is refused with the reasons of both.
+
+    $ partno convert desks-2026.scheme desks-2027.scheme --mixed dk-60x30-lwa-f DK6030LWH-F DK-60X30-LWN-F
+    DK-60X30-LWA-F is current
+    DK6030LWH-F -> DK-60X30-LWH-F
+    DK-60X30-LWN-F is refused
+      in the old scheme, after DK, expected width (42, 48, 60, 72), but found -60X30-LWN-F
+      in the new scheme, after DK-60X30-L, expected finish (WH, WA, CH), but found WN-F
+
+A code that's good in both schemes is current only if it has the same choices and descriptions in
+both. If `CH` was cherry and is now charcoal, nothing says which was meant, so it's refused as one that
+"could be old or new". But if converting it gives that very code, it's converted, with the usual reports.
+
 With no codes, `decode` and `convert` read one from each line of standard input. The exit code is 0 if
 all went well, 1 if anything was refused or ambiguous, and 2 for a bad command line, scheme, plan
 or sheet.
@@ -121,9 +136,11 @@ Proved for every scheme, once it has been read, and for every call that finishes
 - A code is built or converted only for a combination that the scheme allows. A built code has every
   choice that you named, and only defaults besides.
 - `build`, `decode` and `convert` accept every desk that's allowed and has a code of its own. For
-  `convert`, that has to be so of the old desk and of the new one.
+  `convert`, that has to be so of the old desk and of the new one. With `--mixed`, this leaves out a
+  code that stands for a different desk in each scheme.
 - If the only thing wrong is that `forbid` rules are broken, the refusal names the choices that break
   each one, and nothing else. That holds for `build`, for `decode`, and for either scheme in `convert`.
+  `--mixed` may add reasons to a refusal, but never takes one away.
 - Every refusal gives a reason. If `decode` says that a code can't be read, it has no reading, and if
   it shows two, both are real. `build` only calls a choice unknown or not offered if you named it.
 - Decoding a built code gives exactly the choices that it was built from.
@@ -143,12 +160,19 @@ Proved for every scheme, once it has been read, and for every call that finishes
   discontinued, and no code is issued. No other choice is called discontinued outright.
 - A choice is only called discontinued with other choices if the old desk had them all. If it did, and
   no missing segment is blamed too, it's never just said not to be offered with them.
+- A code is current just if you gave `--mixed`, it's good in the new scheme, and it isn't a good old
+  code with other choices or descriptions. So the new scheme allows its desk, and no plan affects it.
+- With `--mixed`, a good new code is never converted to another code. One that's good only in the old
+  scheme gets just the answer that it has without `--mixed`. One that's good in neither gets the reasons
+  that it has without `--mixed`, and then those that `decode` gives for the new scheme.
 - If a sheet is accepted, its rows account for all of the input, byte for byte. Each is as wide as the
-  headings, and just one of those is the code heading.
+  headings, and just one of those is the code heading. Outside quotes, each CR has an LF after it.
 - Adding the answers to a sheet, and writing it, keep each row once, in order, with its cells
   unchanged. A cell is quoted just if it has a comma, quote, CR or LF.
 - A row is `blank` just if its code cell is. Any other row is `refused`, with no code, just if `convert`
-  refuses it. Otherwise it has `convert`'s code, and as many notes as `convert` has reports.
+  refuses it. It's `current`, with its own code and no notes, just if `convert` calls it current.
+  Otherwise it has `convert`'s code, and as many notes as `convert` has reports. That holds with or
+  without `--mixed`.
 - A row marked `same` has exactly its old choices and descriptions.
 
 The proofs begin with the scheme and the plan as they were read, and end with the answer before it's
@@ -169,10 +193,13 @@ Only tested:
 - Where a code that can't be read is said to go wrong, and what could have come next.
 - The order of a conversion's reports, and that a `choose` that isn't offered is refused in the same
   words as if it were named in `build`.
+- With `--mixed`, that a code with a different desk in each scheme is converted if that keeps the code,
+  and is otherwise said to be "old or new", with how the desks differ.
 - That every good sheet is accepted, and what's said of a bad one.
 - That `carry` joins up its proved steps, the words in its notes, the order and headings of its three
   columns, its summary and its exit code.
-- Reading schemes, plans and the command line, and the wording and printing of every answer.
+- Reading schemes, plans and the command line, trimming a typed code and putting it in capitals, and
+  the wording and printing of every answer, including the code in `convert`'s "is current".
 
 ## Speed
 
@@ -182,7 +209,8 @@ choices whose codes overlap, as 1 and 10 do.
 
 `carry` holds the whole sheet in memory, and converts each distinct code once. With the example schemes,
 200,000 rows of 20 columns take under a second and 400 MB. With that scheme of 100,000 choices, each
-distinct code takes half a millisecond, so 200,000 that all differ take a minute and a half.
+distinct code takes half a millisecond, so 200,000 that all differ take a minute and a half. With
+`--mixed`, an old code takes about as long, and a current one less.
 
 In two cases the work doubles with each segment, and the command has no limit at which it gives up:
 
