@@ -131,48 +131,61 @@ or sheet.
 
 ## What's proved, and what's only tested
 
-Proved for every scheme, once it has been read, and for every call that finishes:
+These are proved for every scheme, once it has been read, and for every call that finishes. A code is
+*good* in a scheme if it has just one reading there, and no `forbid` rule bans that desk.
 
-- A code is built or converted only for a combination that the scheme allows. A built code has every
-  choice that you named, and only defaults besides.
-- `build`, `decode` and `convert` accept every desk that's allowed and has a code of its own. For
-  `convert`, that has to be so of the old desk and of the new one. With `--mixed`, this leaves out a
-  code that stands for a different desk in each scheme.
+Building, decoding and checking:
+
+- A code is built or converted only for a desk that the scheme allows. A built code has every choice
+  that you named, and only defaults besides.
+- `build` and `decode` accept every desk whose code is good.
+- Decoding a built code gives exactly the choices that it was built from.
 - If the only thing wrong is that `forbid` rules are broken, the refusal names the choices that break
   each one, and nothing else. That holds for `build`, for `decode`, and for either scheme in `convert`.
-  `--mixed` may add reasons to a refusal, but never takes one away.
 - Every refusal gives a reason. If `decode` says that a code can't be read, it has no reading, and if
   it shows two, both are real. `build` only calls a choice unknown or not offered if you named it.
-- Decoding a built code gives exactly the choices that it was built from.
 - A code with two readings is never issued or explained, even if the scheme was never checked. That's
   checked on every call, by a search that's proved to miss no second reading.
 - If `check` passes a scheme, none of its codes can be read two ways. Each example that it finds
   really has two readings.
-- A converted code has each choice that you didn't ask to replace, and the new side of the first
-  replacement that applies to each of the others. Every other segment has the first `choose` that
-  applies to it, or the new scheme's default if none does.
-- A conversion reports each replacement, added choice and changed description, and each of those
-  reports is true. A replacement is one that you asked for, of a choice that the old desk had, and
-  that desk meets its conditions. An added choice is the plan's or the new scheme's default, whichever
-  is said. If a dropped or replaced choice is on the new desk after all, the report says how it came
-  back.
+
+Converting:
+
+- A good old code is converted if the desk that it becomes has a good new code.
+- A converted code keeps each choice that you didn't ask to replace. Each of the others gets the first
+  replacement that applies. Any segment that's left gets the first `choose` that applies, or else the
+  new scheme's default.
+- Each replacement, added choice and changed description is reported. If a dropped or replaced choice
+  is on the new desk after all, the report says how it came back.
+- Each report is true. A replacement is one that you asked for, of a choice that the old desk had, and
+  that desk meets its conditions. An added choice is rightly said to be the plan's or the default.
 - If the new scheme doesn't have a choice at all, and you didn't replace it, it's listed as
   discontinued, and no code is issued. No other choice is called discontinued outright.
-- A choice is only called discontinued with other choices if the old desk had them all. If it did, and
-  no missing segment is blamed too, it's never just said not to be offered with them.
-- A code is current just if you gave `--mixed`, it's good in the new scheme, and it isn't a good old
-  code with other choices or descriptions. So the new scheme allows its desk, and no plan affects it.
-- With `--mixed`, a good new code is never converted to another code. One that's good only in the old
-  scheme gets just the answer that it has without `--mixed`. One that's good in neither gets the reasons
-  that it has without `--mixed`, and then those that `decode` gives for the new scheme.
-- If a sheet is accepted, its rows account for all of the input, byte for byte. Each is as wide as the
-  headings, and just one of those is the code heading. Outside quotes, each CR has an LF after it.
+- A choice is only called "discontinued with" other choices if the old desk had them all. When such
+  choices are all that's blamed, it's never just said that it "isn't offered" with them.
+
+With `--mixed`, the rules above have these exceptions and additions:
+
+- A code is current just if it's good in the new scheme, and isn't also a good old code with other
+  choices or descriptions. No plan affects it. Without `--mixed`, no code is current.
+- So a good new code is current even if the old scheme forbids it, or reads it two ways. If it came
+  from an old order, it may now mean another desk, and you aren't told.
+- A good new code is never converted to another code. If it was another desk in the old scheme, it may
+  be refused.
+- A code that's good only in the old scheme gets the same answer as without `--mixed`. One that's good
+  in neither gets its usual reasons, and then those that `decode` gives for the new scheme.
+- A code that's refused both with and without `--mixed` keeps all of its usual reasons.
+
+Sheets, with or without `--mixed`:
+
+- If a sheet is accepted, every row is read, with its cells' exact bytes, and only empty lines are
+  skipped. Each row is as wide as the headings, and just one of those is the code heading. Outside
+  quotes, each CR has an LF after it.
 - Adding the answers to a sheet, and writing it, keep each row once, in order, with its cells
   unchanged. A cell is quoted just if it has a comma, quote, CR or LF.
 - A row is `blank` just if its code cell is. Any other row is `refused`, with no code, just if `convert`
   refuses it. It's `current`, with its own code and no notes, just if `convert` calls it current.
-  Otherwise it has `convert`'s code, and as many notes as `convert` has reports. That holds with or
-  without `--mixed`.
+  Otherwise it has `convert`'s code, and as many notes as `convert` has reports.
 - A row marked `same` has exactly its old choices and descriptions.
 
 The proofs begin with the scheme and the plan as they were read, and end with the answer before it's
@@ -185,19 +198,20 @@ Only tested:
   That's compared with a model that lists every combination of random schemes, with up to ten
   segments, or up to ten choices in a menu.
 - That a broken `forbid` rule is still named when the same request has some other problem too.
-- Which earlier choices are blamed when a choice isn't offered, or is discontinued, only with them,
-  and that such a choice is listed. So is which of the two is said if a missing segment is blamed,
-  what's offered instead, and which choices a refusal marks as defaults.
+- Where a choice is ruled out only by others, as cherry is by laminate: that it's listed, which
+  choices are blamed, and what's offered instead. If a missing segment is blamed, whether the choice
+  is called "discontinued" or "not offered".
+- Which choices a refusal marks as defaults.
 - The reasons that `convert` gives for an old code that can't be read, or reads two ways, and the two
   readings that `build` and `convert` show for a new one.
 - Where a code that can't be read is said to go wrong, and what could have come next.
-- The order of a conversion's reports, and that a `choose` that isn't offered is refused in the same
-  words as if it were named in `build`.
+- That a `--replace` comes before the plan's lines, the order of a conversion's reports, and that a
+  `choose` that isn't offered is refused in the same words as if it were named in `build`.
 - With `--mixed`, that a code with a different desk in each scheme is converted if that keeps the code,
   and is otherwise said to be "old or new", with how the desks differ.
 - That every good sheet is accepted, and what's said of a bad one.
-- That `carry` joins up its proved steps, the words in its notes, the order and headings of its three
-  columns, its summary and its exit code.
+- That `carry` joins up its proved steps, keeps your headings, and writes each answer into its three
+  columns. The words in its notes, its summary and its exit code are only tested too.
 - Reading schemes, plans and the command line, trimming a typed code and putting it in capitals, and
   the wording and printing of every answer, including the code in `convert`'s "is current".
 
