@@ -1,5 +1,76 @@
 # Reviews
 
+## 2027-01-07, of 0531b1c
+
+A second review of the same code. No wrong part number was found. There's one wrong reason for a
+refusal, and one bug of memory in `check`. The two bugs of the review below are still open.
+
+### What was tried
+- The truth of refusals, on 3,000 random schemes and revisions, against a separate model that lists every
+  desk: 36,000 builds, 138,000 decodes and 21,000 conversions. Every `build` and `decode` agreed with it.
+  The choices that were blamed always did clash, and defaults were rightly marked. This found bug 1.
+- `check` on catalogs with menus for each of 1,000 models or 5,000 fabrics, with long optional menus, and
+  with many parts that each decide a later finish. This found bug 2.
+- 200,000 different codes with a plan of 5,000 lines (14 s), 5,000 `forbid` rules (13 s), or a color menu
+  for each of 5,000 fabrics (37 s).
+- Schemes that are cut short, mistyped, linked, or in Latin-1 or UTF-16. A plan from a pipe, replacements
+  that change which menus apply, converting backwards, and feeding `convert` one line at a time.
+
+### Bugs
+
+**1. A choice that's still sold is called discontinued, if a new default rules it out through another
+segment.** Here a tray now needs a beam, which comes with the heavy frame:
+
+    printf '%s\n' 'segment family' 'DK desk' 'segment tray' 'K keyboard' > old
+    printf '%s\n' 'segment family' 'DK desk' 'segment frame' 'L light' 'H heavy' 'default light' \
+      'segment beam when frame=heavy' 'B steel' 'default steel' \
+      'segment tray when beam=steel' 'K keyboard' > new
+    partno convert old new DKK
+
+It prints `tray=keyboard is discontinued with no beam: there's no tray to choose`, and so does `carry`.
+It should say that the tray "isn't offered", since only the default, frame=light, rules it out. NOTES.md
+says: "If a replacement, a `choose` or a new default helps to rule it out, it "isn't offered" with them."
+A plan of `choose frame=light` also gets "discontinued". With `choose frame=heavy` the order converts to
+`DKHBK`, tray and all, so sales could drop a tray that can still be had.
+
+The refusal doesn't name the frame either, though SPEC.md says that it "names the choices that clash".
+Nor does `partno build new family=desk frame=light tray=keyboard`, where both were asked for. If the tray
+is `when frame=heavy`, the answer is right: `isn't offered with frame=light (the default)`.
+
+**2. `check` takes 5.6 GB for a scheme of 197 lines, and over 16 GB for one of 295.** Nine parts come in
+five kinds each, and each part's finish depends on its kind. `-E` and `-E2` are the legs of one kind of
+desk, and `2` is the drawers of another, so no code reads two ways:
+
+    awk -v parts=9 -v kinds=5 'BEGIN {
+      for (p = 0; p < parts; p++) { print "segment part" p
+        for (k = 0; k < kinds; k++) printf "%c kind%d\n", 65 + k, k }
+      print "segment legs when part0=kind0\n-E electric\n-E2 electric2\nsegment legs\n-F fixed"
+      print "segment drawers when part0=kind1\n2 two\n3 three"
+      for (p = 0; p < parts; p++) for (k = 0; k < kinds; k++)
+        print "segment finish" p " when part" p "=kind" k "\n/WH white\n/BK black" }' > bench
+    partno check bench
+
+It rightly says `ok`, in 5 s, but peaks at 5.6 GB. With `parts=7` and `kinds=10`, I stopped it at 16 GB,
+after 22 s, with no answer. A scheme this small should take a moment and a few MB, as both do if the
+drawers' code is `4` in place of `2`. README.md warns of this shape, but only for "some 20 segments", and
+says that the work "doubles" with each. Seven are enough, and each multiplied the memory by about its
+number of kinds.
+
+### For the owner to decide
+None of these breaks a written rule, but each could hurt someone.
+
+- **A narrower menu below a wider one is ignored, and `check` passes.** Put `segment legs when
+  family=corner`, with no crank, below `segment legs when family=desk,corner`, with one. `build` then
+  issues a corner desk with a crank, which the designer meant to rule out. Should `check` warn of it?
+- **A scheme that's cut short loses its bans with no warning,** since they come last. Without its last
+  three lines, examples/desks-2026.scheme passes `check`, and builds a glass top with a crank.
+- **`SEGMENT legs`, in capitals, is read as a choice** whose code is `SEGMENT`. The legs then join the
+  menu above, `check` passes, and `build` issues codes with no legs.
+- **Carrying a book over a second revision turns its refused rows into `blank` ones.** Pipe `carry` into
+  `carry --column new_part`, and the second counts no refusal and exits with 0, though orders have no code.
+- **A no-break space after a code gets it refused, for a reason that can't be seen:** `expected grommet
+  (G) or the end, but found`, and then what looks like nothing. Should it count as a space?
+
 ## 2027-01-07, of ff323fb
 
 No wrong answer was found. There are two bugs of speed and memory, both with a long menu.
