@@ -773,14 +773,68 @@ test "a code whose meaning changed is never silently taken as old or as new" wit
   })
 }
 
-test "a code that one scheme never issues belongs to the other" with scenarios {
+const one_way = "segment top\nL laminate\nsegment finish\nWN walnut\n"
+
+test "a code that the new scheme never issues is an old one" with scenarios {
   with_tool(() => {
-    one_way = "segment top\nL laminate\nsegment finish\nWN walnut\n"
     write_file("one", one_way)
     write_file("other", each(copy two_ways, "{one_way}forbid top=laminate"))
-    expect run_command("convert other one --mixed LWN") == prints(0, "LWN is current")
     plain = run_command("convert one other LWN")
     expect plain.exit_code == 1 and run_command("convert one other --mixed LWN") == plain
+  })
+}
+
+test "a code that the old scheme forbids is current only if it's the same desk" with scenarios {
+  with_tool(() => {
+    start = "segment top\nL laminate\nsegment finish\nWH white\n"
+    write_file("old", "{start}CH cherry\nOK oak\nforbid finish=cherry,oak: print withdrawn\n")
+    write_file("new", "{start}CH charcoal\nOK oak\nTK teak\n")
+    expect run_command("convert old new --mixed LCH LOK LTK LWH") == prints(1, """
+      LCH is refused
+        in the old scheme, finish=cherry can't be built: print withdrawn
+        LCH could be old or new: only the old desk has finish=cherry, and only the new desk has finish=charcoal
+      LOK is current
+      LTK is current
+      LWH is current
+      """)
+    write_file("one", one_way)
+    write_file("banned", "{one_way}forbid top=laminate")
+    expect run_command("convert banned one --mixed LWN") == prints(0, "LWN is current")
+  })
+}
+
+test "a code that the old scheme reads two ways is never current" with scenarios {
+  with_tool(() => {
+    finishes = "segment finish\nWN walnut\nN natural\n"
+    write_file("old", each(copy two_ways, "segment top\nL laminate\nLW linoleum\n{finishes}"))
+    write_file("new", "segment top\nL laminate\nM linoleum\n{finishes}")
+    input = "part,qty\nLWN,2\nMN,1\nLN,1\nLWWN,3\n"
+    expect run_command("carry old new --mixed", input: input) == prints(1, """
+      part,qty,new_part,status,notes
+      LWN,2,,refused,"in the old scheme, LWN can be read two ways: L|WN (top=laminate finish=walnut) or LW|N (top=linoleum finish=natural); LWN could be old or new: only the old desk has top=linoleum and finish=natural, and only the new desk has top=laminate and finish=walnut"
+      MN,1,MN,current,
+      LN,1,LN,current,
+      LWWN,3,MWN,same,
+      """)
+  })
+}
+
+test "the first reading that differs is the one that's compared with the new desk" with scenarios {
+  with_tool(() => {
+    write_file("old", two_ways)
+    for (top, finish, difference) in [
+      (
+        "LW linoleum",
+        "N natural",
+        "top=laminate and finish=walnut, and only the new desk has top=linoleum and finish=natural",
+      ),
+      ("L laminate", "WN wenge", "finish=walnut, and only the new desk has finish=wenge"),
+    ] {
+      write_file("new", "segment top\n{top}\nsegment finish\n{finish}\n")
+      plain = run_command("convert old new LWN").stdout
+      expect run_command("convert old new --mixed LWN")
+        == prints(1, "{plain}  LWN could be old or new: only the old desk has {difference}")
+    }
   })
 }
 
