@@ -1,12 +1,15 @@
 // Decides what becomes of a code, where `--mixed` says that it may already be in the new scheme.
 import ./conversion { Conversion, convert, is_within }
-import ./decoding { decode, is_only_reading }
+import ./decoding { decode, is_only_reading, is_reading }
 import ./plan { Plan }
 import ./refusal { Overlap, Problem, Refusal }
 import ./rules { Pick, chosen, is_allowed }
 import ./scheme { Choice, Scheme }
 
 pub type Outcome = current | converted(Conversion)
+
+// Whether they have the same choices and descriptions.
+spec fn is_same_desk(a: [Pick], b: [Pick]) -> Bool { is_within(a, b) and is_within(b, a) }
 
 // This is the answer of both `convert` and `carry`.
 pub fn update(
@@ -23,13 +26,23 @@ pub fn update(
       and is_only_reading(new_scheme, code, picks)
   }
 
-  // Whatever the plan, a new code is current, unless it stood for another desk in the old scheme.
+  // An old order is never passed as another desk, however the old scheme reads it.
+  claim if succeeds and result is :current {
+    every old_picks: List<Pick> {
+      if is_reading(old_scheme, code, old_picks) {
+        is_same_desk(old_picks, decode(new_scheme, code))
+      }
+    }
+  }
+
+  // Whatever the plan, a new code is current, unless the old scheme reads it as another desk, or
+  // in two ways.
   claim (succeeds and result is :current)
-    == (mixed
-      and decode(new_scheme, code) returns new_picks
-      and if decode(old_scheme, code) returns old_picks {
-        is_within(old_picks, new_picks) and is_within(new_picks, old_picks)
-      })
+    == (mixed and decode(new_scheme, code) returns new_picks and every old_picks: List<Pick> {
+      if is_reading(old_scheme, code, old_picks) {
+        is_only_reading(old_scheme, code, old_picks) and is_same_desk(old_picks, new_picks)
+      }
+    })
 
   // Someone who quoted a new code is never given another.
   claim if mixed

@@ -66,6 +66,8 @@ pub fn Sketch.revised(self, seed: u32) -> Sketch {
   Sketch { bans: some_bans(edit rng, segments), segments }
 }
 
+pub fn Sketch.without_bans(self) -> Sketch { Sketch { ..self, bans: [] } }
+
 fn some_option(edit rng: random.Rng, label: Str, shape: Shape) -> Option {
   code = shape.codes[rng.below(shape.codes.size)]
   Option { label, code, description: descriptions[rng.below(descriptions.size)] }
