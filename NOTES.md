@@ -1,15 +1,7 @@
 # Notes
 
 ## Open questions about the spec
-- **With `--mixed`, what's a code that's good in both schemes?** The ticket would both pass it through
-  and convert it, and nothing says which was meant. If `CH` was cherry and is now charcoal, either guess
-  could silently change a finish, against rules 4, 6 and 7. So it's taken this way:
-  - If it has the same choices and descriptions in both, it's `current`, and no plan touches it.
-  - If they differ, but converting it gives that very code, it's converted, with the usual reports.
-  - Otherwise it's refused, with any reasons that it has without `--mixed`, and then one that says it
-    "could be old or new" and how the two desks differ.
-- **Is a new code `current` if the old scheme forbids it, or reads it two ways?** Taken as yes, since
-  the old scheme never issues such a code.
+None.
 
 ## Rules that must always hold
 1. I only get a code for a desk that the scheme allows.
@@ -25,6 +17,7 @@
    with or without `--mixed`.
 10. A row marked `same` has exactly its old choices and descriptions.
 11. A code that's called current comes back as that very code, and the new scheme allows its desk.
+12. If the old scheme can read my code as another desk, it's never called current.
 
 ## Other rules that a user would notice
 - A code may be typed in small letters or with spaces around it. Blank lines of input are skipped.
@@ -45,7 +38,13 @@
 - `build` prints a refusal on standard error. `decode` and `convert` print it on standard output, in
   its place among the other answers, and go on to the next code.
 - A code that the old scheme forbids isn't converted, even if the new one would allow it. With
-  `--mixed`, it's current if it's a good new code as it stands.
+  `--mixed`, it's current if it's a good new code as it stands, with the same choices and descriptions.
+- With `--mixed`, a code that's good in both schemes is `current` if it has the same choices and
+  descriptions in both, and no plan touches it. If they differ, but converting it gives that very code,
+  it's converted, with the usual reports. Otherwise it's refused, with any reasons that it has without
+  `--mixed`, and then one that says it "could be old or new" and how the two desks differ.
+- Where the old scheme reads a good new code two ways, the "old or new" line compares the new desk with
+  the first of the two readings that differs from it.
 - A choice is the same in a revised scheme if its segment's name and its own are, whatever its code.
   If its description changed, the code is converted and both descriptions are shown.
 - Every segment gets the same protection in a conversion as a size or a finish.

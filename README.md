@@ -81,6 +81,8 @@ rows last. A code that's good in neither scheme is refused with the reasons of b
 A code that's good in both schemes is current only if it has the same choices and descriptions in
 both. If `CH` was cherry and is now charcoal, nothing says which was meant, so it's refused as one that
 "could be old or new". But if converting it gives that very code, it's converted, with the usual reports.
+A good new code is refused in the same way if the old scheme reads it as another desk that it forbids,
+since the order may be older than the ban, or if the old scheme reads it two ways.
 
 With no codes, `decode` and `convert` read one from each line of standard input. The exit code is 0 if
 all went well, 1 if anything was refused or ambiguous, and 2 for a bad command line, scheme, plan
@@ -166,10 +168,10 @@ Converting:
 
 With `--mixed`, the rules above have these exceptions and additions:
 
-- A code is current just if it's good in the new scheme, and isn't also a good old code with other
-  choices or descriptions. No plan affects it. Without `--mixed`, no code is current.
-- So a good new code is current even if the old scheme forbids it, or reads it two ways. If it came
-  from an old order, it may now mean another desk, and you aren't told.
+- A code is current just if it's good in the new scheme, and the old scheme either can't read it, or
+  has one reading, with the same choices and descriptions. That reading may be forbidden there. No plan
+  affects it. Without `--mixed`, no code is current.
+- So if the old scheme can read a code as another desk, it's never called current.
 - A good new code is never converted to another code. If it was another desk in the old scheme, it may
   be refused.
 - A code that's good only in the old scheme gets the same answer as without `--mixed`. One that's good
@@ -208,7 +210,8 @@ Only tested:
 - That a `--replace` comes before the plan's lines, the order of a conversion's reports, and that a
   `choose` that isn't offered is refused in the same words as if it were named in `build`.
 - With `--mixed`, that a code with a different desk in each scheme is converted if that keeps the code,
-  and is otherwise said to be "old or new", with how the desks differ.
+  and is otherwise said to be "old or new", with how the desks differ, and which of two old readings
+  that compares.
 - That every good sheet is accepted, and what's said of a bad one.
 - That `carry` joins up its proved steps, keeps your headings, and writes each answer into its three
   columns. The words in its notes, its summary and its exit code are only tested too.

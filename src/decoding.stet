@@ -77,6 +77,18 @@ pub fn only_reading(scheme: Scheme, code: Str) -> List<Pick> {
   }
 }
 
+// Returns the code's readings, even those that are banned, or the first two if there are more.
+pub fn first_readings(scheme: Scheme, code: Str) -> List<List<Pick>> {
+  claim are_readings(scheme, code, result)
+  claim result.size >= 2 or every picks: List<Pick> {
+    if is_reading(scheme, code, picks) { result.has(picks) }
+  }
+
+  var picks = List<Pick>(), readings = List<List<Pick>>(), furthest = Progress {}
+  search(scheme, code, 0, edit picks, edit readings, edit furthest)
+  readings
+}
+
 // The most bytes of the code that any picks spell, and what could follow them. Each choice comes
 // with its segment's position.
 type Progress { at: Size = 0, expected: Set<(Size, Choice)> = Set(), could_end: Bool = false }
@@ -147,7 +159,7 @@ spec fn completes(scheme: Scheme, code: [u8], picks: [Pick], whole: [Pick]) -> B
 }
 
 // Whether each is a reading, and no two are the same.
-spec fn are_readings(scheme: Scheme, code: [u8], readings: [List<Pick>]) -> Bool {
+pub spec fn are_readings(scheme: Scheme, code: [u8], readings: [List<Pick>]) -> Bool {
   every index, picks in readings {
     is_reading(scheme, code, picks) and every above in 0..index { readings[above] != picks }
   }

@@ -96,15 +96,31 @@ pub fn update(
     return :converted(convert_old(old_scheme, new_scheme, plan, code, as_new.problems))
   }
 
-  old_picks = decode(old_scheme, code) catch _ { return :current }
-  overlap = Overlap {
+  overlap = overlap_with(old_scheme, code, new_picks) else return :current
+  :converted(convert_in_place(old_scheme, new_scheme, plan, overlap))
+}
+
+// Returns none if the code can't have stood for another desk. The old scheme's bans play no part,
+// since an order may have been taken before its desk was banned.
+fn overlap_with(old_scheme: Scheme, code: Str, new_picks: [Pick]) -> Overlap? {
+  claim (result is none) == every old_picks: List<Pick> {
+    if is_reading(old_scheme, code, old_picks) {
+      is_only_reading(old_scheme, code, old_picks) and is_same_desk(old_picks, new_picks)
+    }
+  }
+
+  readings = decoding.first_readings(old_scheme, code)
+  overlap = compared(code, try readings.first(), new_picks)
+  if not (overlap.only_old.is_empty() and overlap.only_new.is_empty()) { return overlap }
+  compared(code, try readings.get(1), new_picks)
+}
+
+fn compared(code: Str, old_picks: [Pick], new_picks: [Pick]) -> Overlap {
+  Overlap {
     code,
     only_old: missing_from(new_picks, old_picks),
     only_new: missing_from(old_picks, new_picks),
   }
-
-  if overlap.only_old.is_empty() and overlap.only_new.is_empty() { return :current }
-  :converted(convert_in_place(old_scheme, new_scheme, plan, overlap))
 }
 
 // Converts a code that isn't a new one. If it isn't an old one either, both schemes say why.

@@ -12,8 +12,8 @@ pub data Ambiguity { first: List<Pick>, second: List<Pick> }
 // A choice that isn't offered with these earlier choices, or when these segments are left out.
 pub data Mismatch { label: Label, clashing: List<Label>, lacking: List<Text>, offered: List<Text> }
 
-// A code that's good in both schemes, and the choices that only one of its two desks has. A choice
-// whose description changed is in both lists.
+// A good new code that the old scheme can also read, and the choices that only one of its two desks
+// has. A choice whose description changed is in both lists.
 pub data Overlap { code: Text, only_old: List<Choice>, only_new: List<Choice> }
 
 pub type Problem =
