@@ -358,6 +358,75 @@ test "a choice that a new segment's default rules out isn't called discontinued"
   })
 }
 
+const families = "segment family\nDK desk\nCN corner\nRD round\n"
+const frames = "segment frame\nL light\nH heavy\ndefault light\n"
+
+// A tray needs a beam, which comes only with the heavy frame.
+const beam_and_tray = """
+  segment beam when frame=heavy
+    B steel
+    default steel
+  segment tray when beam=steel
+    K keyboard
+  """
+
+test "a choice is refused with the choices that leave out a segment that it needs" with scenarios {
+  with_tool(() => {
+    write_file("old", "{families}segment tray\nK keyboard\n")
+    write_file("new", "{families}{frames}{beam_and_tray}")
+    write_file(
+      "plan",
+      "choose frame=light when family=corner\nchoose frame=heavy when family=round\n",
+    )
+    expect run_command("convert old new --plan plan DKK CNK RDK") == prints(1, """
+      DKK is refused
+        tray=keyboard isn't offered with frame=light (the default): there's no tray to choose
+      CNK is refused
+        tray=keyboard isn't offered with frame=light: there's no tray to choose
+      RDK -> RDHBK
+        added frame=heavy, as asked
+        added beam=steel, the new scheme's default
+      """)
+    expect run_command("build new family=desk frame=light tray=keyboard")
+      == refused(["tray=keyboard isn't offered with frame=light: there's no tray to choose"])
+  })
+}
+
+test "a choice is discontinued with those choices if the old desk had them" with scenarios {
+  with_tool(() => {
+    write_file("old", "{families}{frames}segment tray\nK keyboard\n")
+    write_file("new", "{families}{frames}{beam_and_tray}")
+    expect run_command("carry old new --summary", input: "part\nDKLK\nDKHK\nCNLK\n")
+      == prints(1, """
+        rows 3, same 0, changed 1, refused 2, blank 0
+        2 tray=keyboard is discontinued with frame=light: there's no tray to choose
+        """)
+  })
+}
+
+test "each blamed choice is named once, in order, however far back it is" with scenarios {
+  with_tool(() => {
+    later = """
+      segment beam when family=desk frame=heavy
+        B steel
+        default steel
+      segment tray when beam=steel
+        K keyboard
+        default keyboard
+      segment lamp when frame=heavy tray=keyboard
+        -L led
+      """
+    write_file("old", "{families}segment lamp\n-L led\n")
+    write_file("new", "{families}{frames}{later}")
+    expect run_command("convert old new DK-L RD-L") == prints(1, """
+      DK-L is refused
+        lamp=led isn't offered with frame=light (the default): there's no lamp to choose
+      RD-L is refused
+        lamp=led isn't offered with family=round and frame=light (the default): there's no lamp to choose
+      """)
+  })
+}
+
 test "a discontinued choice is still called that once another has been replaced" with scenarios {
   with_tool(() => {
     write_file(
