@@ -3,7 +3,7 @@ import ./decoding { is_only_reading }
 import ./refusal { Problem, Refusal, names_broken_bans }
 import ./rules { Pick, is_allowed, meets, names_clash, spelling }
 import ./scheme { Label, Scheme, has_clear_names }
-import ./selection { fulfills, is_about_request, select }
+import ./selection { fulfills, is_about_request, name_causes, select }
 
 pub data Part { code: Text, picks: List<Pick> }
 
@@ -61,6 +61,11 @@ pub fn build(scheme: Scheme, wanted: [Label], preferred: [Label] = []) -> Part {
     not problems.is_empty() and every problem in problems {
       problem is :banned(_) | :ambiguous(_) or is_about_request(scheme, wanted, preferred, problem)
     }
+  }
+
+  // A refusal names the choices that rule mine out.
+  claim if has_clear_names(scheme.segments) and fails Refusal { problems, .. } {
+    name_causes(problems, scheme)
   }
 
   selection = select(scheme, wanted, preferred)

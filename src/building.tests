@@ -1,16 +1,14 @@
-import ./model { Sketch }
+import ./model { Shape, Sketch }
 import ./refusal { Mismatch }
 import ./scheme_file
 
 fn parsed(labels: [Text]) -> List<Label> { labels.filter_map(label => Label.parse(label)) }
 
-// Whether no desk has both the refused choice and all that's blamed for it.
-fn is_ruled_out(sketch: Sketch, mismatch: Mismatch) -> Bool {
-  not sketch.desks().any(desk => {
+// Whether some desk has both the refused choice and all that's blamed for it.
+fn can_be_had(sketch: Sketch, mismatch: Mismatch) -> Bool {
+  sketch.desks().any(desk => {
     labels = parsed(desk.labels)
-    labels.has(mismatch.label)
-      and mismatch.clashing.all(label => labels.has(label))
-      and labels.all(label => not mismatch.lacking.has(label.segment))
+    labels.has(mismatch.label) and mismatch.clashing.all(label => labels.has(label))
   })
 }
 
@@ -19,8 +17,8 @@ fn built(sketch: Sketch, scheme: Scheme, wanted: [Text]) -> Text? {
     expect not refusal.problems.is_empty()
     for problem in refusal.problems {
       if problem is :not_offered(mismatch) {
-        expect mismatch.clashing.size + mismatch.lacking.size > 0
-        expect wanted.has("{mismatch.label}") and is_ruled_out(sketch, mismatch)
+        expect mismatch.clashing.size > 0
+        expect wanted.has("{mismatch.label}") and not can_be_had(sketch, mismatch)
         for label in mismatch.clashing {
           expect wanted.has("{label}") != refusal.defaults.has(label)
         }
@@ -44,6 +42,39 @@ test "builds as the model does, with all of a desk's choices, fewer or one more"
       expect built(sketch, scheme, wanted) == sketch.desk_for(wanted)?.code
     }
   }
+}
+
+// Asks for each choice that isn't offered after the earlier choices of a desk. Returns how many of
+// those refusals had to look past a segment that's left out.
+fn compare_blame(sketch: Sketch) -> Int {
+  scheme = scheme_file.parse(sketch.text())
+  var indirect = 0
+  for desk in sketch.desks() {
+    for label in Set.of(sketch.labels()) {
+      blamed = sketch.blamed_for(label, desk) else continue
+      wanted = desk.labels.filter(earlier => earlier[..2] < label[..2]) + [label]
+      expect build(scheme, parsed(wanted)) fails Refusal {
+        problems: [:not_offered(refused), ..],
+        ..,
+      } and refused.clashing == parsed(blamed.labels)
+
+      if blamed.is_indirect { indirect += 1 }
+    }
+  }
+
+  indirect
+}
+
+const long = Shape { segments: 6, names: ["a", "b"], codes: ["A"] }
+
+test "blames the same choices as the model does" (seed: u32) {
+  _ = compare_blame(model.sketch(seed, long))
+}
+
+test "plenty of the random refusals look past a segment that's left out" {
+  var indirect = 0
+  for seed in 0..200 { indirect += compare_blame(model.sketch(u32(seed), long)) }
+  expect indirect > 200
 }
 
 test "a broken ban is named even if a later choice has some other problem" (seed: u32) {

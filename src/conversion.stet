@@ -6,7 +6,7 @@ import ./plan { Plan, Replacement, is_preferred, is_used, leave_alone }
 import ./refusal { Mismatch, Problem, Refusal, names_broken_bans }
 import ./rules { Pick, chosen, is_allowed, is_combination, meets }
 import ./scheme { Choice, Label, Scheme, Segment, has_clear_names }
-import ./selection { fulfills, includes, is_default, select }
+import ./selection { fulfills, includes, is_default, name_causes, select }
 
 // A way in which the new desk differs from the old one.
 pub type Change =
@@ -221,11 +221,15 @@ pub fn convert(old_scheme: Scheme, new_scheme: Scheme, plan: Plan, code: Str) ->
       match problem {
         :discontinued(label) => is_kept(label, picks, plan) and not new_scheme.lists(label)
         :discontinued_with(mismatch) => went_together(mismatch, picks, plan)
-        :not_offered(mismatch) if mismatch.lacking.is_empty() =>
-          not went_together(mismatch, picks, plan)
+        :not_offered(mismatch) => not went_together(mismatch, picks, plan)
         else => true
       }
     }
+  }
+
+  // Those other choices are enough to rule it out.
+  claim if has_clear_names(new_scheme.segments) and fails Refusal { problems, .. } {
+    name_causes(problems, new_scheme)
   }
 
   old_picks = decode(old_scheme, code) catch refusal {
@@ -320,10 +324,14 @@ fn rebuild(scheme: Scheme, request: Request) -> Part {
       match problem {
         :discontinued(label) => request.kept.has(label) and not scheme.lists(label)
         :discontinued_with(mismatch) => request.had_all(mismatch)
-        :not_offered(mismatch) if mismatch.lacking.is_empty() => not request.had_all(mismatch)
+        :not_offered(mismatch) => not request.had_all(mismatch)
         else => true
       }
     }
+  }
+
+  claim if has_clear_names(scheme.segments) and fails Refusal { problems, .. } {
+    name_causes(problems, scheme)
   }
 
   build(scheme, request.wanted, request.preferred) catch refusal {

@@ -170,6 +170,44 @@ pub fn Sketch.clashes(self, desk: Desk) -> List<List<Text>> {
   broken.map(ban => desk.labels.filter(label => ban.any(labels => labels.has(label))))
 }
 
+pub data Blame { labels: List<Text>, is_indirect: Bool }
+
+// Returns the desk's earlier choices that rule this one out, or none if it's on offer after them.
+pub fn Sketch.blamed_for(self, label: Str, desk: Desk) -> Blame? {
+  menus = @segments[position_of(label)]
+  applying = menus.first_where(menu => desk.meets(menu.conditions))
+  if applying is some(menu) and menu.lists(label) { return none }
+  causes = menus.filter(menu => menu.lists(label)).flat_map(menu => {
+    if applying is some(winner) and desk.meets(menu.conditions) { return winner.conditions }
+    desk.unmet(menu)
+  })
+
+  labels = causes.flat_map(condition => @deciding(condition, desk))
+  Blame {
+    labels: desk.labels.filter(each => labels.has(each)),
+    is_indirect: causes.any(condition => desk.choice_in(condition) is none),
+  }
+}
+
+// Returns the desk's choice in the condition's segment, or else the ones that leave that out.
+fn Sketch.deciding(self, condition: [Text], desk: Desk) -> List<Text> {
+  if desk.choice_in(condition) is some(label) { return [label] }
+  unmet = @segments[position_of(condition[0])].flat_map(menu => desk.unmet(menu))
+  unmet.flat_map(earlier => @deciding(earlier, desk))
+}
+
+fn position_of(label: Str) -> Int { label[1] - '0' }
+
+fn Menu.lists(self, label: Str) -> Bool { @options.any(option => option.label == label) }
+
+fn Desk.choice_in(self, condition: [Text]) -> Text? {
+  @labels.first_where(label => position_of(label) == position_of(condition[0]))
+}
+
+fn Desk.unmet(self, menu: Menu) -> Conditions {
+  menu.conditions.filter(labels => not labels.any(label => @labels.has(label)))
+}
+
 // Returns the desk that has this code, if there's just one and it can be built.
 pub fn Sketch.desk_with(self, code: Str) -> Desk? {
   [desk] = @desks().filter(each => each.code == code) else return none

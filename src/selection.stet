@@ -69,6 +69,25 @@ pub spec fn is_about_request(
   }
 }
 
+// Whether no desk has the refused choice together with all the ones that are blamed for it.
+pub spec fn is_ruled_out(scheme: Scheme, mismatch: Mismatch) -> Bool {
+  every whole: List<Pick> {
+    if is_combination(scheme, whole) and every label in mismatch.clashing { includes(whole, label) } {
+      not includes(whole, mismatch.label)
+    }
+  }
+}
+
+// Whether each choice that's refused for other choices is ruled out by the ones that are named.
+pub spec fn name_causes(problems: [Problem], scheme: Scheme) -> Bool {
+  every problem in problems {
+    match problem {
+      :not_offered(mismatch) | :discontinued_with(mismatch) => is_ruled_out(scheme, mismatch)
+      else => true
+    }
+  }
+}
+
 // A preferred choice counts as named if the desk has its segment, and nothing is wanted there.
 // It goes on past a problem, so that one refusal can list them all.
 pub fn select(scheme: Scheme, wanted: [Label], preferred: [Label] = []) -> Selection {
@@ -78,6 +97,15 @@ pub fn select(scheme: Scheme, wanted: [Label], preferred: [Label] = []) -> Selec
   }
 
   claim every problem in result.problems { is_about_request(scheme, wanted, preferred, problem) }
+
+  claim if has_clear_names(scheme.segments) { name_causes(result.problems, scheme) }
+
+  // Only choices that this desk has are blamed.
+  claim every problem in result.problems {
+    if problem is :not_offered(refused) {
+      every label in refused.clashing { includes(result.picks, label) }
+    }
+  }
 
   // If some combination fulfills the request, it's the one that's selected.
   claim every whole: List<Pick> {
