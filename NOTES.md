@@ -18,6 +18,7 @@ None.
 10. A row marked `same` has exactly its old choices and descriptions.
 11. A code that's called current comes back as that very code, and the new scheme allows its desk.
 12. If the old scheme can read my code as another desk, it's never called current.
+13. A refusal names the choices that rule mine out, even through a segment that's left out.
 
 ## Other rules that a user would notice
 - A code may be typed in small letters or with spaces around it. Blank lines of input are skipped.
@@ -29,6 +30,9 @@ None.
   could come next there, including optional segments and the end.
 - A default that clashes is refused and marked "(the default)". Another choice is never tried for it.
 - A refusal lists every separate problem, but none for a segment that depends on one with a problem.
+- A refusal never blames a segment that's left out. It names the choices that leave it out, which are
+  those behind each unmet condition of each of its menus. Blamed choices are listed once each, in the
+  scheme's order.
 - Naming the same choice twice is fine. Naming two for one segment is refused.
 - A `forbid` rule doesn't excuse a code that reads two ways.
 - A menu that can never apply is only a mistake if one above it has no `when`. If its `when` is covered
@@ -55,8 +59,8 @@ None.
   unless the code is current. It can't override a choice that's being kept.
 - Dropping a choice leaves its segment to a `choose`, or else the new scheme's default. That's reported
   as added, even if it's the very choice that was dropped.
-- A kept choice is only called discontinued with choices that the old desk had too. If a replacement,
-  a `choose` or a new default helps to rule it out, it "isn't offered" with them.
+- A kept choice is "discontinued with" the blamed choices just if the old desk had them all. If a
+  replacement, a `choose` or a new default brought one in, it "isn't offered" with them.
 - A line of a plan replaces, drops or chooses just one choice. A plan may be empty, and a line that can
   never apply is ignored.
 - Only `--replace` may be given more than once. A second `--plan` is a mistake.

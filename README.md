@@ -146,6 +146,8 @@ Building, decoding and checking:
   each one, and nothing else. That holds for `build`, for `decode`, and for either scheme in `convert`.
 - Every refusal gives a reason. If `decode` says that a code can't be read, it has no reading, and if
   it shows two, both are real. `build` only calls a choice unknown or not offered if you named it.
+- If a choice is refused with others, in `build` or `convert`, no desk has it together with all of
+  those. That holds even if they rule it out through a segment that's left out.
 - A code with two readings is never issued or explained, even if the scheme was never checked. That's
   checked on every call, by a search that's proved to miss no second reading.
 - If `check` passes a scheme, none of its codes can be read two ways. Each example that it finds
@@ -163,8 +165,8 @@ Converting:
   that desk meets its conditions. An added choice is rightly said to be the plan's or the default.
 - If the new scheme doesn't have a choice at all, and you didn't replace it, it's listed as
   discontinued, and no code is issued. No other choice is called discontinued outright.
-- A choice is only called "discontinued with" other choices if the old desk had them all. When such
-  choices are all that's blamed, it's never just said that it "isn't offered" with them.
+- A choice is only called "discontinued with" other choices if the old desk had them all. If it did,
+  a kept choice is never just said to be "not offered" with them.
 
 With `--mixed`, the rules above have these exceptions and additions:
 
@@ -200,9 +202,8 @@ Only tested:
   That's compared with a model that lists every combination of random schemes, with up to ten
   segments, or up to ten choices in a menu.
 - That a broken `forbid` rule is still named when the same request has some other problem too.
-- Where a choice is ruled out only by others, as cherry is by laminate: that it's listed, which
-  choices are blamed, and what's offered instead. If a missing segment is blamed, whether the choice
-  is called "discontinued" or "not offered".
+- Where a choice is ruled out only by others, as cherry is by laminate: that it's listed, that
+  just the right choices are blamed, once each and in order, and what's offered instead.
 - Which choices a refusal marks as defaults.
 - The reasons that `convert` gives for an old code that can't be read, or reads two ways, and the two
   readings that `build` and `convert` show for a new one.

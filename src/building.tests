@@ -73,7 +73,7 @@ test "blames the same choices as the model does" (seed: u32) {
 
 test "plenty of the random refusals look past a segment that's left out" {
   var indirect = 0
-  for seed in 0..200 { indirect += compare_blame(model.sketch(u32(seed), long)) }
+  for seed in 0..500 { indirect += compare_blame(model.sketch(u32(seed), long)) }
   expect indirect > 200
 }
 

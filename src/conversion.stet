@@ -6,7 +6,7 @@ import ./plan { Plan, Replacement, is_preferred, is_used, leave_alone }
 import ./refusal { Mismatch, Problem, Refusal, names_broken_bans }
 import ./rules { Pick, chosen, is_allowed, is_combination, meets }
 import ./scheme { Choice, Label, Scheme, Segment, has_clear_names }
-import ./selection { fulfills, includes, is_default, name_causes, select }
+import ./selection { fulfills, includes, is_default, name_causes }
 
 // A way in which the new desk differs from the old one.
 pub type Change =
@@ -335,10 +335,9 @@ fn rebuild(scheme: Scheme, request: Request) -> Part {
   }
 
   build(scheme, request.wanted, request.preferred) catch refusal {
-    unreplaced = select(scheme, request.old_labels).problems
     fail Refusal {
       ..refusal,
-      problems: refusal.problems.map(problem => as_discontinued(problem, request, unreplaced)),
+      problems: refusal.problems.map(problem => as_discontinued(problem, request)),
     }
   }
 }
@@ -407,15 +406,11 @@ fn changes_in(now: Choice, old_choices: [Choice], request: Request) -> List<Chan
 }
 
 // A choice that's kept from the old code was once on offer, so if it's not now, it's discontinued.
-// But it may never have been offered with a replacement, or with a new segment's default. A
-// replacement can also leave a segment out, so a mismatch that blames a missing segment only counts
-// if it's among the problems that the code has with nothing replaced.
-fn as_discontinued(problem: Problem, request: Request, unreplaced: [Problem]) -> Problem {
+// But it may never have been offered with a replacement, or with a new segment's default.
+fn as_discontinued(problem: Problem, request: Request) -> Problem {
   match problem {
     :unknown(label) if request.kept.has(label) => :discontinued(label)
-    :not_offered(mismatch)
-      if request.had_all(mismatch) and (mismatch.lacking.is_empty() or unreplaced.has(problem)) =>
-        :discontinued_with(mismatch)
+    :not_offered(mismatch) if request.had_all(mismatch) => :discontinued_with(mismatch)
     else => problem
   }
 }

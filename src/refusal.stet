@@ -9,8 +9,8 @@ pub data DeadEnd { done: Text, rest: Text, expected: List<Choice>, could_end: Bo
 // Two combinations that have the same code.
 pub data Ambiguity { first: List<Pick>, second: List<Pick> }
 
-// A choice that isn't offered with these earlier choices, or when these segments are left out.
-pub data Mismatch { label: Label, clashing: List<Label>, lacking: List<Text>, offered: List<Text> }
+// A choice that isn't offered with these earlier choices, which are in the scheme's order.
+pub data Mismatch { label: Label, clashing: List<Label>, offered: List<Text> }
 
 // A good new code that the old scheme can also read, and the choices that only one of its two desks
 // has. A choice whose description changed is in both lists.

@@ -1,8 +1,10 @@
 // Turns named choices into a pick for each segment, filling in the defaults. It knows nothing of
 // bans.
+part proofs/selection
+
 import ./refusal { Mismatch, Problem }
-import ./rules { Pick, applies, is_beginning, is_combination, is_offered }
-import ./scheme { Condition, Label, Menu, Scheme, Segment, are_named_for, has_clear_names }
+import ./rules { Pick, applies, is_beginning, is_combination, is_offered, meets }
+import ./scheme { Choice, Condition, Label, Menu, Scheme, Segment, are_named_for, has_clear_names }
 
 // A segment that has a problem, or depends on one that has, is none in `picks`.
 pub data Selection { picks: List<Pick>, problems: List<Problem> }
@@ -72,7 +74,8 @@ pub spec fn is_about_request(
 // Whether no desk has the refused choice together with all the ones that are blamed for it.
 pub spec fn is_ruled_out(scheme: Scheme, mismatch: Mismatch) -> Bool {
   every whole: List<Pick> {
-    if is_combination(scheme, whole) and every label in mismatch.clashing { includes(whole, label) } {
+    if is_combination(scheme, whole)
+        and every label in mismatch.clashing { includes(whole, label) } {
       not includes(whole, mismatch.label)
     }
   }
@@ -125,6 +128,15 @@ pub fn select(scheme: Scheme, wanted: [Label], preferred: [Label] = []) -> Selec
     wanted.filter(label => not scheme.lists(label)).map(label => :unknown(label))
   for position, segment in scheme.segments {
     invariant picks.size == position
+    invariant if has_clear_names(scheme.segments) {
+      is_progress(scheme, picks, unsettled) and name_causes(problems, scheme)
+    }
+
+    invariant every problem in problems {
+      if problem is :not_offered(refused) {
+        every label in refused.clashing { includes(picks, label) }
+      }
+    }
 
     invariant if problems.is_empty() {
       unsettled.is_empty()
@@ -219,6 +231,13 @@ fn pick_for(
     }
   }
 
+  claim if fails Problem(:not_offered(refused)) {
+    (every blamed in refused.clashing { includes(before, blamed) })
+      and if is_stuck(scheme, segment, refused.label, before, unsettled) {
+        is_ruled_out(scheme, refused)
+      }
+  }
+
   claim if fails Problem(problem) {
     match problem {
       :both(a, b) => asked.has(a) and asked.has(b) and a != b
@@ -265,24 +284,62 @@ fn mismatch(
   before: [Pick],
   unsettled: [Size],
 ) -> Mismatch {
+  claim result.label == label
+  claim every blamed in result.clashing { includes(before, blamed) }
+  claim if is_stuck(scheme, segment, label, before, unsettled) { is_ruled_out(scheme, result) }
+
   applying = rules.menu_for(segment, before)
-  var positions = List<Size>()
-  for menu in segment.menus {
+  var direct = Set<Size>()
+  for index, menu in segment.menus {
+    invariant if is_stuck(scheme, segment, label, before, unsettled) {
+      are_settled(direct, before, unsettled)
+        and every done in 0..index { is_barred(segment, done, label, before, direct) }
+    }
+
     if menu.find(label) is none { continue }
     var causes = unmet(menu, before, unsettled)
     if causes.is_empty() and applying is some(winner) { causes = winner.conditions }
-    for cause in causes { positions.push_unique(cause.position) }
+    direct.extend(causes.map(cause => cause.position))
   }
 
-  positions.sort()
-  Mismatch {
+  positions = with_causes(scheme, direct, before, unsettled)
+  found = Mismatch {
     label,
-    clashing: positions.filter_map(position => before[position]?.label),
-    lacking: positions
-      .filter(position => before[position] is none)
-      .map(position => scheme.segments[position].name),
+    clashing: positions.keys().sorted().filter_map(position => before[position]?.label),
     offered: if applying is some(menu) { names(menu) } else { [] },
   }
+
+  prove if is_stuck(scheme, segment, label, before, unsettled) { is_ruled_out(scheme, found) } by {
+    rules_out(scheme, segment, found, before, positions)
+  }
+
+  found
+}
+
+// Adds the positions of the segments that leave out any of these, however far back they are.
+fn with_causes(
+  scheme: Scheme,
+  take positions: Set<Size>,
+  before: [Pick],
+  unsettled: [Size],
+) -> Set<Size> {
+  spec is_sound =
+    is_progress(scheme, before, unsettled) and are_settled(old positions, before, unsettled)
+  claim every at in old positions { result.has(at) }
+  claim if is_sound { explain_gaps(scheme, before, result, 0) }
+
+  for at in reverse 0..before.size {
+    invariant every each in old positions { positions.has(each) }
+    invariant if is_sound {
+      are_settled(positions, before, unsettled) and explain_gaps(scheme, before, positions, at)
+    }
+
+    if not positions.has(at) or before[at] is not none { continue }
+    causes = scheme.segments[at].menus.flat_map(menu => unmet(menu, before, unsettled))
+    positions.extend(causes.map(cause => cause.position).filter(position => position < at))
+  }
+
+  positions
 }
 
 fn names(menu: Menu) -> List<Text> { menu.choices.map(choice => choice.label.choice) }

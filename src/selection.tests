@@ -44,7 +44,6 @@ test "a choice that isn't offered is refused with what rules it out" {
     :not_offered(Mismatch {
       label: label("finish=oak"),
       clashing: [label("top=laminate")],
-      lacking: [],
       offered: ["white", "walnut"],
     }),
   ]
@@ -52,15 +51,13 @@ test "a choice that isn't offered is refused with what rules it out" {
     :not_offered(Mismatch {
       label: label("finish=oak"),
       clashing: [label("top=glass")],
-      lacking: [],
       offered: [],
     }),
   ]
   expect selected("top=glass coat=matte").problems == [
     :not_offered(Mismatch {
       label: label("coat=matte"),
-      clashing: [],
-      lacking: ["finish"],
+      clashing: [label("top=glass")],
       offered: [],
     }),
   ]

@@ -101,14 +101,13 @@ fn unreadable(dead_end: DeadEnd) -> Text {
 
 // Says what rules a choice out, and what could be chosen instead.
 fn circumstances(mismatch: Mismatch, defaults: [Label]) -> Text {
-  causes = marked(mismatch.clashing, defaults) + mismatch.lacking.map(segment => "no {segment}")
   instead = if mismatch.offered.is_empty() {
     "there's no {mismatch.label.segment} to choose"
   } else {
     "choose from {mismatch.offered.join(", ")}"
   }
 
-  "{causes.join(" and ")}: {instead}"
+  "{marked(mismatch.clashing, defaults).join(" and ")}: {instead}"
 }
 
 fn marked(labels: [Label], defaults: [Label]) -> List<Text> {
