@@ -203,6 +203,26 @@ test "check shows a code that reads two ways, even if one way is banned" with sc
   })
 }
 
+test "check shows the first desk with a fault that only some kinds of part have" with scenarios {
+  with_tool(() => {
+    var parts = "", finishes = ""
+    for part in 0..4 {
+      parts.add("segment part{part}\nA kind0\nB kind1\nC kind2\nD kind3\n")
+      for kind in 0..4 {
+        finishes.add("segment finish{part} when part{part}=kind{kind}\n/WH white\n/BK black\n")
+      }
+    }
+
+    legs = "segment legs when part0=kind0\n-E electric\n-E2 electric2\nsegment legs\n-F fixed\n"
+    drawers = "segment drawers when part3=kind3\n2 two\n\"\" none\n"
+    write_file("catalog", parts + legs + drawers + finishes)
+    expect run_command("check catalog") == prints(
+      1,
+      "AAAD-E2/WH/WH/WH/WH can be read two ways: A|A|A|D|-E|2|/WH|/WH|/WH|/WH (legs=electric drawers=two) or A|A|A|D|-E2|/WH|/WH|/WH|/WH (legs=electric2 drawers=none)",
+    )
+  })
+}
+
 test "convert keeps each choice under its new code, and says what else differs" with scenarios {
   with_tool(() => {
     expect run_command("convert 2026 2027 DK4824VCH-FG DK6030LWN-E2 RD36GF-P") == prints(0, """
