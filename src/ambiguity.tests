@@ -143,3 +143,56 @@ test "a slip is found promptly in any menu, though 2^30 different things can fol
   [code] = ambiguous_codes(menus.join("")) else panic("there's just one fault")
   expect code.contains("-X")
 }
+
+// Returns twelve parts of four kinds, and a menu of finishes for each kind. The segments in `extra`
+// go in order, anywhere among the finishes.
+fn catalog(edit rng: random.Rng, extra: [Text]) -> Text {
+  var parts = "", later = List<Text>()
+  for part in 0..12 {
+    parts.add("segment part{part}\nA kind0\nB kind1\nC kind2\nD kind3\n")
+    var menus = ""
+    for kind in 0..4 {
+      menus.add("segment finish{part} when part{part}=kind{kind}\n")
+      menus.add("/W{rng.below(4)} white\n/BK black\n")
+    }
+
+    later.push(menus)
+  }
+
+  var at = 0
+  for segment in extra {
+    at += if rng.below(2) == 0 { 0 } else { rng.below(later.size - at + 1) }
+    later.insert(at, segment)
+    at += 1
+  }
+
+  parts + later.join("")
+}
+
+test "parts that have no bearing on two codes don't slow their check" (seed: u32) {
+  var rng = random.new(seed)
+  part = "part{rng.below(12)}"
+  legs = "segment legs when {part}=kind1\n-E electric\n-E2 electric2\nsegment legs\n-F fixed\n"
+  drawers = "2 two\n\"\" none\n"
+
+  // Each of these keeps -E and 2 from spelling what -E2 does.
+  later: List<Text> = each(
+    ["segment drawers when {part}=kind2\n{drawers}"],
+    ["segment drawers when legs=electric2\n{drawers}"],
+    ["segment beam when {part}=kind0\n-B steel\n", "segment drawers when beam=steel\n{drawers}"],
+    [
+      "segment drawers when {part}=kind2\n{drawers}",
+      "segment shelves when {part}=kind3\n{drawers}",
+    ],
+    ["segment drawers\n{drawers}", "segment handset when legs=electric2\n-H basic\n"],
+  )
+  expect ambiguous_codes(catalog(edit rng, [copy legs] + later)).is_empty()
+}
+
+test "nor do they slow the search for a fault that only one kind of part has" (seed: u32) {
+  var rng = random.new(seed)
+  legs = "segment legs when part0=kind{rng.below(4)}\n-E electric\n-E2 electric2\n"
+  drawers = "segment drawers when part{1 + rng.below(11)}=kind{rng.below(4)}\n2 two\n\"\" none\n"
+  [code] = ambiguous_codes(catalog(edit rng, [legs + drawers])) else panic("there's just one fault")
+  expect code.contains("-E2")
+}
