@@ -230,8 +230,13 @@ choices whose codes overlap, as 1 and 10 do.
 distinct code takes half a millisecond, so 200,000 that all differ take a minute and a half. With
 `--mixed`, an old code takes about as long, and a current one less.
 
-In two cases the work doubles with each segment, and the command has no limit at which it gives up:
+In two cases the work multiplies with each segment, and the command has no limit at which it gives up:
 
-- `check`, where some 20 segments each decide a later menu, and two codes among or after them are kept
-  apart only by `when` conditions, or clash only under unusual ones. That can use up the memory too.
+- `check`, where two codes are kept apart only by `when` conditions, or clash only under some. A segment
+  that decides later menus may then multiply the work by its number of kinds. That happens if the menus
+  that make or prevent the clash depend on it, or if it or its menus come between the two codes and
+  what keeps them apart. Five such segments of ten kinds take seconds and over 100 MB. Six of ten, nine
+  of five or 18 of two can take over a gigabyte, and one or two more can use up the memory. Other
+  segments cost little, however many kinds they have.
 - `decode`, `build` and `convert`, even for a good code, where some 25 optional segments share one code.
+  Each of those doubles the work.

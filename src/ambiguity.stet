@@ -7,7 +7,7 @@ part proofs/ambiguity
 
 import ./decoding { is_reading }
 import ./refusal { Ambiguity }
-import ./rules { Pick, is_beginning, is_combination, is_offered, piece, spelling }
+import ./rules { Pick, is_beginning, is_combination, is_offered, meets, piece, spelling }
 import ./scheme { Choice, Label, Menu, Scheme, Segment }
 
 // The beginnings of two readings, where `ahead` spells what `behind` does and then the overhang.
@@ -21,6 +21,9 @@ type Outlook { size: Size, open: List<Bool> }
 type PairKey = (Outlook, Outlook, List<u8>)
 
 type Visited = Set<PairKey>
+
+// With up to this many, it's quickest to search them all. No answer depends on it.
+const few_outlooks = 256
 
 spec fn is_real(scheme: Scheme, example: Ambiguity) -> Bool {
   is_combination(scheme, example.first)
@@ -63,14 +66,16 @@ pub fn find(scheme: Scheme) -> List<Ambiguity> {
       continue
     }
 
-    while size < position {
+    while size < position and beginnings.size <= few_outlooks {
       invariant are_beginnings(scheme, size, beginnings)
 
       beginnings = extended(scheme, size, beginnings)
       size += 1
     }
 
-    if fork_at(scheme, position, beginnings) is some(example) {
+    if size < position {
+      if fork_by_guessing(scheme, position) is some(example) { found.push(example) }
+    } else if fork_at(scheme, position, beginnings) is some(example) {
       found.push(example)
     } else {
       proof none_forks(scheme, position, beginnings)
@@ -81,15 +86,56 @@ pub fn find(scheme: Scheme) -> List<Ambiguity> {
   found
 }
 
-// Returns the positions of the segments that have to be searched. The number of outlooks can double
-// with each segment that a later one depends on, so this first rules out the forks that couldn't
-// rejoin even if every later choice were always on offer. In most schemes that's all of them.
+// Finds what a search of every outlook would. Each segment that has conditions can multiply the
+// outlooks, so this ignores all that it can, and heeds one more whenever it finds a false example.
+fn fork_by_guessing(scheme: Scheme, position: Size) -> Ambiguity? {
+  proved require position < scheme.segments.size
+  claim if result is some(example) { is_real(scheme, example) }
+  claim if result is none { never_forks_at(scheme, position) }
+
+  var exact = Set.of([position])
+  loop {
+    invariant exact.has(position)
+
+    exact = with_dependencies(scheme, exact)
+    loose = loosened(scheme, exact)
+    beginnings = every_beginning(loose, position)
+    guess = fork_at(loose, position, beginnings) else {
+      proof none_forks(loose, position, beginnings)
+      proof no_exact_fork(scheme, loose, exact, position)
+      return none
+    }
+
+    before = beginning_like(scheme, position, guess.first)
+    if fork_at(scheme, position, [before]) is some(example) { return example }
+    exact.add(suspect(scheme, position, exact, guess))
+  }
+}
+
+// Returns the later segment whose conditions are the likeliest to rule the guess out. The choice
+// affects only the speed.
+fn suspect(scheme: Scheme, position: Size, exact: Set<Size>, guess: Ambiguity) -> Size {
+  var suspects = List<(Bool, Bool, Size)>()
+  for at in position + 1..scheme.segments.size {
+    conditions = scheme.segments[at].menus.flat_map(menu => menu.conditions)
+    if exact.has(at) or conditions.is_empty() { continue }
+    suspects.push(
+      (guess.agrees_at(at), conditions.all(condition => guess.agrees_at(condition.position)), at)
+    )
+  }
+
+  suspects.min()?.2 else panic("a guess that ignores no later condition is real")
+}
+
+// Returns the positions of the segments that have to be searched. This rules out the forks that
+// couldn't rejoin even if every later choice were always on offer. In most schemes that's all of
+// them.
 fn segments_at_risk(scheme: Scheme) -> Set<Size> {
   claim every position in 0..scheme.segments.size {
     result.has(position) or never_forks_at(scheme, position)
   }
 
-  loose = Scheme { segments: scheme.segments.map(without_conditions), bans: [] }
+  loose = loosened(scheme, Set())
   var at_risk = Set<Size>(), visited = Visited()
   for position in reverse 0..scheme.segments.size {
     invariant every done in position..scheme.segments.size {
@@ -127,7 +173,7 @@ fn ways_to_reach(scheme: Scheme, position: Size) -> List<List<Pick>> {
   proved require position < scheme.segments.size
   claim are_beginnings(scheme, position, result)
 
-  deciding = dependencies(scheme, position)
+  deciding = with_dependencies(scheme, Set.of([position]))
   var beginnings: List<List<Pick>> = [[]]
   for at in 0..position {
     beginnings = if deciding.has(at) {
@@ -140,18 +186,65 @@ fn ways_to_reach(scheme: Scheme, position: Size) -> List<List<Pick>> {
   beginnings
 }
 
-// Returns this position, and those of the segments that it depends on, directly or through others.
-fn dependencies(scheme: Scheme, position: Size) -> Set<Size> {
-  var found = Set<Size>()
-  found.add(position)
-  for at in reverse 0..=position {
-    if not found.has(at) { continue }
-    for menu in scheme.segments[at].menus {
-      for condition in menu.conditions { found.add(condition.position) }
-    }
+// Returns a beginning of this size for each outlook.
+fn every_beginning(scheme: Scheme, size: Size) -> List<List<Pick>> {
+  proved require size < scheme.segments.size
+  claim are_beginnings(scheme, size, result) and cover(scheme, size, result)
+
+  var beginnings: List<List<Pick>> = [[]]
+  for at in 0..size {
+    invariant are_beginnings(scheme, at, beginnings) and cover(scheme, at, beginnings)
+
+    beginnings = extended(scheme, at, beginnings)
   }
 
-  found
+  beginnings
+}
+
+// Returns a beginning that has these picks where they're on offer, and the first choice elsewhere.
+fn beginning_like(scheme: Scheme, size: Size, picks: [Pick]) -> List<Pick> {
+  proved require size < scheme.segments.size
+  claim result.size == size and is_beginning(scheme, result)
+
+  var before = List<Pick>()
+  for at in 0..size {
+    invariant before.size == at and is_beginning(scheme, before)
+
+    offered = offers(scheme.segments[at], before)
+    before.push(if offered.has(picks[at]) { picks[at] } else { offered[0] })
+  }
+
+  before
+}
+
+// Adds the positions of the segments that these depend on, directly or through others.
+fn with_dependencies(scheme: Scheme, take positions: Set<Size>) -> Set<Size> {
+  claim every at in old positions { result.has(at) }
+  claim are_closed(scheme, result, 0)
+
+  for at in reverse 0..scheme.segments.size {
+    invariant every each in old positions { positions.has(each) }
+    invariant are_closed(scheme, positions, at)
+
+    if not positions.has(at) { continue }
+    conditions = scheme.segments[at].menus.flat_map(menu => menu.conditions)
+    positions.extend(conditions.map(each => each.position).filter(position => position < at))
+  }
+
+  positions
+}
+
+// Returns a scheme that can spell all that this one can, and has conditions only at these
+// positions.
+fn loosened(scheme: Scheme, exact: Set<Size>) -> Scheme {
+  claim is_looser(result, scheme, exact)
+
+  var segments = List<Segment>()
+  for at, segment in scheme.segments {
+    segments.push(if exact.has(at) { segment } else { without_conditions(segment) })
+  }
+
+  Scheme { segments, bans: [] }
 }
 
 // Returns a segment with one menu, which has every code that this one could ever spell.

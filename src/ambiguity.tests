@@ -97,6 +97,19 @@ test "finds the same segments in long schemes, and in wide ones" (seed: u32) {
   for shape in large_shapes() { _ = compare_with_model(model.sketch(seed, shape)) }
 }
 
+// `find` only guesses where there are many outlooks, which these schemes seldom have.
+test "guessing finds the very example that a search of every outlook does" {
+  for seed in 0..300 {
+    for shape in large_shapes() {
+      scheme = scheme_file.parse(model.sketch(u32(seed), shape).text())
+      for position in 0..scheme.segments.size {
+        expect fork_by_guessing(scheme, position)
+          == fork_at(scheme, position, every_beginning(scheme, position))
+      }
+    }
+  }
+}
+
 // Whether the readings cut the code in different places, as opposed to two choices sharing a code.
 fn is_split_differently(example: Ambiguity) -> Bool {
   example.first.map(pick => pick?.code) != example.second.map(pick => pick?.code)

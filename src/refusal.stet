@@ -9,6 +9,8 @@ pub data DeadEnd { done: Text, rest: Text, expected: List<Choice>, could_end: Bo
 // Two combinations that have the same code.
 pub data Ambiguity { first: List<Pick>, second: List<Pick> }
 
+pub fn Ambiguity.agrees_at(self, position: Size) -> Bool { @first[position] == @second[position] }
+
 // A choice that isn't offered with these earlier choices, which are in the scheme's order.
 pub data Mismatch { label: Label, clashing: List<Label>, offered: List<Text> }
 

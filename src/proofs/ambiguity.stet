@@ -4,8 +4,7 @@
 // search takes three shortcuts, and none of them can hide that:
 // - It keeps one beginning for each outlook, and those can all end in the same ways (`alike_end`).
 // - It skips the pairs that it has visited (`skips_nothing`).
-// - It first tries a scheme with no conditions, which can spell all that this one can
-//   (`loose_end`).
+// - It tries schemes with fewer conditions, which can spell all that this one can (`loose_end`).
 part of ambiguity
 
 spec fn are_in_order(choices: [Choice]) -> Bool {
@@ -346,34 +345,156 @@ spec fn has_every_code(loose: Segment, segment: Segment) -> Bool {
     }
 }
 
-spec fn is_looser(loose: Scheme, scheme: Scheme) -> Bool {
-  loose.segments.size == scheme.segments.size
-    and every at, segment in scheme.segments { has_every_code(loose.segments[at], segment) }
+// Whether the segments at these positions, from `start` on, depend on no others.
+spec fn are_closed(scheme: Scheme, positions: Set<Size>, start: Int) -> Bool {
+  every at, segment in scheme.segments {
+    if at >= start and positions.has(at) {
+      every menu in segment.menus {
+        every each in menu.conditions { each.position >= at or positions.has(each.position) }
+      }
+    }
+  }
 }
 
-// Whatever the scheme can spell after some picks, the loose one can spell after any.
-proof fn loose_end(scheme: Scheme, loose: Scheme, picks: [Pick], others: [Pick], tail: [u8]) {
-  require is_looser(loose, scheme), others.size == picks.size
+spec fn is_looser(loose: Scheme, scheme: Scheme, exact: Set<Size>) -> Bool {
+  loose.segments.size == scheme.segments.size and every at, segment in scheme.segments {
+    if exact.has(at) {
+      loose.segments[at] == segment
+    } else {
+      has_every_code(loose.segments[at], segment)
+    }
+  }
+}
+
+// Whether the loose scheme's picks are the same as these in each exact segment.
+spec fn stand_in(others: [Pick], picks: [Pick], exact: Set<Size>) -> Bool {
+  others.size == picks.size and every at, pick in picks {
+    if exact.has(at) { others[at] == pick }
+  }
+}
+
+// The loose scheme's pick that's spelled as this one is.
+spec fn twin(loose: Scheme, exact: Set<Size>, at: Size, pick: Pick) -> Pick {
+  if exact.has(at) { return pick }
+  menu = try loose.segments.get(at)?.menus.first()
+  menu.choices.first_where(other => other.code.bytes == piece(pick))
+}
+
+proof fn loose_step(
+  scheme: Scheme,
+  loose: Scheme,
+  exact: Set<Size>,
+  picks: [Pick],
+  others: [Pick],
+  pick: Pick,
+) {
+  require is_looser(loose, scheme, exact), are_closed(scheme, exact, 0)
+  require stand_in(others, picks, exact), picks.size < scheme.segments.size
+  require is_offered(scheme.segments[picks.size], picks, pick)
+  claim is_offered(loose.segments[picks.size], others, twin(loose, exact, picks.size, pick))
+  claim piece(twin(loose, exact, picks.size, pick)) == piece(pick)
+  claim stand_in(others + [twin(loose, exact, picks.size, pick)], picks + [pick], exact)
+
+  if exact.has(picks.size) {
+    prove every menu in scheme.segments[picks.size].menus {
+      meets(picks, menu.conditions) == meets(others, menu.conditions)
+    }
+  }
+}
+
+// Whatever the scheme can spell after some picks, the loose one can after any that stand in for
+// them.
+proof fn loose_end(
+  scheme: Scheme,
+  loose: Scheme,
+  exact: Set<Size>,
+  picks: [Pick],
+  others: [Pick],
+  tail: [u8],
+) {
+  require is_looser(loose, scheme, exact), are_closed(scheme, exact, 0)
+  require stand_in(others, picks, exact)
   claim if can_end(scheme, picks, tail) { can_end(loose, others, tail) }
   decreases scheme.segments.size - picks.size
 
   if picks.size < scheme.segments.size {
-    choices = loose.segments[picks.size].menus[0].choices
     prove every pick: Pick {
       if is_offered(scheme.segments[picks.size], picks, pick)
           and can_end_by(scheme, picks, pick, tail) {
         can_end(loose, others, tail)
       }
     } by {
-      if choices.first_where(other => other.code.bytes == piece(pick)) is some(other) {
-        loose_end(scheme, loose, picks + [pick], others + [some(other)], tail[piece(pick).size..])
-      }
+      other = twin(loose, exact, picks.size, pick)
+      loose_step(scheme, loose, exact, picks, others, pick)
+      loose_end(scheme, loose, exact, picks + [pick], others + [other], tail[piece(pick).size..])
     }
   }
 }
 
+// Each beginning has one in the loose scheme that stands in for it.
+proof fn loose_beginning(scheme: Scheme, loose: Scheme, exact: Set<Size>, picks: [Pick]) {
+  require is_looser(loose, scheme, exact), are_closed(scheme, exact, 0), is_beginning(scheme, picks)
+  claim is_beginning(loose, twins(loose, exact, picks))
+  claim stand_in(twins(loose, exact, picks), picks, exact)
+
+  if picks.last() is some(last) {
+    before = picks[..picks.size - 1]
+    loose_beginning(scheme, loose, exact, before)
+    loose_step(scheme, loose, exact, before, twins(loose, exact, before), last)
+  }
+}
+
+spec fn twins(loose: Scheme, exact: Set<Size>, picks: [Pick]) -> [Pick] {
+  last = picks.last() else return []
+  twins(loose, exact, picks[..picks.size - 1]) + [twin(loose, exact, picks.size - 1, last)]
+}
+
+proof fn loose_fork(
+  scheme: Scheme,
+  loose: Scheme,
+  exact: Set<Size>,
+  before: [Pick],
+  others: [Pick],
+) {
+  require is_looser(loose, scheme, exact), are_closed(scheme, exact, 0)
+  require stand_in(others, before, exact),
+    before.size < scheme.segments.size,
+    exact.has(before.size)
+  claim if can_fork(scheme, before) { can_fork(loose, others) }
+
+  prove every choice: Choice {
+    if is_offered(scheme.segments[before.size], before, choice) {
+      is_offered(loose.segments[before.size], others, choice)
+    }
+  } by {
+    loose_step(scheme, loose, exact, before, others, choice)
+  }
+
+  prove every choice: Choice {
+    every tail: List<u8> {
+      if can_end_by(scheme, before, choice, tail) { can_end_by(loose, others, choice, tail) }
+    }
+  } by {
+    rest = tail[choice.code.size..]
+    loose_end(scheme, loose, exact, before + [some(choice)], others + [some(choice)], rest)
+  }
+}
+
+proof fn no_exact_fork(scheme: Scheme, loose: Scheme, exact: Set<Size>, position: Size) {
+  require is_looser(loose, scheme, exact), are_closed(scheme, exact, 0)
+  require position < scheme.segments.size, exact.has(position), never_forks_at(loose, position)
+  claim never_forks_at(scheme, position)
+
+  prove every before: List<Pick> {
+    if before.size == position and is_beginning(scheme, before) { not can_fork(scheme, before) }
+  } by {
+    loose_beginning(scheme, loose, exact, before)
+    loose_fork(scheme, loose, exact, before, twins(loose, exact, before))
+  }
+}
+
 proof fn no_loose_fork(scheme: Scheme, loose: Scheme, others: [Pick]) {
-  require is_looser(loose, scheme), others.size < scheme.segments.size
+  require is_looser(loose, scheme, Set()), others.size < scheme.segments.size
   require every menu in scheme.segments[others.size].menus { not can_fork_in(loose, others, menu) }
   claim never_forks_at(scheme, others.size)
 
@@ -388,6 +509,7 @@ proof fn no_loose_fork(scheme: Scheme, loose: Scheme, others: [Pick]) {
       loose_end(
         scheme,
         loose,
+        Set(),
         before + [some(choice)],
         others + [some(choice)],
         tail[choice.code.size..],
