@@ -43,3 +43,27 @@ run 0 5 check catalog
 catalog 7 10 'part6=kind9\n2 two\n"" none'
 run 1 5 check catalog
 grep -q '^AAAAAAJ-E2/WH/WH/WH/WH/WH/WH/WH can be read two ways' out
+
+# 5,000 fabrics, a revision that puts a dash before each, and 200,000 different codes of each scheme.
+awk 'BEGIN {
+  print "segment family\nDK desk\nsegment fabric"
+  for (f = 0; f < 5000; f++) printf "%04d f%d Fabric number %d\n", f, f, f
+  print "segment width"
+  for (w = 40; w < 80; w++) print "W" w, w "in"
+}' > old
+sed 's/^[0-9]/-&/' old > new
+awk 'BEGIN { print "part"; for (r = 0; r < 200000; r++) printf "DK%04dW%d\n", r % 5000, 40 + r / 5000 }' > orders
+run 0 30 carry old new --mixed --summary < orders
+test "$(cat out)" = "rows 200000, same 200000, changed 0, refused 0, blank 0, current 0"
+sed -e 1d -e 's/^DK/DK-/' orders > codes
+run 0 30 convert old new --mixed < codes
+test "$(grep -c 'is current$' out)" = 200000
+
+# The same, where the fabric follows a segment that lists "" above P.
+sed 's/^segment fabric/segment grade\n"" standard\nP premium\n&/' old > graded
+sed 's/^DK/DKP/' orders > premium
+run 0 30 carry graded graded --summary < premium
+test "$(cat out)" = "rows 200000, same 200000, changed 0, refused 0, blank 0"
+sed 1d premium > codes
+run 0 30 decode graded < codes
+test "$(grep -c 'grade=premium$' out)" = 200000
