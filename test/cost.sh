@@ -67,3 +67,28 @@ test "$(cat out)" = "rows 200000, same 200000, changed 0, refused 0, blank 0"
 sed 1d premium > codes
 run 0 30 decode graded < codes
 test "$(grep -c 'grade=premium$' out)" = 200000
+
+# Writes 10,000 codes that have this before the fabric, and this after it.
+some_codes() {
+  awk -v stem="$1" -v width="$2" 'BEGIN {
+    for (r = 0; r < 10000; r++) printf "%s%04d%s\n", stem, r % 5000, width
+  }' > codes
+}
+
+# However the reading of a code strays into a long menu, that costs little unless the answer lists
+# it. The codes are good ones, a discontinued one (W41), and one that neither scheme has (W99).
+for catalog in old:DK graded:DKP graded:DK; do
+  before=${catalog%:*}
+  stem=${catalog#*:}
+  sed -e 's/^[0-9]/-&/' -e '/^W41 /d' "$before" > after
+  some_codes "$stem" W40
+  run 0 6 convert "$before" after --mixed < codes
+  some_codes "$stem" W41
+  run 1 6 convert "$before" after --mixed < codes
+  some_codes "$stem" W99
+  run 1 6 convert "$before" after < codes
+  some_codes "$stem-" W40
+  run 0 6 convert "$before" after --mixed < codes
+  some_codes "$stem-" W99
+  run 1 6 decode after < codes
+done
