@@ -2,7 +2,7 @@
 // since an old scheme's codes still have to be converted.
 import ./refusal { Ambiguity, DeadEnd, Problem, Refusal, names_broken_bans }
 import ./rules { Pick, is_allowed, is_beginning, is_combination, spelling }
-import ./scheme { Choice, Scheme }
+import ./scheme { Scheme }
 
 pub spec fn is_reading(scheme: Scheme, code: [u8], picks: [Pick]) -> Bool {
   is_combination(scheme, picks) and spelling(picks) == code
@@ -57,6 +57,15 @@ pub fn decode(scheme: Scheme, code: Str) -> List<Pick> {
   picks
 }
 
+// Returns what `decode` would, without the cost of saying what's wrong with a bad code.
+pub fn desk_with(scheme: Scheme, code: Str) -> List<Pick>? {
+  claim if decode(scheme, code) returns picks { result == picks }
+  claim if decode(scheme, code) fails { result is none }
+
+  [picks] = first_readings(scheme, code) else return none
+  if rules.clashes(scheme, picks).is_empty() { picks } else { none }
+}
+
 // Bans play no part here: a code that reads two ways is refused even if one of them is banned.
 pub fn only_reading(scheme: Scheme, code: Str) -> List<Pick> {
   claim if succeeds { is_only_reading(scheme, code, result) }
@@ -71,7 +80,7 @@ pub fn only_reading(scheme: Scheme, code: Str) -> List<Pick> {
   var picks = List<Pick>(), readings = List<List<Pick>>(), furthest = Progress {}
   search(scheme, code, 0, edit picks, edit readings, edit furthest)
   match readings {
-    [] => fail Refusal { problems: [:unreadable(furthest.dead_end(code))] }
+    [] => fail Refusal { problems: [:unreadable(furthest.dead_end(scheme, code))] }
     [only] => only
     [first, second, ..] => fail Refusal { problems: [:ambiguous(Ambiguity { first, second })] }
   }
@@ -89,9 +98,9 @@ pub fn first_readings(scheme: Scheme, code: Str) -> List<List<Pick>> {
   readings
 }
 
-// The most bytes of the code that any picks spell, and what could follow them. Each choice comes
-// with its segment's position.
-type Progress { at: Size = 0, expected: Set<(Size, Choice)> = Set(), could_end: Bool = false }
+// The most bytes of the code that any picks spell, and the menus that could follow them. A menu is
+// kept as its segment's position and its index there, since it may be long and is seldom shown.
+type Progress { at: Size = 0, menus: Set<(Size, Size)> = Set(), could_end: Bool = false }
 
 // Tries each way to go on from the picks, which spell the code's first `at` bytes, until two
 // readings are known.
@@ -118,13 +127,14 @@ fn search(
     return
   }
 
-  menu = rules.menu_for(segment, picks) else {
+  menu_index = rules.find_menu(segment, picks) else {
     picks.push(none)
     search(scheme, code, at, edit picks, edit readings, edit furthest)
     _ = picks.pop()
     return
   }
 
+  menu = segment.menus[menu_index]
   for index, choice in menu.choices {
     invariant picks == old picks and are_readings(scheme, code, readings)
     invariant readings.size >= 2 or every whole: List<Pick> {
@@ -150,7 +160,7 @@ fn search(
     _ = picks.pop()
   }
 
-  if readings.is_empty() { furthest.note_choices(at, picks.size, menu.choices) }
+  if readings.is_empty() { furthest.note_menu(at, picks.size, menu_index) }
 }
 
 // Whether `whole` is a reading that begins with the picks.
@@ -170,15 +180,15 @@ fn Progress.note_end(edit self, at: Size) {
   if at == @at { @could_end = true }
 }
 
-fn Progress.note_choices(edit self, at: Size, position: Size, choices: [Choice]) {
+fn Progress.note_menu(edit self, at: Size, position: Size, index: Size) {
   if at > @at { self = Progress { at } }
-  if at < @at { return }
-  for choice in choices {
-    if not choice.code.is_empty() { @expected.add((position, choice)) }
-  }
+  if at == @at { @menus.add((position, index)) }
 }
 
-fn Progress.dead_end(self, code: Str) -> DeadEnd {
-  expected = @expected.keys().sorted_by(((position, _)) => position).map(((_, choice)) => choice)
+fn Progress.dead_end(self, scheme: Scheme, code: Str) -> DeadEnd {
+  expected = @menus.keys().sorted_by(((position, _)) => position).flat_map(((position, index)) => {
+    scheme.segments[position].menus[index].choices.filter(choice => not choice.code.is_empty())
+  })
+
   DeadEnd { done: code[..@at], rest: code[@at..], expected, could_end: @could_end }
 }

@@ -1,6 +1,6 @@
 // Decides what becomes of a code, where `--mixed` says that it may already be in the new scheme.
 import ./conversion { Conversion, convert, is_within }
-import ./decoding { decode, is_only_reading, is_reading }
+import ./decoding { decode, desk_with, is_only_reading, is_reading }
 import ./plan { Plan }
 import ./refusal { Overlap, Problem, Refusal }
 import ./rules { Pick, chosen, is_allowed }
@@ -37,12 +37,14 @@ pub fn update(
 
   // Whatever the plan, a new code is current, unless the old scheme reads it as another desk, or
   // in two ways.
-  claim (succeeds and result is :current)
-    == (mixed and decode(new_scheme, code) returns new_picks and every old_picks: List<Pick> {
-      if is_reading(old_scheme, code, old_picks) {
-        is_only_reading(old_scheme, code, old_picks) and is_same_desk(old_picks, new_picks)
-      }
-    })
+  claim if decode(new_scheme, code) returns new_picks {
+    (succeeds and result is :current)
+      == (mixed and every old_picks: List<Pick> {
+        if is_reading(old_scheme, code, old_picks) {
+          is_only_reading(old_scheme, code, old_picks) and is_same_desk(old_picks, new_picks)
+        }
+      })
+  }
 
   // Someone who quoted a new code is never given another.
   claim if mixed
@@ -92,9 +94,8 @@ pub fn update(
     return :converted(convert(old_scheme, new_scheme, plan, code))
   }
 
-  new_picks = decode(new_scheme, code) catch as_new {
-    return :converted(convert_old(old_scheme, new_scheme, plan, code, as_new.problems))
-  }
+  new_picks = desk_with(new_scheme, code)
+    else return :converted(convert_old(old_scheme, new_scheme, plan, code))
 
   overlap = overlap_with(old_scheme, code, new_picks) else return :current
   :converted(convert_in_place(old_scheme, new_scheme, plan, overlap))
@@ -124,23 +125,17 @@ fn compared(code: Str, old_picks: [Pick], new_picks: [Pick]) -> Overlap {
 }
 
 // Converts a code that isn't a new one. If it isn't an old one either, both schemes say why.
-fn convert_old(
-  old_scheme: Scheme,
-  new_scheme: Scheme,
-  plan: Plan,
-  code: Str,
-  new_problems: [Problem],
-) -> Conversion {
+fn convert_old(old_scheme: Scheme, new_scheme: Scheme, plan: Plan, code: Str) -> Conversion {
   convert(old_scheme, new_scheme, plan, code) catch refusal {
-    if is_good(old_scheme, code) { fail refusal }
-    more: List<Problem> = new_problems.map(problem => :in_new_scheme(problem))
+    if desk_with(old_scheme, code) is not none { fail refusal }
+    more: List<Problem> = problems_with(new_scheme, code).map(problem => :in_new_scheme(problem))
     fail Refusal { ..refusal, problems: refusal.problems + more }
   }
 }
 
-fn is_good(scheme: Scheme, code: Str) -> Bool {
-  _ = decode(scheme, code) catch _ { return false }
-  true
+fn problems_with(scheme: Scheme, code: Str) -> List<Problem> {
+  _ = decode(scheme, code) catch refusal { return refusal.problems }
+  []
 }
 
 // Nothing says which of the two desks was meant. Passing the code through would silently change an

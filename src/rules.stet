@@ -99,8 +99,12 @@ pub fn menu_for(segment: Segment, before: [Pick]) -> read Menu? {
     }
   }
 
-  index = try segment.menus.find_where(menu => all_hold(menu.conditions, before))
-  segment.menus[index]
+  segment.menus[try find_menu(segment, before)]
+}
+
+// Returns the index of the menu that applies after these picks.
+pub fn find_menu(segment: Segment, before: [Pick]) -> Size? {
+  segment.menus.find_where(menu => all_hold(menu.conditions, before))
 }
 
 pub fn clashes(scheme: Scheme, picks: [Pick]) -> List<Clash> {
