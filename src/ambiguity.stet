@@ -264,7 +264,7 @@ fn without_conditions(segment: Segment) -> Segment {
   if segment.menus.all(menu => not menu.conditions.is_empty()) { codes.add("") }
   label = Label { segment: segment.name, choice: "" }
   choices = codes.map(code => Choice { label, code, description: "" })
-  Segment { name: segment.name, menus: [Menu { conditions: [], choices }] }
+  Segment { name: segment.name, menus: [Menu([], choices)] }
 }
 
 fn fork_at(scheme: Scheme, position: Size, beginnings: [List<Pick>]) -> Ambiguity? {

@@ -135,26 +135,28 @@ fn search(
   }
 
   menu = segment.menus[menu_index]
-  for index, choice in menu.choices {
+  matches = menu.starting(code[at..])
+
+  // No reading is lost by skipping the choices whose codes don't come next.
+  prove every whole: List<Pick> {
+    if completes(scheme, code, picks, whole) {
+      any index in matches { whole[picks.size] == menu.choices[index] }
+    }
+  } by {
+    rules.next_piece(whole, picks.size)
+  }
+
+  for tried, index in matches {
     invariant picks == old picks and are_readings(scheme, code, readings)
     invariant readings.size >= 2 or every whole: List<Pick> {
-      if completes(scheme, code, picks, whole)
-          and whole[picks.size] is some(next)
-          and menu.choices[..index].has(next) {
-        readings.has(whole)
+      every done in matches[..tried] {
+        if completes(scheme, code, picks, whole) and whole[picks.size] == menu.choices[done] {
+          readings.has(whole)
+        }
       }
     }
 
-    // No reading is lost by skipping a choice whose code doesn't come next.
-    prove every whole: List<Pick> {
-      if completes(scheme, code, picks, whole) and whole[picks.size] == choice {
-        code[at..].starts_with(choice.code)
-      }
-    } by {
-      rules.next_piece(whole, picks.size)
-    }
-
-    if not code[at..].starts_with(choice.code) { continue }
+    choice = menu.choices[index]
     picks.push(choice)
     search(scheme, code, at + choice.code.size, edit picks, edit readings, edit furthest)
     _ = picks.pop()

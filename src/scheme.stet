@@ -13,7 +13,22 @@ pub data Choice { label: Label, code: Text, description: Text }
 pub data Condition { position: Size, labels: List<Label> }
 
 // The choices that a segment offers when all of the conditions hold.
-pub data Menu { conditions: List<Condition>, choices: List<Choice>, default: Label? = none }
+pub type Menu {
+  pub conditions: List<Condition>,
+  pub readonly choices: List<Choice>,
+  pub default: Label? = none,
+  by_code: Map<List<u8>, List<Size>>,  // These are indexes in `choices`.
+  code_sizes: List<Size>,
+}
+  claim every code, indexes in @by_code {
+    every at in indexes { at < @choices.size and @choices[at].code.bytes == code }
+  }
+
+  claim every at, choice in @choices {
+    @code_sizes.has(choice.code.size)
+      and @by_code.get(choice.code.bytes) is some(indexes)
+      and indexes.has(at)
+  }
 
 // The first menu whose conditions hold is the one that applies. If none does, the segment is left
 // out of the part number.
@@ -59,6 +74,40 @@ pub fn read_code(written: Str) -> Str {
 
 // A person may type a part number in small letters, or with spaces around it.
 pub fn typed_code(typed: [u8]) -> Text { read_code(typed.utf8_lossy().trim()).upper_ascii() }
+
+pub fn Menu.new(take conditions: List<Condition>, take choices: List<Choice>) -> Menu {
+  claim result.conditions == old conditions and result.choices == old choices
+
+  var by_code = Map<List<u8>, List<Size>>(), code_sizes = List<Size>()
+  for at, choice in choices {
+    by_code.get_or_insert(choice.code.bytes, []).push(at)
+    code_sizes.push_unique(choice.code.size)
+  }
+
+  Menu { conditions, choices, by_code, code_sizes }
+}
+
+// Returns the indexes of the choices whose codes the text begins with, in the menu's order.
+pub fn Menu.starting(self, text: [u8]) -> List<Size> {
+  claim every at in result { at < @choices.size and text.starts_with(@choices[at].code) }
+  claim every at, choice in @choices {
+    if text.starts_with(choice.code) { result.has(at) }
+  }
+
+  var found = List<Size>()
+  for tried, size in @code_sizes {
+    invariant every at, choice in @choices {
+      if text.starts_with(choice.code) and @code_sizes[..tried].has(choice.code.size) {
+        found.has(at)
+      }
+    }
+
+    if size <= text.size and @by_code.get(text[..size]) is some(indexes) { found.extend(indexes) }
+  }
+
+  found.sort()
+  found
+}
 
 pub fn Menu.find(self, label: Label) -> read Choice? {
   @choices.first_where(choice => choice.label == label)

@@ -70,9 +70,9 @@ fn add_menu(edit segments: List<Segment>, block: Block) {
 fn parse_menu(segment: Str, take conditions: List<Condition>, block: Block) -> Menu {
   claim if succeeds { are_named_for(segment, result.choices) }
 
-  var menu = Menu { conditions, choices: [] }, names = Set<Text>(), defaults = List<Line>()
+  var choices = List<Choice>(), names = Set<Text>(), defaults = List<Line>()
   for line in block.body {
-    invariant every choice in menu.choices { names.has(choice.label.choice) }
+    invariant every choice in choices { names.has(choice.label.choice) }
 
     if first_word(line.text).0 == "default" {
       defaults.push(line)
@@ -82,10 +82,11 @@ fn parse_menu(segment: Str, take conditions: List<Condition>, block: Block) -> M
     choice = parse_choice(segment, line)
     if names.has(choice.label.choice) { fail line.mistake("{choice.label} is listed twice") }
     names.add(choice.label.choice)
-    menu.choices.push(choice)
+    choices.push(choice)
   }
 
-  if menu.choices.is_empty() { fail block.heading.mistake("{segment} has no choices") }
+  if choices.is_empty() { fail block.heading.mistake("{segment} has no choices") }
+  var menu = Menu(conditions, choices)
   for line in defaults {
     if menu.default is not none { fail line.mistake("{segment} already has a default") }
     label = Label { segment, choice: first_word(line.text).1 }

@@ -21,19 +21,19 @@ test "reads menus, defaults and bans, with Windows line endings too" {
   glass = Label { segment: "top", choice: "glass" }
   bare = Label { segment: "top", choice: "bare" }
   blue = Label { segment: "tint", choice: "blue" }
-  tops = Menu {
-    conditions: [],
-    choices: [
+  var tops = Menu(
+    [],
+    [
       Choice { label: glass, code: "G", description: "Glass, #2 grade" },
       Choice { label: bare, code: "", description: "" },
     ],
-    default: glass,
-  }
+  )
+  tops.default = glass
 
-  tints = Menu {
-    conditions: [Condition { position: 0, labels: [glass, bare] }],
-    choices: [Choice { label: blue, code: "-B", description: "" }],
-  }
+  tints = Menu(
+    [Condition { position: 0, labels: [glass, bare] }],
+    [Choice { label: blue, code: "-B", description: "" }],
+  )
 
   ban = Ban {
     conditions: [
