@@ -92,3 +92,9 @@ for catalog in old:DK graded:DKP graded:DK; do
   some_codes "$stem-" W99
   run 1 6 decode after < codes
 done
+
+# 200,000 rows of one refused code, whose reason lists all the fabrics.
+awk 'BEGIN { print "part"; for (r = 0; r < 200000; r++) print "DK-0001W40" }' > same
+run 1 30 carry old new --summary < same
+test "$(wc -l < out)" -eq 2
+grep -q '^200000 in the old scheme, after DK, expected fabric (0000, .*, 4999), but found -0001W40$' out
