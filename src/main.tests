@@ -726,6 +726,37 @@ test "carry gives every row what convert prints for its code" (seed: u32) with s
   })
 }
 
+test "a summary counts what convert prints for each row" (seed: u32) with scenarios {
+  before = model.sketch(seed)
+  after = before.revised(seed)
+  good = (before.desks() + after.desks()).map(desk => copy shown_code(desk.code))
+  codes = good + good.reversed().map(code => code.lower_ascii()) + good[good.size / 2..]
+  with_tool(() => {
+    write_file("old", before.text())
+    write_file("new", after.text())
+    converted = run_command("convert old new --mixed", input: codes.join("\n"))
+    answers = converted.stdout.replace("\n  ", "\t").lines().map(answer => copy answer)
+    var reasons = Map<Text, Int>()
+    refusals = answers.filter(answer => answer.contains(" is refused"))
+    for refusal in refusals {
+      for reason in Set.of(refusal.split('\t').list()[1..]) { reasons.increment(reason) }
+    }
+
+    same = answers.count(answer => answer.contains(" -> ") and not answer.contains("\t"))
+    changed = answers.count(answer => answer.contains(" -> ")) - same
+    current = answers.count(answer => answer.ends_with(" is current"))
+    var expected = "rows {codes.size}, same {same}, changed {changed}, refused {refusals.size}"
+    expected.add(", blank 0, current {current}\n")
+    for entry in reasons.entry_list().sorted_by(entry => -entry.value) {
+      expected.add("{entry.value} {entry.key}\n")
+    }
+
+    input = "part\n" + codes.map(code => as_cell(code)).join("\n")
+    expect run_command("carry old new --mixed --summary", input: input)
+      == CommandResult { exit_code: converted.exit_code, stdout: expected }
+  })
+}
+
 test "a summary gives the commonest reason first, and ties as they first appear" with scenarios {
   with_tool(() => {
     input = """

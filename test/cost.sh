@@ -98,3 +98,18 @@ awk 'BEGIN { print "part"; for (r = 0; r < 200000; r++) print "DK-0001W40" }' > 
 run 1 30 carry old new --summary < same
 test "$(wc -l < out)" -eq 2
 grep -q '^200000 in the old scheme, after DK, expected fabric (0000, .*, 4999), but found -0001W40$' out
+
+# A summary's memory doesn't grow with the rows that share a reason, even if their codes all differ,
+# or are one code that's typed in many ways.
+{ cat old; sed -n '/^segment fabric/,/^4999/p' old | sed 's/^segment fabric/segment trim/'; } > trimmed
+head -n 20001 orders > distinct
+run 1 30 carry old trimmed --summary < distinct
+test "$(wc -l < out)" -eq 2
+grep -q '^20000 trim has no default: choose from f0, .*, f4999$' out
+awk 'BEGIN {
+  print "part"
+  for (a = 1; a <= 100; a++) for (b = 1; b <= 100; b++) printf "%" a "sDKX%" b "s\n", "", ""
+}' > spaced
+run 1 30 carry old new --mixed --summary < spaced
+test "$(wc -l < out)" -eq 3
+test "$(grep -c '^10000 in the .* scheme, after DK, expected fabric' out)" = 2
