@@ -227,8 +227,13 @@ choices whose codes overlap, as 1 and 10 do.
 
 `carry` holds the whole sheet in memory, and converts each distinct code once. With the example schemes,
 200,000 rows of 20 columns take under a second and 400 MB. With that scheme of 100,000 choices, each
-distinct code takes half a millisecond, so 200,000 that all differ take a minute and a half. With
+distinct code takes a quarter of a millisecond, so 200,000 that all differ take about a minute. With a
+menu of 5,000 choices, 200,000 good codes take about 7 s to convert, and under a second to decode. With
 `--mixed`, an old code takes about as long, and a current one less.
+
+A refusal can list a whole menu, which for 5,000 choices is 30 KB and takes up to a millisecond.
+`--summary` keeps each reason just once. Without it, `carry` needs about three times the memory of what
+it prints.
 
 In two cases the work multiplies with each segment, and the command has no limit at which it gives up:
 

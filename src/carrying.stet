@@ -119,25 +119,46 @@ fn Answer.cells(self) -> Row { cells([@code, @status.name, @notes.join("; ")]) }
 
 fn cells(texts: [Str]) -> Row { texts.map(text => copy text.bytes) }
 
-// Counts the rows of each status, and then those with each reason for refusal.
-pub fn summary(answers: [Answer], mixed: Bool) -> Text {
-  var text = "rows {answers.size}"
-  for status in Status.all {
-    if status is :current and not mixed { continue }
-    text.add(", {status.name} {answers.count(answer => answer.status == status)}")
-  }
+// How many rows have each status, and each reason for refusal, in order of first appearance.
+pub type Summary { rows: Size, with_status: Map<Status, Int>, with_reason: Map<Text, Int> }
 
-  text.add("\n")
-  var rows_with = Map<Text, Int>()
-  for answer in answers {
+// A reason can list a whole menu, so each answer is counted and dropped before the next is made.
+pub fn summarize(
+  old_scheme: Scheme,
+  new_scheme: Scheme,
+  plan: Plan,
+  mixed: Bool,
+  sheet: Sheet,
+) -> Summary {
+  var with_cell = Map<Cell, Int>()
+  for row in sheet.rows { with_cell.increment(row[sheet.column].trim()) }
+
+  var summary = Summary { rows: sheet.rows.size, with_status: Map(), with_reason: Map() }
+  for cell, rows in with_cell {
+    answer = answer_for(old_scheme, new_scheme, plan, mixed, cell)
+    summary.with_status.get_or_insert(answer.status, 0) += rows
     if answer.status is not :refused { continue }
 
     // Two bans can give one row the same reason.
-    for reason in Set.of(answer.notes) { rows_with.increment(reason) }
+    for reason in Set.of(answer.notes) { summary.with_reason.get_or_insert(reason, 0) += rows }
   }
 
+  summary
+}
+
+pub fn Summary.has_refusal(self) -> Bool { @with_status.has(:refused) }
+
+pub fn Summary.report(self, mixed: Bool) -> Text {
+  var text = "rows {@rows}"
+  for status in Status.all {
+    if status is :current and not mixed { continue }
+    text.add(", {status.name} {@with_status.get(status) else 0}")
+  }
+
+  text.add("\n")
+
   // The sort is stable, so ties stay in their order of first appearance.
-  for entry in rows_with.entry_list().sorted_by(each => -each.value) {
+  for entry in @with_reason.entry_list().sorted_by(each => -each.value) {
     text.add("{entry.value} {entry.key}\n")
   }
 

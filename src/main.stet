@@ -186,15 +186,17 @@ fn read_sheet(heading: Str) -> Sheet {
 fn run_carry(old_scheme: Scheme, new_scheme: Scheme, options: Carry) -> u8 {
   plan = load_plan(old_scheme, new_scheme, options.replace, options.plan)
   orders = read_sheet(options.column)
-  answers = carrying.carry(old_scheme, new_scheme, plan, options.mixed, orders)
-  output = if options.summary {
-    carrying.summary(answers, options.mixed).into_bytes()
+  (output, has_refusal) = if options.summary {
+    summary = carrying.summarize(old_scheme, new_scheme, plan, options.mixed, orders)
+    (summary.report(options.mixed).into_bytes(), summary.has_refusal())
   } else {
-    carrying.with_answers(orders, answers).csv()
+    answers = carrying.carry(old_scheme, new_scheme, plan, options.mixed, orders)
+    refused = answers.any(answer => answer.status is :refused)
+    (carrying.with_answers(orders, answers).csv(), refused)
   }
 
   io.with_stdout(add => add(output)) catch e { fail BadInput { message: e.unquoted() } }
-  if answers.any(answer => answer.status is :refused) { 1 } else { 0 }
+  if has_refusal { 1 } else { 0 }
 }
 
 fn run_check(scheme: Scheme) -> u8 {
