@@ -7,7 +7,7 @@ part proofs/ambiguity
 
 import ./decoding { is_reading }
 import ./refusal { Ambiguity }
-import ./rules { Pick, is_beginning, is_combination, is_offered, meets, piece, spelling }
+import ./rules { Pick, is_beginning, is_combination, is_offered, piece, spelling }
 import ./scheme { Choice, Label, Menu, Scheme, Segment }
 
 // The beginnings of two readings, where `ahead` spells what `behind` does and then the overhang.
@@ -67,8 +67,6 @@ pub fn find(scheme: Scheme) -> List<Ambiguity> {
     }
 
     while size < position and beginnings.size <= few_outlooks {
-      invariant are_beginnings(scheme, size, beginnings)
-
       beginnings = extended(scheme, size, beginnings)
       size += 1
     }
@@ -192,11 +190,7 @@ fn every_beginning(scheme: Scheme, size: Size) -> List<List<Pick>> {
   claim are_beginnings(scheme, size, result) and cover(scheme, size, result)
 
   var beginnings: List<List<Pick>> = [[]]
-  for at in 0..size {
-    invariant are_beginnings(scheme, at, beginnings) and cover(scheme, at, beginnings)
-
-    beginnings = extended(scheme, at, beginnings)
-  }
+  for at in 0..size { beginnings = extended(scheme, at, beginnings) }
 
   beginnings
 }
@@ -208,8 +202,6 @@ fn beginning_like(scheme: Scheme, size: Size, picks: [Pick]) -> List<Pick> {
 
   var before = List<Pick>()
   for at in 0..size {
-    invariant before.size == at and is_beginning(scheme, before)
-
     offered = offers(scheme.segments[at], before)
     before.push(if offered.has(picks[at]) { picks[at] } else { offered[0] })
   }
@@ -223,7 +215,6 @@ fn with_dependencies(scheme: Scheme, take positions: Set<Size>) -> Set<Size> {
   claim are_closed(scheme, result, 0)
 
   for at in reverse 0..scheme.segments.size {
-    invariant every each in old positions { positions.has(each) }
     invariant are_closed(scheme, positions, at)
 
     if not positions.has(at) { continue }

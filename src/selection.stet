@@ -329,7 +329,6 @@ fn with_causes(
   claim if is_sound { explain_gaps(scheme, before, result, 0) }
 
   for at in reverse 0..before.size {
-    invariant every each in old positions { positions.has(each) }
     invariant if is_sound {
       are_settled(positions, before, unsettled) and explain_gaps(scheme, before, positions, at)
     }

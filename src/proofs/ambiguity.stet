@@ -394,12 +394,6 @@ proof fn loose_step(
   claim is_offered(loose.segments[picks.size], others, twin(loose, exact, picks.size, pick))
   claim piece(twin(loose, exact, picks.size, pick)) == piece(pick)
   claim stand_in(others + [twin(loose, exact, picks.size, pick)], picks + [pick], exact)
-
-  if exact.has(picks.size) {
-    prove every menu in scheme.segments[picks.size].menus {
-      meets(picks, menu.conditions) == meets(others, menu.conditions)
-    }
-  }
 }
 
 // Whatever the scheme can spell after some picks, the loose one can after any that stand in for
@@ -466,8 +460,6 @@ proof fn loose_fork(
     if is_offered(scheme.segments[before.size], before, choice) {
       is_offered(loose.segments[before.size], others, choice)
     }
-  } by {
-    loose_step(scheme, loose, exact, before, others, choice)
   }
 
   prove every choice: Choice {

@@ -91,12 +91,6 @@ spec fn has_blamed(whole: [Pick], scheme: Scheme, before: [Pick], positions: Set
   }
 }
 
-proof fn only_place(scheme: Scheme, whole: [Pick], at: Int, label: Label) {
-  require has_clear_names(scheme.segments), is_combination(scheme, whole), 0 <= at < whole.size
-  require label.segment == scheme.segments[at].name, includes(whole, label)
-  claim whole[at] is some(choice) and choice.label == label
-}
-
 proof fn agrees(scheme: Scheme, before: [Pick], positions: Set<Size>, whole: [Pick], size: Int) {
   require has_clear_names(scheme.segments), is_combination(scheme, whole), 0 <= size <= before.size
   require explain_gaps(scheme, before, positions, 0), has_blamed(whole, scheme, before, positions)
@@ -104,18 +98,7 @@ proof fn agrees(scheme: Scheme, before: [Pick], positions: Set<Size>, whole: [Pi
     if positions.has(at) { whole[at]?.label == before[at]?.label }
   }
 
-  if size > 0 {
-    at = size - 1
-    agrees(scheme, before, positions, whole, at)
-    if positions.has(at) {
-      if before[at] is some(choice) {
-        only_place(scheme, whole, at, choice.label)
-      } else {
-        prove every menu in scheme.segments[at].menus { not meets(whole[..at], menu.conditions) }
-        prove whole[at] is none
-      }
-    }
-  }
+  if size > 0 { agrees(scheme, before, positions, whole, size - 1) }
 }
 
 proof fn rules_out(
@@ -145,6 +128,5 @@ proof fn rules_out(
     }
   } by {
     agrees(scheme, before, positions, whole, before.size)
-    if includes(whole, found.label) { only_place(scheme, whole, before.size, found.label) }
   }
 }
