@@ -201,6 +201,7 @@ Only tested:
 - That `check` shows an example for every segment where an ambiguity begins, and not just for one.
   That's compared with a model that lists every combination of random schemes, with up to ten
   segments, or up to ten choices in a menu.
+- The time and memory that commands take. test/cost.sh needs GNU time, and is skipped without it.
 - That a broken `forbid` rule is still named when the same request has some other problem too.
 - Where a choice is ruled out only by others, as cherry is by laminate: that it's listed, that
   just the right choices are blamed, once each and in order, and what's offered instead.
@@ -231,17 +232,17 @@ distinct code takes a quarter of a millisecond, so 200,000 that all differ take 
 menu of 5,000 choices, 200,000 good codes take about 7 s to convert, and under a second to decode. With
 `--mixed`, an old code takes about as long, and a current one less.
 
-A refusal can list a whole menu, which for 5,000 choices is 30 KB and takes up to a millisecond.
+A refusal can list a whole menu, which for 5,000 choices is 30 KB and takes about a millisecond.
 `--summary` keeps each reason just once. Without it, `carry` needs about three times the memory of what
 it prints.
 
 In two cases the work multiplies with each segment, and the command has no limit at which it gives up:
 
 - `check`, where two codes are kept apart only by `when` conditions, or clash only under some. A segment
-  that decides later menus may then multiply the work by its number of kinds. That happens if the menus
-  that make or prevent the clash depend on it, or if it or its menus come between the two codes and
-  what keeps them apart. Five such segments of ten kinds take seconds and over 100 MB. Six of ten, nine
-  of five or 18 of two can take over a gigabyte, and one or two more can use up the memory. Other
-  segments cost little, however many kinds they have.
+  that decides later menus may then multiply the work by its number of kinds. That happens if the
+  segments that make or prevent the clash depend on it, even through others, or if it or its menus come
+  between the two codes and what keeps them apart. Five such segments of ten kinds take up to a few
+  seconds and 130 MB. Six of ten, nine of five or 18 of two can take over a gigabyte, and one or two
+  more can use up the memory. Parts that have no such bearing on the clash cost little.
 - `decode`, `build` and `convert`, even for a good code, where some 25 optional segments share one code.
   Each of those doubles the work.

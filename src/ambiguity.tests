@@ -202,7 +202,7 @@ test "parts that have no bearing on two codes don't slow their check" (seed: u32
   expect ambiguous_codes(catalog(edit rng, [copy legs] + later)).is_empty()
 }
 
-test "nor do they slow the search for a fault that only one kind of part has" (seed: u32) {
+test "the other parts don't slow the search for a fault that only one kind has" (seed: u32) {
   var rng = random.new(seed)
   legs = "segment legs when part0=kind{rng.below(4)}\n-E electric\n-E2 electric2\n"
   drawers = "segment drawers when part{1 + rng.below(11)}=kind{rng.below(4)}\n2 two\n\"\" none\n"
