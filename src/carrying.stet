@@ -2,9 +2,8 @@
 import printf
 import ./conversion { is_within }
 import ./decoding { decode }
-import ./mixing { update }
-import ./plan { Plan }
-import ./scheme { Scheme, has_clear_names, shown_code, typed_code }
+import ./mixing { Job }
+import ./scheme { has_clear_names, shown_code, typed_code }
 import ./sheet { Cell, Row, Sheet }
 import ./wording
 
@@ -14,28 +13,16 @@ pub type Status = same | changed | refused | blank | current
 pub data Answer { status: Status, code: Text = "", notes: List<Text> = [] }
 
 // Returns an answer for each row. An order book repeats its codes, so each is converted only once.
-pub fn carry(
-  old_scheme: Scheme,
-  new_scheme: Scheme,
-  plan: Plan,
-  mixed: Bool,
-  sheet: Sheet,
-) -> List<Answer> {
+pub fn carry(job: Job, sheet: Sheet) -> List<Answer> {
   claim result.size == sheet.rows.size
-  claim every at, row in sheet.rows {
-    result[at] == answer_for(old_scheme, new_scheme, plan, mixed, row[sheet.column])
-  }
+  claim every at, row in sheet.rows { result[at] == answer_for(job, row[sheet.column]) }
 
   var answers = List<Answer>(), known = Map<Cell, Answer>()
   for row in sheet.rows {
-    invariant every key, answer in known {
-      answer == answer_for(old_scheme, new_scheme, plan, mixed, key)
-    }
+    invariant every key, answer in known { answer == answer_for(job, key) }
 
     cell = row[sheet.column]
-    if not known.has(cell) {
-      known[cell] = answer_for(old_scheme, new_scheme, plan, mixed, cell)
-    }
+    if not known.has(cell) { known[cell] = answer_for(job, cell) }
 
     answers.push(known[cell])
   }
@@ -43,23 +30,15 @@ pub fn carry(
   answers
 }
 
-fn answer_for(
-  old_scheme: Scheme,
-  new_scheme: Scheme,
-  plan: Plan,
-  mixed: Bool,
-  cell: [u8],
-) -> Answer {
+fn answer_for(job: Job, cell: [u8]) -> Answer {
   claim (result.status is :blank) == cell.trim().is_empty()
   claim if result.status is :blank | :refused { result.code.is_empty() }
   claim (result.status is :blank | :same | :current) == result.notes.is_empty()
   claim if result.status is not :blank {
-    (result.status is :refused)
-      == (update(old_scheme, new_scheme, plan, mixed, typed_code(cell)) fails)
+    (result.status is :refused) == (job.update(typed_code(cell)) fails)
   }
 
-  claim if result.status is not :blank
-      and update(old_scheme, new_scheme, plan, mixed, typed_code(cell)) returns outcome {
+  claim if result.status is not :blank and job.update(typed_code(cell)) returns outcome {
     match outcome {
       :current => result.status is :current and result.code == shown_code(typed_code(cell))
       :converted(converted) => result.status is :same | :changed
@@ -70,25 +49,23 @@ fn answer_for(
 
   // A row that's marked `same` has exactly its old choices and descriptions.
   claim if result.status is :same
-      and has_clear_names(old_scheme.segments)
-      and update(old_scheme, new_scheme, plan, mixed, typed_code(cell)) returns :converted(
-        converted
-      ) {
-    is_within(converted.part.picks, decode(old_scheme, typed_code(cell)))
-      and is_within(decode(old_scheme, typed_code(cell)), converted.part.picks)
+      and has_clear_names(job.revision.old_scheme.segments)
+      and job.update(typed_code(cell)) returns :converted(converted) {
+    is_within(converted.part.picks, decode(job.revision.old_scheme, typed_code(cell)))
+      and is_within(decode(job.revision.old_scheme, typed_code(cell)), converted.part.picks)
   }
 
   // A row that's marked `current` has the very code that was typed, and that's a good new one.
   claim if result.status is :current {
-    mixed
+    job.mixed
       and result.code == shown_code(typed_code(cell))
-      and decode(new_scheme, typed_code(cell)) returns _
+      and decode(job.revision.new_scheme, typed_code(cell)) returns _
   }
 
-  proof conversion.no_report_means_no_change(old_scheme, new_scheme, plan, typed_code(cell))
+  proof conversion.no_report_means_no_change(job.revision, typed_code(cell))
   if cell.trim().is_empty() { return Answer { status: :blank } }
   code = typed_code(cell)
-  outcome = update(old_scheme, new_scheme, plan, mixed, code) catch refusal {
+  outcome = job.update(code) catch refusal {
     return Answer { status: :refused, notes: as_notes(wording.reasons(refusal)) }
   }
 
@@ -123,19 +100,13 @@ fn cells(texts: [Str]) -> Row { texts.map(text => copy text.bytes) }
 pub type Summary { rows: Size, with_status: Map<Status, Int>, with_reason: Map<Text, Int> }
 
 // A reason can list a whole menu, so each answer is counted and dropped before the next is made.
-pub fn summarize(
-  old_scheme: Scheme,
-  new_scheme: Scheme,
-  plan: Plan,
-  mixed: Bool,
-  sheet: Sheet,
-) -> Summary {
+pub fn summarize(job: Job, sheet: Sheet) -> Summary {
   var with_cell = Map<Cell, Int>()
   for row in sheet.rows { with_cell.increment(row[sheet.column].trim()) }
 
   var summary = Summary { rows: sheet.rows.size, with_status: Map(), with_reason: Map() }
   for cell, rows in with_cell {
-    answer = answer_for(old_scheme, new_scheme, plan, mixed, cell)
+    answer = answer_for(job, cell)
     summary.with_status.get_or_insert(answer.status, 0) += rows
     if answer.status is not :refused { continue }
 

@@ -8,6 +8,9 @@ import ./rules { Pick, chosen, is_allowed, is_combination, meets }
 import ./scheme { Choice, Label, Scheme, Segment, has_clear_names }
 import ./selection { fulfills, includes, is_default, name_causes }
 
+// The two schemes, and what the user wants done differently on the way from one to the other.
+pub data Revision { old_scheme: Scheme, new_scheme: Scheme, plan: Plan }
+
 // A way in which the new desk differs from the old one.
 pub type Change =
   | replaced(Replacement)
@@ -116,24 +119,25 @@ spec fn about_old_scheme(problems: [Problem]) -> [Problem] {
   problems.filter_map(problem => if problem is :in_old_scheme(inner) { inner } else { none })
 }
 
-pub fn convert(old_scheme: Scheme, new_scheme: Scheme, plan: Plan, code: Str) -> Conversion {
+pub fn Revision.convert(self, code: Str) -> Conversion {
   claim if succeeds {
-    is_allowed(new_scheme, result.part.picks)
-      and is_only_reading(new_scheme, result.part.code, result.part.picks)
+    is_allowed(@new_scheme, result.part.picks)
+      and is_only_reading(@new_scheme, result.part.code, result.part.picks)
   }
 
   claim if succeeds {
-    is_successor(decode(old_scheme, code), plan, new_scheme, result.part.picks)
+    is_successor(decode(@old_scheme, code), @plan, @new_scheme, result.part.picks)
   }
 
   // A good code is converted if the new scheme can issue its successor. If that's banned, the code
   // is refused with the choices that clash.
-  claim if decode(old_scheme, code) returns old_picks {
+  claim if decode(@old_scheme, code) returns old_picks {
     every picks: List<Pick> {
-      if has_clear_names(new_scheme.segments) and is_successor(old_picks, plan, new_scheme, picks) {
-        (if can_be_issued(new_scheme, picks) { succeeds and result.part.picks == picks })
-          and if not is_allowed(new_scheme, picks) {
-            fails Refusal { problems, .. } and names_broken_bans(problems, new_scheme, picks)
+      if has_clear_names(@new_scheme.segments)
+          and is_successor(old_picks, @plan, @new_scheme, picks) {
+        (if can_be_issued(@new_scheme, picks) { succeeds and result.part.picks == picks })
+          and if not is_allowed(@new_scheme, picks) {
+            fails Refusal { problems, .. } and names_broken_bans(problems, @new_scheme, picks)
           }
       }
     }
@@ -143,24 +147,24 @@ pub fn convert(old_scheme: Scheme, new_scheme: Scheme, plan: Plan, code: Str) ->
   claim if fails Refusal { problems, .. } { not problems.is_empty() }
 
   // A code that was never good is refused, and only for what's wrong in the old scheme.
-  claim if decode(old_scheme, code) fails {
+  claim if decode(@old_scheme, code) fails {
     fails Refusal { problems, .. } and every problem in problems { problem is :in_old_scheme(_) }
   }
 
   // A code that the old scheme bans is refused with the choices that clash there.
   claim every picks: List<Pick> {
-    if is_only_reading(old_scheme, code, picks) and not is_allowed(old_scheme, picks) {
+    if is_only_reading(@old_scheme, code, picks) and not is_allowed(@old_scheme, picks) {
       fails Refusal { problems, .. }
-        and names_broken_bans(about_old_scheme(problems), old_scheme, picks)
+        and names_broken_bans(about_old_scheme(problems), @old_scheme, picks)
     }
   }
 
   // Each old choice is kept, unless the user asked to replace it on such a desk, and is told.
   claim if succeeds {
-    every was in chosen(decode(old_scheme, code)) {
-      includes(result.part.picks, was.label) or any replacement in plan.replacements {
+    every was in chosen(decode(@old_scheme, code)) {
+      includes(result.part.picks, was.label) or any replacement in @plan.replacements {
         replacement.outgoing == was.label
-          and meets(decode(old_scheme, code), replacement.conditions)
+          and meets(decode(@old_scheme, code), replacement.conditions)
           and result.changes.has(:replaced(replacement))
       }
     }
@@ -168,8 +172,8 @@ pub fn convert(old_scheme: Scheme, new_scheme: Scheme, plan: Plan, code: Str) ->
 
   // The first replacement that applies to each of the old desk's choices is reported.
   claim if succeeds {
-    every replacement in plan.replacements {
-      if is_used(replacement, decode(old_scheme, code), plan.replacements) {
+    every replacement in @plan.replacements {
+      if is_used(replacement, decode(@old_scheme, code), @plan.replacements) {
         result.changes.has(:replaced(replacement))
       }
     }
@@ -178,8 +182,8 @@ pub fn convert(old_scheme: Scheme, new_scheme: Scheme, plan: Plan, code: Str) ->
   // Nothing is added, or described differently, without being reported.
   claim if succeeds {
     every now in chosen(result.part.picks) {
-      if includes(decode(old_scheme, code), now.label) {
-        is_compared(now, decode(old_scheme, code), result.changes)
+      if includes(decode(@old_scheme, code), now.label) {
+        is_compared(now, decode(@old_scheme, code), result.changes)
       } else {
         announces(result.changes, now)
       }
@@ -189,7 +193,7 @@ pub fn convert(old_scheme: Scheme, new_scheme: Scheme, plan: Plan, code: Str) ->
   // All that's reported is true.
   claim if succeeds {
     every change in result.changes {
-      is_true(change, decode(old_scheme, code), plan, new_scheme, result.part.picks)
+      is_true(change, decode(@old_scheme, code), @plan, @new_scheme, result.part.picks)
     }
   }
 
@@ -205,9 +209,9 @@ pub fn convert(old_scheme: Scheme, new_scheme: Scheme, plan: Plan, code: Str) ->
   }
 
   // Each choice that the new scheme doesn't have is listed, and no code is issued.
-  claim if decode(old_scheme, code) returns picks {
+  claim if decode(@old_scheme, code) returns picks {
     every was in chosen(picks) {
-      if not new_scheme.lists(was.label) and leave_alone(plan.replacements, was.label, picks) {
+      if not @new_scheme.lists(was.label) and leave_alone(@plan.replacements, was.label, picks) {
         fails Refusal { problems, .. } and problems.has(:discontinued(was.label))
       }
     }
@@ -216,36 +220,36 @@ pub fn convert(old_scheme: Scheme, new_scheme: Scheme, plan: Plan, code: Str) ->
   // A choice is only called discontinued if it's the old desk's, and wasn't replaced. If that's
   // said without naming other choices, the new scheme doesn't have it at all. Where other choices
   // rule it out, it's called discontinued with them just if the old desk had them too.
-  claim if decode(old_scheme, code) returns picks and fails Refusal { problems, .. } {
+  claim if decode(@old_scheme, code) returns picks and fails Refusal { problems, .. } {
     every problem in problems {
       match problem {
-        :discontinued(label) => is_kept(label, picks, plan) and not new_scheme.lists(label)
-        :discontinued_with(mismatch) => went_together(mismatch, picks, plan)
-        :not_offered(mismatch) => not went_together(mismatch, picks, plan)
+        :discontinued(label) => is_kept(label, picks, @plan) and not @new_scheme.lists(label)
+        :discontinued_with(mismatch) => went_together(mismatch, picks, @plan)
+        :not_offered(mismatch) => not went_together(mismatch, picks, @plan)
         else => true
       }
     }
   }
 
   // Those other choices are enough to rule it out.
-  claim if has_clear_names(new_scheme.segments) and fails Refusal { problems, .. } {
-    name_causes(problems, new_scheme)
+  claim if has_clear_names(@new_scheme.segments) and fails Refusal { problems, .. } {
+    name_causes(problems, @new_scheme)
   }
 
-  old_picks = decode(old_scheme, code) catch refusal {
+  old_picks = decode(@old_scheme, code) catch refusal {
     fail Refusal { problems: refusal.problems.map(problem => :in_old_scheme(problem)) }
   }
 
-  request = Request(old_picks, plan)
+  request = Request(old_picks, @plan)
   prove every picks: List<Pick> {
-    if is_successor(old_picks, plan, new_scheme, picks) {
-      fulfills(new_scheme, request.wanted, request.preferred, picks)
+    if is_successor(old_picks, @plan, @new_scheme, picks) {
+      fulfills(@new_scheme, request.wanted, request.preferred, picks)
     }
   }
 
   prove every was in chosen(old_picks) { request.old_labels.has(was.label) }
 
-  part = rebuild(new_scheme, request)
+  part = rebuild(@new_scheme, request)
   Conversion { changes: report(request, old_picks, part.picks), part }
 }
 
@@ -433,23 +437,18 @@ pub spec fn is_within(picks: [Pick], others: [Pick]) -> Bool {
   }
 }
 
-pub proof fn no_report_means_no_change(
-  old_scheme: Scheme,
-  new_scheme: Scheme,
-  plan: Plan,
-  code: Str,
-) {
-  claim if has_clear_names(old_scheme.segments)
-      and convert(old_scheme, new_scheme, plan, code) returns converted
+pub proof fn no_report_means_no_change(revision: Revision, code: Str) {
+  claim if has_clear_names(revision.old_scheme.segments)
+      and revision.convert(code) returns converted
       and converted.changes.is_empty() {
-    is_within(converted.part.picks, decode(old_scheme, code))
-      and is_within(decode(old_scheme, code), converted.part.picks)
+    is_within(converted.part.picks, decode(revision.old_scheme, code))
+      and is_within(decode(revision.old_scheme, code), converted.part.picks)
   }
 
-  if has_clear_names(old_scheme.segments)
-      and convert(old_scheme, new_scheme, plan, code) returns converted
+  if has_clear_names(revision.old_scheme.segments)
+      and revision.convert(code) returns converted
       and converted.changes.is_empty() {
-    within_both_ways(old_scheme, decode(old_scheme, code), converted.part.picks)
+    within_both_ways(revision.old_scheme, decode(revision.old_scheme, code), converted.part.picks)
   }
 }
 

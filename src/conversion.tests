@@ -130,13 +130,10 @@ fn as_reported(desk: Desk, changes: [Change]) -> Set<Text> {
 fn compare(before: Sketch, after: Sketch, wishes: Wishes, edit seen: Map<Text, Int>) {
   old_scheme = scheme_file.parse(before.text())
   new_scheme = scheme_file.parse(after.text())
-  plan = wishes.plan(old_scheme, new_scheme)
+  revision = Revision { plan: wishes.plan(old_scheme, new_scheme), old_scheme, new_scheme }
   for desk in before.desks() {
     if before.desk_with(desk.code) is none {
-      expect convert(old_scheme, new_scheme, plan, desk.code) fails Refusal {
-        problems: [:in_old_scheme(_), ..],
-        ..,
-      }
+      expect revision.convert(desk.code) fails Refusal { problems: [:in_old_scheme(_), ..], .. }
 
       continue
     }
@@ -145,7 +142,7 @@ fn compare(before: Sketch, after: Sketch, wishes: Wishes, edit seen: Map<Text, I
     kept = kept_by(used, desk)
     asked = wishes.chooses.filter(each => desk.meets(each.conditions)).map(each => each.label)
     expected = after.desk_for(kept + used.flat_map(swap => swap.incoming), asked)
-    conversion = convert(old_scheme, new_scheme, plan, desk.code) catch refusal {
+    conversion = revision.convert(desk.code) catch refusal {
       expect expected is none and not refusal.problems.is_empty()
       discontinued = refusal.problems.filter_map(problem => {
         if problem is :discontinued(label) { "{label}" } else { none }

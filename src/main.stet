@@ -6,8 +6,9 @@ import system
 import ./ambiguity
 import ./building
 import ./carrying
+import ./conversion { Revision }
 import ./decoding
-import ./mixing
+import ./mixing { Job }
 import ./plan { Plan, Replacement }
 import ./plan_file
 import ./refusal { Refusal }
@@ -27,29 +28,26 @@ type Command =
   | decode(scheme: cli.File, codes: List<Text>)   // explain codes, or else each line of input
   | build(scheme: cli.File, choices: List<Text>)  // make a code from choices such as top=glass
   // carry codes over to a revised scheme
-  | convert(old_scheme: cli.File, new_scheme: cli.File, codes: List<Text>, Convert)
+  | convert(old_scheme: cli.File, new_scheme: cli.File, codes: List<Text>, JobOptions)
   // convert the code in each row of a CSV sheet, from standard input
-  | carry(old_scheme: cli.File, new_scheme: cli.File, Carry)
+  | carry(old_scheme: cli.File, new_scheme: cli.File, JobOptions, SheetOptions)
 
-data Convert {
+// The options that `convert` and `carry` share.
+data JobOptions {
   // swap a choice, as in finish=cherry:finish=walnut, or drop it if NEW is empty
   replace: List<Text>,
   plan: cli.File?,  // a file that says what to change, and on which desks
   mixed: Bool,      // let codes that are already in the new scheme pass through
 }
 
-Convert is cli.Cli { replace as "--replace OLD:NEW" }
+JobOptions is cli.Cli { replace as "--replace OLD:NEW" }
 
-data Carry {
-  // swap a choice, as in finish=cherry:finish=walnut, or drop it if NEW is empty
-  replace: List<Text>,
-  plan: cli.File?,        // a file that says what to change, and on which desks
-  mixed: Bool,            // let codes that are already in the new scheme pass through
+data SheetOptions {
   column: Text = "part",  // the heading that the codes are under
   summary: Bool,          // print counts, and the reasons for refusal, in place of the sheet
 }
 
-Carry is cli.Cli { replace as "--replace OLD:NEW", column as "--column NAME" }
+SheetOptions is cli.Cli { column as "--column NAME" }
 
 // The command couldn't be tried at all, as opposed to being refused by the scheme.
 type BadInput { message: Text }
@@ -154,18 +152,23 @@ fn parse_replacements(old_scheme: Scheme, new_scheme: Scheme, texts: [Text]) -> 
   replacements
 }
 
-// Each `--replace` goes before the file's lines, so that it outranks them and is reported first.
-fn load_plan(old_scheme: Scheme, new_scheme: Scheme, replace: [Text], file: cli.File?) -> Plan {
-  replacements = parse_replacements(old_scheme, new_scheme, replace)
-  given = file else return Plan { replacements }
-  written = parse_file(given, text => plan_file.parse(old_scheme, new_scheme, text))
-  Plan { ..written, replacements: replacements + written.replacements }
+fn load_job(old_file: cli.File, new_file: cli.File, options: JobOptions) -> Job {
+  old_scheme = load(old_file)
+  new_scheme = load(new_file)
+  var plan = Plan { replacements: parse_replacements(old_scheme, new_scheme, options.replace) }
+
+  // The file's lines go after each `--replace`, which outranks them and is reported first.
+  if options.plan is some(file) {
+    written = parse_file(file, text => plan_file.parse(old_scheme, new_scheme, text))
+    plan = Plan { ..written, replacements: plan.replacements + written.replacements }
+  }
+
+  Job { revision: Revision { old_scheme, new_scheme, plan }, mixed: options.mixed }
 }
 
-fn run_convert(old_scheme: Scheme, new_scheme: Scheme, codes: [Text], options: Convert) -> u8 {
-  plan = load_plan(old_scheme, new_scheme, options.replace, options.plan)
+fn run_convert(job: Job, codes: [Text]) -> u8 {
   answer_each(codes, code => {
-    match mixing.update(old_scheme, new_scheme, plan, options.mixed, code) {
+    match job.update(code) {
       :current => print("{shown_code(code)} is current")
       :converted(converted) => {
         print("{shown_code(code)} -> {shown_code(converted.part.code)}")
@@ -183,14 +186,13 @@ fn read_sheet(heading: Str) -> Sheet {
 }
 
 // The whole sheet is read first, so that a mistake in any row means no output.
-fn run_carry(old_scheme: Scheme, new_scheme: Scheme, options: Carry) -> u8 {
-  plan = load_plan(old_scheme, new_scheme, options.replace, options.plan)
+fn run_carry(job: Job, options: SheetOptions) -> u8 {
   orders = read_sheet(options.column)
   (output, has_refusal) = if options.summary {
-    summary = carrying.summarize(old_scheme, new_scheme, plan, options.mixed, orders)
-    (summary.report(options.mixed).into_bytes(), summary.has_refusal())
+    summary = carrying.summarize(job, orders)
+    (summary.report(job.mixed).into_bytes(), summary.has_refusal())
   } else {
-    answers = carrying.carry(old_scheme, new_scheme, plan, options.mixed, orders)
+    answers = carrying.carry(job, orders)
     refused = answers.any(answer => answer.status is :refused)
     (carrying.with_answers(orders, answers).csv(), refused)
   }
@@ -215,8 +217,9 @@ fn run(command: Command) -> u8 {
     :decode(file, codes) => run_decode(load(file), codes)
     :build(file, choices) => run_build(load(file), choices)
     :convert(old_file, new_file, codes, options) =>
-      run_convert(load(old_file), load(new_file), codes, options)
-    :carry(old_file, new_file, options) => run_carry(load(old_file), load(new_file), options)
+      run_convert(load_job(old_file, new_file, options), codes)
+    :carry(old_file, new_file, options, sheet_options) =>
+      run_carry(load_job(old_file, new_file, options), sheet_options)
   }
 }
 

@@ -1,10 +1,12 @@
 // Decides what becomes of a code, where `--mixed` says that it may already be in the new scheme.
-import ./conversion { Conversion, convert, is_within }
+import ./conversion { Conversion, Revision, is_within }
 import ./decoding { decode, desk_with, is_only_reading, is_reading }
-import ./plan { Plan }
 import ./refusal { Overlap, Problem, Refusal }
 import ./rules { Pick, chosen, is_allowed }
 import ./scheme { Choice, Scheme }
+
+// All that decides the answer for a code, in one run of `convert` or `carry`.
+pub data Job { revision: Revision, mixed: Bool }
 
 pub type Outcome = current | converted(Conversion)
 
@@ -12,13 +14,10 @@ pub type Outcome = current | converted(Conversion)
 spec fn is_same_desk(a: [Pick], b: [Pick]) -> Bool { is_within(a, b) and is_within(b, a) }
 
 // This is the answer of both `convert` and `carry`.
-pub fn update(
-  old_scheme: Scheme,
-  new_scheme: Scheme,
-  plan: Plan,
-  mixed: Bool,
-  code: Str,
-) -> Outcome {
+pub fn Job.update(self, code: Str) -> Outcome {
+  spec old_scheme = @revision.old_scheme
+  spec new_scheme = @revision.new_scheme
+
   // A code that's called current stands for just one desk in the new scheme, which allows it.
   claim if succeeds and result is :current {
     decode(new_scheme, code) returns picks
@@ -39,7 +38,7 @@ pub fn update(
   // in two ways.
   claim if decode(new_scheme, code) returns new_picks {
     (succeeds and result is :current)
-      == (mixed and every old_picks: List<Pick> {
+      == (@mixed and every old_picks: List<Pick> {
         if is_reading(old_scheme, code, old_picks) {
           is_only_reading(old_scheme, code, old_picks) and is_same_desk(old_picks, new_picks)
         }
@@ -47,7 +46,7 @@ pub fn update(
   }
 
   // Someone who quoted a new code is never given another.
-  claim if mixed
+  claim if @mixed
       and decode(new_scheme, code) returns _
       and succeeds
       and result is :converted(converted) {
@@ -56,49 +55,43 @@ pub fn update(
 
   // All that's claimed of a conversion holds here too.
   claim if succeeds and result is :converted(converted) {
-    convert(old_scheme, new_scheme, plan, code) returns plain and converted == plain
+    @revision.convert(code) returns plain and converted == plain
   }
 
-  claim if (not mixed or decode(new_scheme, code) fails)
-      and convert(old_scheme, new_scheme, plan, code) returns _ {
+  claim if (not @mixed or decode(new_scheme, code) fails) and @revision.convert(code) returns _ {
     succeeds
   }
 
   // A code that can only be an old one is refused as `convert` refuses it.
-  claim if (not mixed or (decode(old_scheme, code) returns _ and decode(new_scheme, code) fails))
-      and convert(old_scheme, new_scheme, plan, code) fails Refusal {
-        problems: plain,
-        defaults: marked,
-      } {
+  claim if (not @mixed or (decode(old_scheme, code) returns _ and decode(new_scheme, code) fails))
+      and @revision.convert(code) fails Refusal { problems: plain, defaults: marked } {
     fails Refusal { problems, defaults } and problems == plain and defaults == marked
   }
 
   // No refusal loses a reason, such as a discontinued choice.
   claim if fails Refusal { problems, .. }
-      and convert(old_scheme, new_scheme, plan, code) fails Refusal { problems: plain, .. } {
+      and @revision.convert(code) fails Refusal { problems: plain, .. } {
     every problem in plain { problems.has(problem) }
   }
 
   claim if fails Refusal { problems, .. } { not problems.is_empty() }
 
   // A code that's good in neither scheme gets the old one's reasons, and then the new one's.
-  claim if mixed
+  claim if @mixed
       and (decode(old_scheme, code) fails)
-      and convert(old_scheme, new_scheme, plan, code) fails Refusal { problems: as_old, .. }
+      and @revision.convert(code) fails Refusal { problems: as_old, .. }
       and decode(new_scheme, code) fails Refusal { problems: as_new, .. } {
     fails Refusal { problems, .. }
       and problems == as_old + as_new.map(problem => Problem.in_new_scheme(problem))
   }
 
-  if not mixed {
-    return :converted(convert(old_scheme, new_scheme, plan, code))
-  }
+  if not @mixed { return :converted(@revision.convert(code)) }
 
-  new_picks = desk_with(new_scheme, code)
-    else return :converted(convert_old(old_scheme, new_scheme, plan, code))
+  new_picks =
+    desk_with(@revision.new_scheme, code) else return :converted(convert_old(@revision, code))
 
-  overlap = overlap_with(old_scheme, code, new_picks) else return :current
-  :converted(convert_in_place(old_scheme, new_scheme, plan, overlap))
+  overlap = overlap_with(@revision.old_scheme, code, new_picks) else return :current
+  :converted(convert_in_place(@revision, overlap))
 }
 
 // Returns none if the code can't have stood for another desk. The old scheme's bans play no part,
@@ -125,10 +118,11 @@ fn compared(code: Str, old_picks: [Pick], new_picks: [Pick]) -> Overlap {
 }
 
 // Converts a code that isn't a new one. If it isn't an old one either, both schemes say why.
-fn convert_old(old_scheme: Scheme, new_scheme: Scheme, plan: Plan, code: Str) -> Conversion {
-  convert(old_scheme, new_scheme, plan, code) catch refusal {
-    if desk_with(old_scheme, code) is not none { fail refusal }
-    more: List<Problem> = problems_with(new_scheme, code).map(problem => :in_new_scheme(problem))
+fn convert_old(revision: Revision, code: Str) -> Conversion {
+  revision.convert(code) catch refusal {
+    if desk_with(revision.old_scheme, code) is not none { fail refusal }
+    more: List<Problem> =
+      problems_with(revision.new_scheme, code).map(problem => :in_new_scheme(problem))
     fail Refusal { ..refusal, problems: refusal.problems + more }
   }
 }
@@ -141,14 +135,9 @@ fn problems_with(scheme: Scheme, code: Str) -> List<Problem> {
 // Nothing says which of the two desks was meant. Passing the code through would silently change an
 // old order, and giving it another code would change a new one. That leaves a conversion that keeps
 // the code, and reports what differs.
-fn convert_in_place(
-  old_scheme: Scheme,
-  new_scheme: Scheme,
-  plan: Plan,
-  overlap: Overlap,
-) -> Conversion {
+fn convert_in_place(revision: Revision, overlap: Overlap) -> Conversion {
   doubt: List<Problem> = [:old_or_new(overlap)]
-  converted = convert(old_scheme, new_scheme, plan, overlap.code) catch refusal {
+  converted = revision.convert(overlap.code) catch refusal {
     fail Refusal { ..refusal, problems: refusal.problems + doubt }
   }
 

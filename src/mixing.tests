@@ -1,5 +1,5 @@
 import ./model { Desk, Sketch }
-import ./plan { Replacement }
+import ./plan { Plan, Replacement }
 import ./scheme
 import ./scheme_file
 import ./wording
@@ -31,12 +31,13 @@ fn old_or_new(old_desk: Desk, new_desk: Desk) -> Text {
 fn compare(before: Sketch, after: Sketch, plan: Plan, edit seen: Map<Text, Int>) {
   old_scheme = scheme_file.parse(before.text())
   new_scheme = scheme_file.parse(after.text())
+  job = Job { revision: Revision { old_scheme, new_scheme, plan }, mixed: true }
   for code in Set.of((before.desks() + after.desks()).map(desk => desk.code)) {
     old_desk = before.desk_with(code)
     new_desk = after.desk_with(code)
     var plain: Conversion? = none, outcome: Outcome? = none
-    plain_reasons = reasons_from(() => { plain = convert(old_scheme, new_scheme, plan, code) })
-    reasons = reasons_from(() => { outcome = update(old_scheme, new_scheme, plan, true, code) })
+    plain_reasons = reasons_from(() => { plain = job.revision.convert(code) })
+    reasons = reasons_from(() => { outcome = job.update(code) })
     desk = new_desk else {
       if old_desk is none {
         as_new = reasons_from(() => { _ = decode(new_scheme, code) })
