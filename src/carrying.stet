@@ -15,19 +15,26 @@ pub data Answer { status: Status, code: Text = "", notes: List<Text> = [] }
 // Returns an answer for each row. An order book repeats its codes, so each is converted only once.
 pub fn carry(job: Job, sheet: Sheet) -> List<Answer> {
   claim result.size == sheet.rows.size
-  claim every at, row in sheet.rows { result[at] == answer_for(job, row[sheet.column]) }
+  claim every at, row in sheet.rows { result[at] == answer_for(job, code_cell(sheet, row)) }
 
   var answers = List<Answer>(), known = Map<Cell, Answer>()
   for row in sheet.rows {
     invariant every key, answer in known { answer == answer_for(job, key) }
 
-    cell = row[sheet.column]
+    cell = code_cell(sheet, row)
     if not known.has(cell) { known[cell] = answer_for(job, cell) }
-
     answers.push(known[cell])
   }
 
   answers
+}
+
+// Spaces around a code don't change its answer, so rows that differ only in those share one.
+fn code_cell(sheet: Sheet, row: Row) -> [u8] {
+  claim result.trim().is_empty() == row[sheet.column].trim().is_empty()
+  claim typed_code(result) == typed_code(row[sheet.column])
+
+  row[sheet.column].trim()
 }
 
 fn answer_for(job: Job, cell: [u8]) -> Answer {
@@ -102,7 +109,7 @@ pub type Summary { rows: Size, with_status: Map<Status, Int>, with_reason: Map<T
 // A reason can list a whole menu, so each answer is counted and dropped before the next is made.
 pub fn summarize(job: Job, sheet: Sheet) -> Summary {
   var with_cell = Map<Cell, Int>()
-  for row in sheet.rows { with_cell.increment(row[sheet.column].trim()) }
+  for row in sheet.rows { with_cell.increment(code_cell(sheet, row)) }
 
   var summary = Summary { rows: sheet.rows.size, with_status: Map(), with_reason: Map() }
   for cell, rows in with_cell {
@@ -117,7 +124,8 @@ pub fn summarize(job: Job, sheet: Sheet) -> Summary {
   summary
 }
 
-pub fn Summary.has_refusal(self) -> Bool { @with_status.has(:refused) }
+// Returns each status that some row has.
+pub fn Summary.statuses(self) -> List<Status> { @with_status.keys() }
 
 pub fn Summary.report(self, mixed: Bool) -> Text {
   var text = "rows {@rows}"

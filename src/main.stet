@@ -188,17 +188,16 @@ fn read_sheet(heading: Str) -> Sheet {
 // The whole sheet is read first, so that a mistake in any row means no output.
 fn run_carry(job: Job, options: SheetOptions) -> u8 {
   orders = read_sheet(options.column)
-  (output, has_refusal) = if options.summary {
+  (output, statuses) = if options.summary {
     summary = carrying.summarize(job, orders)
-    (summary.report(job.mixed).into_bytes(), summary.has_refusal())
+    (summary.report(job.mixed).into_bytes(), summary.statuses())
   } else {
     answers = carrying.carry(job, orders)
-    refused = answers.any(answer => answer.status is :refused)
-    (carrying.with_answers(orders, answers).csv(), refused)
+    (carrying.with_answers(orders, answers).csv(), answers.map(answer => answer.status))
   }
 
   io.with_stdout(add => add(output)) catch e { fail BadInput { message: e.unquoted() } }
-  if has_refusal { 1 } else { 0 }
+  if statuses.has(:refused) { 1 } else { 0 }
 }
 
 fn run_check(scheme: Scheme) -> u8 {

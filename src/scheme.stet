@@ -73,7 +73,7 @@ pub fn read_code(written: Str) -> Str {
 }
 
 // A person may type a part number in small letters, or with spaces around it.
-pub fn typed_code(typed: [u8]) -> Text { read_code(typed.utf8_lossy().trim()).upper_ascii() }
+pub fn typed_code(typed: [u8]) -> Text { read_code(typed.trim().utf8_lossy()).upper_ascii() }
 
 pub fn Menu.new(take conditions: List<Condition>, take choices: List<Choice>) -> Menu {
   claim result.conditions == old conditions and result.choices == old choices
