@@ -9,7 +9,7 @@ import ./carrying
 import ./conversion { Revision }
 import ./decoding
 import ./mixing { Job }
-import ./plan { Plan, Replacement }
+import ./plan { Plan }
 import ./plan_file
 import ./refusal { Refusal }
 import ./scheme { Label, Scheme, shown_code, typed_code }
@@ -124,38 +124,14 @@ fn run_build(scheme: Scheme, choices: [Text]) -> u8 {
   0
 }
 
-// Checks the names here, since a mistyped one might otherwise never be used or noticed.
-fn parse_replacements(old_scheme: Scheme, new_scheme: Scheme, texts: [Text]) -> List<Replacement> {
-  var replacements = List<Replacement>()
-  for text in texts {
-    replacement = Replacement.parse(text)
-      else fail BadInput { message: "expected SEGMENT=CHOICE:SEGMENT=CHOICE, but found `{text}`" }
-
-    outgoing = replacement.outgoing
-    if not old_scheme.lists(outgoing) {
-      fail BadInput { message: "{outgoing} isn't in the old scheme" }
-    }
-
-    if replacements.any(other => other.outgoing == outgoing) {
-      fail BadInput { message: "{outgoing} is replaced twice" }
-    }
-
-    for label in replacement.incoming {
-      if not new_scheme.lists(label) {
-        fail BadInput { message: "{label} isn't in the new scheme" }
-      }
-    }
-
-    replacements.push(replacement)
-  }
-
-  replacements
-}
-
 fn load_job(old_file: cli.File, new_file: cli.File, options: JobOptions) -> Job {
   old_scheme = load(old_file)
   new_scheme = load(new_file)
-  var plan = Plan { replacements: parse_replacements(old_scheme, new_scheme, options.replace) }
+  replacements = plan_file.parse_replacements(old_scheme, new_scheme, options.replace) catch e {
+    fail BadInput { message: e.message }
+  }
+
+  var plan = Plan { replacements }
 
   // The file's lines go after each `--replace`, which outranks them and is reported first.
   if options.plan is some(file) {

@@ -1,9 +1,11 @@
-// Reads a plan's text. README.md describes the format.
+// Reads a plan's text, and the `--replace` options that go with it. README.md describes both.
 import ./plan { Plan, Preference, Replacement }
 import ./scheme { Label, Scheme }
 import ./syntax { Line }
 
-// Checks each name against its scheme, since a mistyped one might never be used or noticed.
+// Unlike a Mistake, this has no line number, since an option isn't on a line.
+pub data BadInstruction { message: Text }
+
 pub fn parse(old_scheme: Scheme, new_scheme: Scheme, text: Str) -> Plan {
   var plan = Plan {}
   for line in syntax.lines(text) {
@@ -47,6 +49,37 @@ fn cut_at_when(line: Line) -> (List<Str>, Text) {
 
 fn parse_label(word: Str, scheme: Scheme, which: Str, line: Line) -> Label {
   label = Label.parse(word) else fail line.mistake("expected SEGMENT=CHOICE, but found `{word}`")
-  if not scheme.lists(label) { fail line.mistake("{label} isn't in the {which} scheme") }
+  check_listed(label, scheme, which) catch e { fail line.mistake(e.message) }
   label
+}
+
+// Reads the value of each `--replace`.
+pub fn parse_replacements(
+  old_scheme: Scheme,
+  new_scheme: Scheme,
+  texts: [Text],
+) -> List<Replacement> {
+  var replacements = List<Replacement>()
+  for text in texts {
+    replacement = Replacement.parse(text) else fail BadInstruction {
+      message: "expected SEGMENT=CHOICE:SEGMENT=CHOICE, but found `{text}`",
+    }
+
+    check_listed(replacement.outgoing, old_scheme, "old")
+    if replacements.any(other => other.outgoing == replacement.outgoing) {
+      fail BadInstruction { message: "{replacement.outgoing} is replaced twice" }
+    }
+
+    for label in replacement.incoming { check_listed(label, new_scheme, "new") }
+    replacements.push(replacement)
+  }
+
+  replacements
+}
+
+// An instruction with a mistyped name might otherwise never be used or noticed.
+fn check_listed(label: Label, scheme: Scheme, which: Str) {
+  if not scheme.lists(label) {
+    fail BadInstruction { message: "{label} isn't in the {which} scheme" }
+  }
 }
