@@ -18,6 +18,10 @@ pub const two_ways = """
   forbid top=linoleum finish=natural
   """
 
+// What every command says of that code.
+pub const lwn_readings = "LWN can be read two ways: L|WN (top=laminate finish=walnut) or LW|N (top=linoleum finish=natural)"
+
+// Runs the scene on a machine that has the example files, as 2026, 2027 and revision.
 pub fn with_tool(scene: fn()) {
   scenarios.run(main, autostart: false, () => {
     write_file("2026", desks_2026)
@@ -32,14 +36,17 @@ pub fn prints(exit_code: u8, lines: Str) -> CommandResult {
   CommandResult { exit_code, stdout: "{lines}\n" }
 }
 
+// What `build` does when it refuses.
 pub fn refused(reasons: [Str]) -> CommandResult {
   CommandResult { exit_code: 1, stderr: reasons.map(reason => "partno: {reason}\n").join("") }
 }
 
+// What a command does when it can't be tried at all.
 pub fn bad_input(message: Str) -> CommandResult {
   CommandResult { exit_code: 2, stderr: "partno: {message}\n" }
 }
 
+// Writes the text as a cell of CSV.
 pub fn as_cell(text: Str) -> Text {
   if not [",", `"`, "\r", "\n"].any(special => text.contains(special)) { return text }
   `"` + text.replace(`"`, `""`) + `"`

@@ -1,6 +1,6 @@
 // Tests `partno build`.
 import server/scenarios { run_command, write_file }
-import ../main { bad_input, prints, refused, two_ways, with_tool }
+import ../main { bad_input, lwn_readings, prints, refused, two_ways, with_tool }
 
 test "build makes the spec's example, and fills in defaults" with scenarios {
   with_tool(() => {
@@ -35,8 +35,6 @@ test "build doesn't issue a code that reads two ways" with scenarios {
   with_tool(() => {
     write_file("two", two_ways)
     expect run_command("build two top=laminate finish=natural") == prints(0, "LN")
-    expect run_command("build two top=laminate finish=walnut") == refused([
-      "LWN can be read two ways: L|WN (top=laminate finish=walnut) or LW|N (top=linoleum finish=natural)",
-    ])
+    expect run_command("build two top=laminate finish=walnut") == refused([lwn_readings])
   })
 }

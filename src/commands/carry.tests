@@ -5,16 +5,32 @@ import ../main { as_cell, bad_input, prints, with_tool }
 import ../model
 import ../scheme { shown_code }
 
-// Returns the three cells that `carry` should add for each code, given what `convert` printed.
-fn added_cells(printed: Str) -> List<Text> {
-  printed.replace("\n  ", "\t").lines().map(answer => {
-    lines = answer.split('\t').list()
-    if lines[0].strip_suffix(" is current") is some(kept) { return "{as_cell(kept)},current," }
-    code = lines[0].cut_text(" -> ").1
-    status = if code is none { "refused" } else if lines.size == 1 { "same" } else { "changed" }
-    "{as_cell(code else "")},{status},{as_cell(lines[1..].join("; "))}"
-  })
+// What `convert` printed for one code, in the terms that `carry` uses.
+data Printed { status: Text, code: Text = "", notes: List<Text> = [] }
+
+// `convert` prints a line for each code, and then an indented line for each of its notes.
+fn read_answers(output: Str) -> List<Printed> {
+  var answers = List<Printed>()
+  for line in output.lines() {
+    if line.strip_prefix("  ") is some(note) {
+      edit answer = answers.last() else panic("a note comes after its code")
+      answer.notes.push(note)
+      if answer.status == "same" { answer.status = "changed" }
+    } else if line.strip_suffix(" is current") is some(code) {
+      answers.push(Printed { status: "current", code })
+    } else if line.cut_text(" -> ").1 is some(code) {
+      answers.push(Printed { status: "same", code })
+    } else {
+      expect line.ends_with(" is refused")
+      answers.push(Printed { status: "refused" })
+    }
+  }
+
+  answers
 }
+
+// Returns the three cells that `carry` should add to a row with this answer.
+fn Printed.cells(self) -> Text { "{as_cell(@code)},{@status},{as_cell(@notes.join("; "))}" }
 
 test "carry adds each row's new code, status and notes" with scenarios {
   with_tool(() => {
@@ -113,10 +129,10 @@ test "carry gives every row what convert prints for its code" (seed: u32) with s
     arguments = "old new --plan plan --replace {labels[0]}: {each("", "--mixed")}"
     converted = run_command("convert {arguments} {shlex.join(codes)}")
     var input = "order,part\n", expected = "order,part,new_part,status,notes\n"
-    added = added_cells(converted.stdout)
+    answers = read_answers(converted.stdout)
     for number, code in codes {
       input.add("{number},{as_cell(code)}\n")
-      expected.add("{number},{as_cell(code)},{added[number]}\n")
+      expected.add("{number},{as_cell(code)},{answers[number].cells()}\n")
     }
 
     expect run_command("carry {arguments}", input: input)
@@ -133,18 +149,17 @@ test "a summary counts what convert prints for each row" (seed: u32) with scenar
     write_file("old", before.text())
     write_file("new", after.text())
     converted = run_command("convert old new --mixed", input: codes.join("\n"))
-    answers = converted.stdout.replace("\n  ", "\t").lines().map(answer => copy answer)
-    var reasons = Map<Text, Int>()
-    refusals = answers.filter(answer => answer.contains(" is refused"))
-    for refusal in refusals {
-      for reason in Set.of(refusal.split('\t').list()[1..]) { reasons.increment(reason) }
+    var statuses = Map<Text, Int>(), reasons = Map<Text, Int>()
+    for answer in read_answers(converted.stdout) {
+      statuses.increment(answer.status)
+      if answer.status != "refused" { continue }
+      for reason in Set.of(answer.notes) { reasons.increment(reason) }
     }
 
-    same = answers.count(answer => answer.contains(" -> ") and not answer.contains("\t"))
-    changed = answers.count(answer => answer.contains(" -> ")) - same
-    current = answers.count(answer => answer.ends_with(" is current"))
-    var expected = "rows {codes.size}, same {same}, changed {changed}, refused {refusals.size}"
-    expected.add(", blank 0, current {current}\n")
+    counts = ["same", "changed", "refused", "blank", "current"].map(
+      status => "{status} {statuses.get(status) else 0}"
+    )
+    var expected = "rows {codes.size}, {counts.join(", ")}\n"
     for entry in reasons.entry_list().sorted_by(entry => -entry.value) {
       expected.add("{entry.value} {entry.key}\n")
     }

@@ -1,6 +1,6 @@
 // Tests `partno check`.
 import server/scenarios { CommandResult, run_command, write_file }
-import ../main { prints, two_ways, with_tool }
+import ../main { lwn_readings, prints, two_ways, with_tool }
 
 test "check passes the example schemes" with scenarios {
   with_tool(() => {
@@ -12,10 +12,7 @@ test "check passes the example schemes" with scenarios {
 test "check shows a code that reads two ways, even if one way is banned" with scenarios {
   with_tool(() => {
     write_file("two", two_ways)
-    expect run_command("check two") == prints(
-      1,
-      "LWN can be read two ways: L|WN (top=laminate finish=walnut) or LW|N (top=linoleum finish=natural)",
-    )
+    expect run_command("check two") == prints(1, lwn_readings)
   })
 }
 

@@ -1,6 +1,6 @@
 // Tests `partno convert`. Its options are tested in plan.tests and mixed.tests.
 import server/scenarios { run_command, write_file }
-import ../main { prints, refused, two_ways, with_tool }
+import ../main { lwn_readings, prints, refused, two_ways, with_tool }
 
 const families = "segment family\nDK desk\nCN corner\nRD round\n"
 const frames = "segment frame\nL light\nH heavy\ndefault light\n"
@@ -47,11 +47,10 @@ test "convert says which scheme can't read a code, or reads it two ways" with sc
   with_tool(() => {
     write_file("one", "segment top\nL laminate\nsegment finish\n-W walnut")
     write_file("two", two_ways)
-    readings = "LWN can be read two ways: L|WN (top=laminate finish=walnut) or LW|N (top=linoleum finish=natural)"
-    expect run_command("convert one two L-W") == prints(1, "L-W is refused\n  {readings}")
+    expect run_command("convert one two L-W") == prints(1, "L-W is refused\n  {lwn_readings}")
     expect run_command("convert two one LWN X") == prints(1, """
       LWN is refused
-        in the old scheme, {readings}
+        in the old scheme, {lwn_readings}
       X is refused
         in the old scheme, at the start, expected top (L, LW), but found X
       """)

@@ -1,6 +1,6 @@
 // Tests `partno decode`.
 import server/scenarios { run_command, write_file }
-import ../main { prints, two_ways, with_tool }
+import ../main { lwn_readings, prints, two_ways, with_tool }
 
 test "decode explains the spec's example, however it's typed" with scenarios {
   with_tool(() => {
@@ -64,7 +64,7 @@ test "decode gives both readings of an ambiguous code, even if one is banned" wi
     write_file("two", two_ways)
     expect run_command("decode two LWN") == prints(1, """
       LWN is refused
-        LWN can be read two ways: L|WN (top=laminate finish=walnut) or LW|N (top=linoleum finish=natural)
+        {lwn_readings}
       """)
     expect run_command("decode two LWWN")
       == prints(0, "LWWN\n  LW  top=linoleum\n  WN  finish=walnut")

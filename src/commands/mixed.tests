@@ -1,6 +1,6 @@
 // Tests `--mixed`, in `partno convert` and then in `partno carry`.
 import server/scenarios { run_command, write_file }
-import ../main { prints, two_ways, with_tool }
+import ../main { lwn_readings, prints, two_ways, with_tool }
 
 const one_way = "segment top\nL laminate\nsegment finish\nWN walnut\n"
 
@@ -140,7 +140,7 @@ test "a code that the old scheme reads two ways is never current" with scenarios
     input = "part,qty\nLWN,2\nMN,1\nLN,1\nLWWN,3\n"
     expect run_command("carry old new --mixed", input: input) == prints(1, """
       part,qty,new_part,status,notes
-      LWN,2,,refused,"in the old scheme, LWN can be read two ways: L|WN (top=laminate finish=walnut) or LW|N (top=linoleum finish=natural); LWN could be old or new: only the old desk has top=linoleum and finish=natural, and only the new desk has top=laminate and finish=walnut"
+      LWN,2,,refused,"in the old scheme, {lwn_readings}; LWN could be old or new: only the old desk has top=linoleum and finish=natural, and only the new desk has top=laminate and finish=walnut"
       MN,1,MN,current,
       LN,1,LN,current,
       LWWN,3,MWN,same,
