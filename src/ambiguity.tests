@@ -1,5 +1,6 @@
 import random
-import ./model { Shape, Sketch }
+import ./label_helpers { label_texts }
+import ./model { Shape, Sketch, segment_of }
 import ./scheme_file
 
 fn ambiguous_codes(text: Str) -> List<Text> {
@@ -26,12 +27,10 @@ test "two choices with one code are found, unless their menu can never apply" {
   expect ambiguous_codes(top + "segment finish when top=laminate\nC clear\nC cloudy").is_empty()
 }
 
-fn labels(picks: [Pick]) -> List<Text> { rules.chosen(picks).map(choice => "{choice.label}") }
-
 // Returns the name of the first segment in which two desks differ.
 fn first_difference(a: [Text], b: [Text]) -> Text {
   label = a.first_where(each => not b.has(each)) else panic("the desks differ")
-  copy label.cut('=').0
+  copy segment_of(label)
 }
 
 // Returns whether the scheme is ambiguous.
@@ -47,12 +46,12 @@ fn compare_with_model(sketch: Sketch) -> Bool {
   }
 
   found = find(scheme_file.parse(sketch.text()))
-  expect found.map(each => first_difference(labels(each.first), labels(each.second)))
+  expect found.map(each => first_difference(label_texts(each.first), label_texts(each.second)))
     == expected.sorted()
   for example in found {
     code = rules.spell(example.first)
-    expect desks.any(desk => desk.code == code and desk.labels == labels(example.first))
-    expect desks.any(desk => desk.code == code and desk.labels == labels(example.second))
+    expect desks.any(desk => desk.code == code and desk.labels == label_texts(example.first))
+    expect desks.any(desk => desk.code == code and desk.labels == label_texts(example.second))
   }
 
   not found.is_empty()

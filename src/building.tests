@@ -1,19 +1,18 @@
-import ./model { Shape, Sketch }
+import ./label_helpers { as_labels }
+import ./model { Shape, Sketch, label_at, position_of, segment_name, segment_of }
 import ./refusal { Mismatch }
 import ./scheme_file
-
-fn parsed(labels: [Text]) -> List<Label> { labels.filter_map(label => Label.parse(label)) }
 
 // Whether some desk has both the refused choice and all that's blamed for it.
 fn can_be_had(sketch: Sketch, mismatch: Mismatch) -> Bool {
   sketch.desks().any(desk => {
-    labels = parsed(desk.labels)
+    labels = as_labels(desk.labels)
     labels.has(mismatch.label) and mismatch.clashing.all(label => labels.has(label))
   })
 }
 
 fn built(sketch: Sketch, scheme: Scheme, wanted: [Text]) -> Text? {
-  part = build(scheme, parsed(wanted)) catch refusal {
+  part = build(scheme, as_labels(wanted)) catch refusal {
     expect not refusal.problems.is_empty()
     for problem in refusal.problems {
       if problem is :not_offered(mismatch) {
@@ -36,8 +35,8 @@ test "builds as the model does, with all of a desk's choices, fewer or one more"
   sketch = model.sketch(seed)
   scheme = scheme_file.parse(sketch.text())
   for index, desk in sketch.desks() {
-    extra = "s{index % 4}={["a", "b", "c"][index % 3]}"
-    fewer = desk.labels.filter(label => label[..3] != extra[..3])
+    extra = label_at(index % 4, ["a", "b", "c"][index % 3])
+    fewer = desk.labels.filter(label => segment_of(label) != segment_of(extra))
     for wanted in [desk.labels, fewer.reversed(), fewer + [extra], desk.labels + [extra], []] {
       expect built(sketch, scheme, wanted) == sketch.desk_for(wanted)?.code
     }
@@ -52,11 +51,11 @@ fn compare_blame(sketch: Sketch) -> Int {
   for desk in sketch.desks() {
     for label in Set.of(sketch.labels()) {
       blamed = sketch.blamed_for(label, desk) else continue
-      wanted = desk.labels.filter(earlier => earlier[..2] < label[..2]) + [label]
-      expect build(scheme, parsed(wanted)) fails Refusal {
+      wanted = desk.labels.filter(earlier => position_of(earlier) < position_of(label)) + [label]
+      expect build(scheme, as_labels(wanted)) fails Refusal {
         problems: [:not_offered(refused), ..],
         ..,
-      } and refused.clashing == parsed(blamed.labels)
+      } and refused.clashing == as_labels(blamed.labels)
 
       if blamed.is_indirect { indirect += 1 }
     }
@@ -82,10 +81,10 @@ test "a broken ban is named even if a later choice has some other problem" (seed
   scheme = scheme_file.parse(sketch.text())
   for desk in sketch.desks() {
     for labels in sketch.clashes(desk) {
-      clashing = parsed(labels)
-      for extra in parsed(sketch.labels() + ["size=big"]) {
+      clashing = as_labels(labels)
+      for extra in as_labels(sketch.labels() + ["size=big"]) {
         if clashing.any(label => label.segment >= extra.segment) { continue }
-        expect build(scheme, parsed(desk.labels) + [extra]) fails Refusal { problems, .. }
+        expect build(scheme, as_labels(desk.labels) + [extra]) fails Refusal { problems, .. }
           and problems.any(problem => problem is :banned(clash) and clash.labels == clashing)
       }
     }
@@ -101,9 +100,9 @@ test "a preferred choice is as good as named, unless its segment is named or lef
   sketch = model.sketch(seed)
   scheme = scheme_file.parse(sketch.text())
   for index, desk in sketch.desks() {
-    wanted = parsed(desk.labels)
-      .filter(label => label.segment != "s{index % 4}" and label.segment != "s{index % 3}")
-    for label in parsed(sketch.labels()) {
+    unnamed = [segment_name(index % 4), segment_name(index % 3)]
+    wanted = as_labels(desk.labels).filter(label => not unnamed.has(label.segment))
+    for label in as_labels(sketch.labels()) {
       named = outcome(scheme, wanted + [label], [])
       is_left_out = named.1 is some(refusal) and refusal.problems.any(problem => {
         problem is :not_offered(mismatch)

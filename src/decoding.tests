@@ -1,4 +1,5 @@
-import ./model { Desk }
+import ./label_helpers { label_texts }
+import ./model { Desk, segment_of }
 import ./scheme_file
 import ./wording
 
@@ -12,7 +13,7 @@ test "decodes as the model does, with codes that are right and slightly wrong" (
         continue
       }
 
-      expect rules.chosen(decode(scheme, code)).map(choice => "{choice.label}") == expected.labels
+      expect label_texts(decode(scheme, code)) == expected.labels
     }
   }
 }
@@ -21,7 +22,10 @@ test "decodes as the model does, with codes that are right and slightly wrong" (
 fn parting(desk: Desk, code: Str) -> (Text, Text) {
   var done = ""
   for index, piece in desk.pieces {
-    if not code.starts_with(done + piece) { return (done, "{desk.labels[index][..2]} {piece}") }
+    if not code.starts_with(done + piece) {
+      return (done, "{segment_of(desk.labels[index])} {piece}")
+    }
+
     done.add(piece)
   }
 

@@ -22,11 +22,23 @@ const codes: List<Text> = ["", "A", "B", "C", "AA", "AB", "BA", "BC", "CA", "ABC
 
 const descriptions: List<Text> = ["", "Plain", "Extra wide"]
 
-// How many segments a scheme may have, and the names and codes that its choices may have. A label
-// has room for one digit of its segment's position.
+// How many segments a scheme may have, and the names and codes that its choices may have. With up
+// to ten segments, their names sort in the order of their positions, which tests rely on.
 pub data Shape { segments: Size, names: List<Text>, codes: List<Text> } where 1 <= segments <= 10
 
 const small = Shape { segments: 4, names: ["a", "b", "c"], codes }
+
+pub fn segment_name(position: Int) -> Text { "s{position}" }
+
+pub fn label_at(position: Int, choice: Str) -> Text { "{segment_name(position)}={choice}" }
+
+pub fn segment_of(label: Str) -> Str { label.cut('=').0 }
+
+fn choice_of(label: Str) -> Str { label.cut('=').1 else panic("a label has an =") }
+
+pub fn position_of(label: Str) -> Int {
+  segment_of(label).trim_prefix("s").to_int() else panic("a segment is named for its position")
+}
 
 pub fn sketch(seed: u32, shape: Shape = small) -> Sketch {
   var rng = random.new(seed), segments = List<List<Menu>>()
@@ -40,7 +52,7 @@ pub fn sketch(seed: u32, shape: Shape = small) -> Sketch {
           continue
         }
 
-        options.push(some_option(edit rng, "s{position}={name}", shape))
+        options.push(some_option(edit rng, label_at(position, name), shape))
       }
 
       menus.push(Menu { conditions, options, default: options.get(rng.below(3))?.label })
@@ -105,13 +117,13 @@ pub fn Sketch.text(self) -> Text {
   var text = ""
   for position, menus in @segments {
     for menu in menus {
-      text.add("segment s{position}{when(menu.conditions)}\n")
+      text.add("segment {segment_name(position)}{when(menu.conditions)}\n")
       for option in menu.options {
         code = if option.code.is_empty() { `""` } else { option.code }
-        text.add("{code} {option.label[3..]} {option.description}\n")
+        text.add("{code} {choice_of(option.label)} {option.description}\n")
       }
 
-      if menu.default is some(label) { text.add("default {label[3..]}\n") }
+      if menu.default is some(label) { text.add("default {choice_of(label)}\n") }
     }
   }
 
@@ -124,7 +136,9 @@ pub fn when(conditions: Conditions) -> Text {
 }
 
 fn written(conditions: Conditions) -> Text {
-  conditions.map(labels => labels[0][..3] + labels.map(label => label[3..]).join(",")).join(" ")
+  conditions
+    .map(labels => "{segment_of(labels[0])}={labels.map(label => choice_of(label)).join(",")}")
+    .join(" ")
 }
 
 // Returns every label that's in a menu, even one that never applies.
@@ -196,12 +210,10 @@ fn Sketch.deciding(self, condition: [Text], desk: Desk) -> List<Text> {
   unmet.flat_map(earlier => @deciding(earlier, desk))
 }
 
-fn position_of(label: Str) -> Int { label[1] - '0' }
-
 fn Menu.lists(self, label: Str) -> Bool { @options.any(option => option.label == label) }
 
 fn Desk.choice_in(self, condition: [Text]) -> Text? {
-  @labels.first_where(label => position_of(label) == position_of(condition[0]))
+  @labels.first_where(label => segment_of(label) == segment_of(condition[0]))
 }
 
 fn Desk.unmet(self, menu: Menu) -> Conditions {
@@ -226,6 +238,7 @@ pub fn Sketch.desk_for(self, wanted: [Text], chosen: [Text] = []) -> Desk? {
 }
 
 fn Desk.falls_back_on(self, label: Str, chosen: [Text]) -> Bool {
-  first = chosen.first_where(each => each[..3] == label[..3]) else return @defaults.has(label)
+  first = chosen.first_where(each => segment_of(each) == segment_of(label))
+    else return @defaults.has(label)
   first == label
 }

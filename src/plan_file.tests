@@ -1,3 +1,4 @@
+import ./label_helpers { as_label, as_labels }
 import ./scheme { Condition }
 import ./scheme_file
 
@@ -13,8 +14,6 @@ fn mistake_in(text: Str) -> Text {
   "no mistake"
 }
 
-fn labels(text: Str) -> List<Label> { text.words().filter_map(word => Label.parse(word)) }
-
 const sample = """
   \u{feff}# A comment
   \treplace  legs=crank\twith legs=electric handset=memory
@@ -26,18 +25,18 @@ const sample = """
 
 test "reads each kind of line, with a condition on any old segment" {
   plan = parsed(sample.replace("\n", each("\n", "\r\n")))
-  expect plan.replacements.map(each => each.outgoing) == labels("legs=crank top=glass")
+  expect plan.replacements.map(each => each.outgoing) == as_labels(["legs=crank", "top=glass"])
   expect plan.replacements.map(each => each.incoming)
-    == [labels("legs=electric handset=memory"), []]
+    == [as_labels(["legs=electric", "handset=memory"]), []]
   expect plan.replacements[0].conditions.is_empty()
   expect plan.replacements[1].conditions == [
-    Condition { position: 2, labels: labels("when=now") },
-    Condition { position: 0, labels: labels("top=glass top=laminate") },
+    Condition { position: 2, labels: as_labels(["when=now"]) },
+    Condition { position: 0, labels: as_labels(["top=glass", "top=laminate"]) },
   ]
 
-  cranked = Condition { position: 1, labels: labels("legs=crank") }
+  cranked = Condition { position: 1, labels: as_labels(["legs=crank"]) }
   expect plan.preferences
-    == [Preference { label: labels("handset=memory")[0], conditions: [cranked] }]
+    == [Preference { label: as_label("handset=memory"), conditions: [cranked] }]
 }
 
 expect parsed("") == Plan {}

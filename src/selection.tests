@@ -1,3 +1,4 @@
+import ./label_helpers { as_label }
 import ./scheme_file
 
 const text = """
@@ -21,11 +22,9 @@ const text = """
     default fixed
   """
 
-fn label(words: Str) -> Label {
-  Label.parse(words) else panic("a test's label is well formed")
+fn selected(words: Str) -> Selection {
+  select(scheme_file.parse(text), words.words().map(as_label))
 }
-
-fn selected(words: Str) -> Selection { select(scheme_file.parse(text), words.words().map(label)) }
 
 test "a choice's code and a segment's default depend on the earlier choices" {
   for (words, code) in [
@@ -42,22 +41,22 @@ test "a choice that isn't offered is refused with what rules it out" {
   // The menu with oak would apply, but it loses to laminate's own.
   expect selected("finish=oak").problems == [
     :not_offered(Mismatch {
-      label: label("finish=oak"),
-      clashing: [label("top=laminate")],
+      label: as_label("finish=oak"),
+      clashing: [as_label("top=laminate")],
       offered: ["white", "walnut"],
     }),
   ]
   expect selected("top=glass finish=oak").problems == [
     :not_offered(Mismatch {
-      label: label("finish=oak"),
-      clashing: [label("top=glass")],
+      label: as_label("finish=oak"),
+      clashing: [as_label("top=glass")],
       offered: [],
     }),
   ]
   expect selected("top=glass coat=matte").problems == [
     :not_offered(Mismatch {
-      label: label("coat=matte"),
-      clashing: [label("top=glass")],
+      label: as_label("coat=matte"),
+      clashing: [as_label("top=glass")],
       offered: [],
     }),
   ]
@@ -65,9 +64,9 @@ test "a choice that isn't offered is refused with what rules it out" {
 
 test "separate problems are all listed, but not the ones that only follow from them" {
   expect selected("top=veneer legs=fixed legs=electric size=big").problems == [
-    :unknown(label("size=big")),
+    :unknown(as_label("size=big")),
     :undecided("finish", ["oak", "walnut"]),
-    :both(label("legs=fixed"), label("legs=electric")),
+    :both(as_label("legs=fixed"), as_label("legs=electric")),
   ]
-  expect selected("top=vener finish=oak coat=matte").problems == [:unknown(label("top=vener"))]
+  expect selected("top=vener finish=oak coat=matte").problems == [:unknown(as_label("top=vener"))]
 }
