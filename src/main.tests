@@ -57,6 +57,8 @@ test "a scheme that can't be read stops the command" with scenarios {
     expect run_command("check missing") == bad_input("missing: no such file or folder")
     write_file("typo", "segment top\n  L laminate\nforbid top=glas\n")
     expect run_command("check typo") == bad_input("typo:3: top=glas isn't a choice above this line")
+    write_file("typo", "segment top\n  L laminate\n  G glass\n\nforbid top=glas\n")
+    expect run_command("check typo") == bad_input("typo:5: top=glas isn't a choice above this line")
   })
 }
 

@@ -10,6 +10,13 @@ test "build makes the spec's example, and fills in defaults" with scenarios {
   })
 }
 
+test "build takes its choices in any order, even with one repeated" with scenarios {
+  with_tool(() => {
+    expect run_command("build 2026 top=glass width=48in family=round top=glass")
+      == prints(0, "RD48GC-P")
+  })
+}
+
 test "build names the choices that clash, and doesn't swap a default to avoid one" with scenarios {
   with_tool(() => {
     expect run_command("build 2026 family=corner width=42in") == refused([

@@ -75,6 +75,14 @@ test "carry finds the codes under another heading, and copies a byte order mark"
   })
 }
 
+test "a choice that's replaced twice stops carry" with scenarios {
+  with_tool(() => {
+    command = "carry 2026 2027 --replace legs=crank: --replace legs=crank:legs=fixed"
+    expect run_command(command, input: "part\nDK6030LWH-F\n")
+      == bad_input("legs=crank is replaced twice")
+  })
+}
+
 test "a mistake in any row of a sheet means no output" with scenarios {
   with_tool(() => {
     input = "part,note\nDK6030LWH-F,\"two\nlines\"\n\nDK6030LWN-F,Acme, Inc.\n"
@@ -191,6 +199,27 @@ test "a summary gives the commonest reason first, and ties as they first appear"
       """)
     expect run_command("carry 2026 2027 --summary", input: "\u{feff}part")
       == prints(0, "rows 0, same 0, changed 0, refused 0, blank 0")
+  })
+}
+
+test "a summary adds up the rows of one code, however each was typed" with scenarios {
+  with_tool(() => {
+    input = """
+      part,qty
+      DK6030LWH-C,1
+      DK6030LCH-F,1
+       dk6030lch-f ,2
+      DK4230LWH-F,1
+      DK6030LCH-F\t,3
+       ,1
+      dk6030lwh-f,1
+      """
+    command = "carry 2026 2027 --summary --replace width=42in:"
+    expect run_command(command, input: "{input}\n") == prints(1, """
+      rows 7, same 1, changed 1, refused 4, blank 1
+      3 finish=cherry is discontinued with top=laminate: choose from white, walnut, charcoal
+      1 legs=crank is discontinued
+      """)
   })
 }
 

@@ -16,6 +16,28 @@ test "check shows a code that reads two ways, even if one way is banned" with sc
   })
 }
 
+test "check shows a code for each segment where two readings begin to differ" with scenarios {
+  with_tool(() => {
+    scheme = """
+      segment top
+        L laminate
+        LW linoleum
+      segment finish
+        OK oak
+        WN walnut
+        N natural
+      segment legs
+        -F fixed
+        -F folding
+      """
+    write_file("two", scheme)
+    expect run_command("check two") == prints(1, """
+      LWN-F can be read two ways: L|WN|-F (top=laminate finish=walnut) or LW|N|-F (top=linoleum finish=natural)
+      LOK-F can be read two ways: L|OK|-F (legs=fixed) or L|OK|-F (legs=folding)
+      """)
+  })
+}
+
 test "check shows the first desk with a fault that only some kinds of part have" with scenarios {
   with_tool(() => {
     var parts = "", finishes = ""

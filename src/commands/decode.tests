@@ -19,6 +19,27 @@ test "decode explains the spec's example, however it's typed" with scenarios {
   })
 }
 
+test "decode explains each line of input, and skips the blank ones" with scenarios {
+  with_tool(() => {
+    expect run_command("decode 2026", input: " dk4824vok-cg \r\n\nRD36GF-P\n") == prints(0, """
+      DK4824VOK-CG
+        DK  family=desk     Straight desk
+        48  width=48in      48 inches wide
+        24  depth=24in      24 inches deep
+        V   top=veneer      Wood veneer
+        OK  finish=oak      White oak
+        -C  legs=crank      Hand crank
+        G   grommet=center  Cable hole in the center
+      RD36GF-P
+        RD  family=round    Round meeting table
+        36  width=36in      36 inches across
+        G   top=glass       Tempered glass
+        F   finish=frosted  Frosted
+        -P  legs=pedestal   Pedestal base
+      """)
+  })
+}
+
 test "decode says why each bad code is refused, and goes on" with scenarios {
   with_tool(() => {
     input = "X\u{1b}\nDK6030LOK-F\nDK60\nDK6030GC-FG\nCN4230GC-C\nRD36GF-P\n"
@@ -40,6 +61,22 @@ test "decode says why each bad code is refused, and goes on" with scenarios {
         G   top=glass       Tempered glass
         F   finish=frosted  Frosted
         -P  legs=pedestal   Pedestal base
+      """)
+  })
+}
+
+test "decode goes on past a bad code on the command line too" with scenarios {
+  with_tool(() => {
+    expect run_command("decode 2026 RD48 DK6030VWH-F DK6030LWH-FX DK7230GC-E") == prints(1, """
+      RD48 is refused
+        after RD48, expected top (L, V, G), but the code ends
+      DK6030VWH-F is refused
+        after DK6030V, expected finish (OK, WN, CH), but found WH-F
+      DK6030LWH-FX is refused
+        after DK6030LWH-F, expected grommet (G) or the end, but found X
+      DK7230GC-E is refused
+        top=glass with legs=electric can't be built: a lifting frame can't be screwed to glass
+        width=72in with legs=electric can't be built: one motor can't lift a 72 inch top
       """)
   })
 }

@@ -85,7 +85,8 @@ test "a code that's the same desk in both schemes is current, whatever the plan"
 test "a code whose meaning changed is never silently taken as old or as new" with scenarios {
   with_tool(() => {
     write_overlapping_schemes()
-    expect run_command("convert old new --mixed CH A F") == prints(1, """
+    expect run_command("convert old new --mixed WH CH A F") == prints(1, """
+      WH is current
       CH is refused
         finish=cherry is discontinued
         CH could be old or new: only the old desk has finish=cherry, and only the new desk has finish=charcoal
