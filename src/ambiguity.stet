@@ -5,9 +5,8 @@
 // the difference, so E and E2 are fine unless something after E can begin with 2.
 part proofs/ambiguity
 
-import ./decoding { is_reading }
 import ./refusal { Ambiguity }
-import ./rules { Pick, is_beginning, is_combination, is_offered, piece, spelling }
+import ./rules { Pick, is_beginning, is_combination, is_offered, is_reading, piece, spelling }
 import ./scheme { Choice, Label, Menu, Scheme, Segment }
 
 // The beginnings of two readings, where `ahead` spells what `behind` does and then the overhang.

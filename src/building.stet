@@ -1,7 +1,7 @@
 // Issues codes. Every code that the program hands out comes from `build`.
-import ./decoding { is_only_reading }
+import ./decoding
 import ./refusal { Problem, Refusal, names_broken_bans }
-import ./rules { Pick, is_allowed, meets, names_clash, spelling }
+import ./rules { Pick, is_allowed, is_only_reading, meets, names_clash, spelling }
 import ./scheme { Label, Scheme, has_clear_names }
 import ./selection { fulfills, is_about_request, name_causes, select }
 

@@ -1,8 +1,9 @@
 // Converts the code in each row of an order book.
 import printf
-import ./conversion { is_within }
+import ./conversion
 import ./decoding { decode }
 import ./mixing { Job }
+import ./rules { is_same_desk }
 import ./scheme { has_clear_names, shown_code, typed_code }
 import ./sheet { Cell, Row, Sheet }
 import ./wording
@@ -58,8 +59,7 @@ fn answer_for(job: Job, cell: [u8]) -> Answer {
   claim if result.status is :same
       and has_clear_names(job.revision.old_scheme.segments)
       and job.update(typed_code(cell)) returns :converted(converted) {
-    is_within(converted.part.picks, decode(job.revision.old_scheme, typed_code(cell)))
-      and is_within(decode(job.revision.old_scheme, typed_code(cell)), converted.part.picks)
+    is_same_desk(converted.part.picks, decode(job.revision.old_scheme, typed_code(cell)))
   }
 
   // A row that's marked `current` has the very code that was typed, and that's a good new one.

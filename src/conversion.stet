@@ -1,12 +1,15 @@
 // Carries a code over to a revised scheme. Choices are matched by their labels and never by their
 // codes, since a revision may give an old code to a different size or finish.
 import ./building { Part, build, can_be_issued }
-import ./decoding { decode, is_only_reading }
+import ./decoding { decode }
 import ./plan { Plan, Replacement, is_preferred, is_used, leave_alone }
 import ./refusal { Mismatch, Problem, Refusal, names_broken_bans }
-import ./rules { Pick, chosen, is_allowed, is_combination, meets }
+import ./rules {
+  Pick, chosen, includes, is_allowed, is_combination, is_default, is_only_reading, is_same_desk,
+  is_within, meets,
+}
 import ./scheme { Choice, Label, Scheme, Segment, has_clear_names }
-import ./selection { fulfills, includes, is_default, name_causes }
+import ./selection { fulfills, name_causes }
 
 // The two schemes, and what the user wants done differently on the way from one to the other.
 pub data Revision { old_scheme: Scheme, new_scheme: Scheme, plan: Plan }
@@ -424,25 +427,11 @@ fn Request.had_all(self, mismatch: Mismatch) -> Bool {
   @kept.has(mismatch.label) and mismatch.clashing.all(label => @old_labels.has(label))
 }
 
-// Whether each of the first desk's choices is on the second, with the same description.
-pub spec fn is_within(picks: [Pick], others: [Pick]) -> Bool {
-  every choice: Choice {
-    if picks.has(choice) {
-      any other in others {
-        other is some(twin)
-          and twin.label == choice.label
-          and twin.description == choice.description
-      }
-    }
-  }
-}
-
 pub proof fn no_report_means_no_change(revision: Revision, code: Str) {
   claim if has_clear_names(revision.old_scheme.segments)
       and revision.convert(code) returns converted
       and converted.changes.is_empty() {
-    is_within(converted.part.picks, decode(revision.old_scheme, code))
-      and is_within(decode(revision.old_scheme, code), converted.part.picks)
+    is_same_desk(converted.part.picks, decode(revision.old_scheme, code))
   }
 
   if has_clear_names(revision.old_scheme.segments)

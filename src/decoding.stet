@@ -1,18 +1,8 @@
 // Finds the choices that a code stands for. It doesn't assume that the scheme passed its check,
 // since an old scheme's codes still have to be converted.
 import ./refusal { Ambiguity, DeadEnd, Problem, Refusal, names_broken_bans }
-import ./rules { Pick, is_allowed, is_beginning, is_combination, spelling }
+import ./rules { Pick, is_allowed, is_beginning, is_only_reading, is_reading, spelling }
 import ./scheme { Scheme }
-
-pub spec fn is_reading(scheme: Scheme, code: [u8], picks: [Pick]) -> Bool {
-  is_combination(scheme, picks) and spelling(picks) == code
-}
-
-pub spec fn is_only_reading(scheme: Scheme, code: [u8], picks: [Pick]) -> Bool {
-  is_reading(scheme, code, picks) and every other: List<Pick> {
-    if is_reading(scheme, code, other) { other == picks }
-  }
-}
 
 // Whether a code that's called unreadable has no reading, and one that's called ambiguous has the
 // two that are shown.

@@ -1,17 +1,14 @@
 // Decides what becomes of a code, where `--mixed` says that it may already be in the new scheme.
-import ./conversion { Conversion, Revision, is_within }
-import ./decoding { decode, desk_with, is_only_reading, is_reading }
+import ./conversion { Conversion, Revision }
+import ./decoding { decode, desk_with }
 import ./refusal { Overlap, Problem, Refusal }
-import ./rules { Pick, chosen, is_allowed }
+import ./rules { Pick, chosen, is_allowed, is_only_reading, is_reading, is_same_desk, is_within }
 import ./scheme { Choice, Scheme }
 
 // All that decides the answer for a code, in one run of `convert` or `carry`.
 pub data Job { revision: Revision, mixed: Bool }
 
 pub type Outcome = current | converted(Conversion)
-
-// Whether they have the same choices and descriptions.
-spec fn is_same_desk(a: [Pick], b: [Pick]) -> Bool { is_within(a, b) and is_within(b, a) }
 
 // This is the answer of both `convert` and `carry`.
 pub fn Job.update(self, code: Str) -> Outcome {

@@ -1,7 +1,6 @@
 // What the user wants done differently in a conversion. Every condition is about the old desk.
-import ./rules { Pick, all_hold, meets }
+import ./rules { Pick, all_hold, includes, meets }
 import ./scheme { Condition, Label }
-import ./selection { includes }
 
 // The user's instruction to put other choices, or none, in place of an old one.
 pub data Replacement { outgoing: Label, incoming: List<Label>, conditions: List<Condition> = [] }

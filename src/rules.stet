@@ -1,5 +1,6 @@
-// Which combinations a scheme allows, and how they're spelled. The spec functions say what is
-// meant, and the other modules' claims are stated in their terms.
+// Which combinations a scheme allows, and how they're spelled. The spec functions are the terms in
+// which every module's claims speak of combinations and codes. A term for what one module does with
+// them, such as `selection.fulfills`, is in that module.
 import ./scheme { Ban, Choice, Condition, Label, Menu, Scheme, Segment }
 
 // What a combination has in one segment, which is none if the segment is left out. A combination
@@ -8,6 +9,26 @@ pub type Pick = Choice?
 
 // The choices that break a ban.
 pub data Clash { labels: List<Label>, reason: Text }
+
+pub spec fn includes(picks: [Pick], label: Label) -> Bool {
+  any pick in picks { pick is some(choice) and choice.label == label }
+}
+
+// Whether each of the first desk's choices is on the second, with the same description.
+pub spec fn is_within(picks: [Pick], others: [Pick]) -> Bool {
+  every choice: Choice {
+    if picks.has(choice) {
+      any other in others {
+        other is some(twin)
+          and twin.label == choice.label
+          and twin.description == choice.description
+      }
+    }
+  }
+}
+
+// Whether they have the same choices and descriptions.
+pub spec fn is_same_desk(a: [Pick], b: [Pick]) -> Bool { is_within(a, b) and is_within(b, a) }
 
 pub spec fn meets(picks: [Pick], conditions: [Condition]) -> Bool {
   every condition in conditions {
@@ -28,6 +49,12 @@ pub spec fn is_offered(segment: Segment, before: [Pick], pick: Pick) -> Bool {
     some(choice) => any index in 0..segment.menus.size {
       applies(segment, index, before) and segment.menus[index].choices.has(choice)
     }
+  }
+}
+
+pub spec fn is_default(segment: Segment, before: [Pick], label: Label) -> Bool {
+  any index in 0..segment.menus.size {
+    applies(segment, index, before) and segment.menus[index].default == label
   }
 }
 
@@ -52,6 +79,16 @@ pub spec fn piece(pick: Pick) -> [u8] {
 pub spec fn spelling(picks: [Pick]) -> [u8] {
   last = picks.last() else return []
   spelling(picks[..picks.size - 1]) + piece(last)
+}
+
+pub spec fn is_reading(scheme: Scheme, code: [u8], picks: [Pick]) -> Bool {
+  is_combination(scheme, picks) and spelling(picks) == code
+}
+
+pub spec fn is_only_reading(scheme: Scheme, code: [u8], picks: [Pick]) -> Bool {
+  is_reading(scheme, code, picks) and every other: List<Pick> {
+    if is_reading(scheme, code, other) { other == picks }
+  }
 }
 
 // A code begins with the spelling of its first picks, and goes on with the next pick's piece.

@@ -3,21 +3,13 @@
 part proofs/selection
 
 import ./refusal { Mismatch, Problem }
-import ./rules { Pick, applies, is_beginning, is_combination, is_offered, meets }
+import ./rules {
+  Pick, applies, includes, is_beginning, is_combination, is_default, is_offered, meets,
+}
 import ./scheme { Choice, Condition, Label, Menu, Scheme, Segment, are_named_for, has_clear_names }
 
 // A segment that has a problem, or depends on one that has, is none in `picks`.
 pub data Selection { picks: List<Pick>, problems: List<Problem> }
-
-pub spec fn includes(picks: [Pick], label: Label) -> Bool {
-  any pick in picks { pick is some(choice) and choice.label == label }
-}
-
-pub spec fn is_default(segment: Segment, before: [Pick], label: Label) -> Bool {
-  any index in 0..segment.menus.size {
-    applies(segment, index, before) and segment.menus[index].default == label
-  }
-}
 
 // Whether the segment takes this choice when none is named: it's the one that's preferred there, or
 // none is and it's the default.
