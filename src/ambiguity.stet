@@ -211,10 +211,10 @@ fn beginning_like(scheme: Scheme, size: Size, picks: [Pick]) -> List<Pick> {
 // Adds the positions of the segments that these depend on, directly or through others.
 fn with_dependencies(scheme: Scheme, take positions: Set<Size>) -> Set<Size> {
   claim every at in old positions { result.has(at) }
-  claim are_closed(scheme, result, 0)
+  claim is_self_contained(scheme, result, 0)
 
   for at in reverse 0..scheme.segments.size {
-    invariant are_closed(scheme, positions, at)
+    invariant is_self_contained(scheme, positions, at)
 
     if not positions.has(at) { continue }
     conditions = scheme.segments[at].menus.flat_map(menu => menu.conditions)
@@ -295,7 +295,7 @@ fn fork_in(scheme: Scheme, before: [Pick], menu: Menu, edit visited: Visited) ->
       are_dead_ends(scheme, visited) and stay_apart(scheme, before, sorted, index)
     }
 
-    longer = overlaps(sorted, index)
+    longer = choices_extending(sorted, index)
     for tried, long in longer {
       invariant if is_fresh {
         are_dead_ends(scheme, visited)
@@ -316,7 +316,7 @@ fn fork_in(scheme: Scheme, before: [Pick], menu: Menu, edit visited: Visited) ->
 }
 
 // Returns the later choices whose codes begin with this one's.
-fn overlaps(sorted: [Choice], index: Size) -> List<Choice> {
+fn choices_extending(sorted: [Choice], index: Size) -> List<Choice> {
   proved require index < sorted.size and are_in_order(sorted)
   claim result.size <= sorted.size
   claim every long: Choice {

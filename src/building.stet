@@ -3,7 +3,7 @@ import ./decoding
 import ./refusal { Problem, Refusal, names_broken_bans }
 import ./rules { Pick, is_allowed, is_only_reading, meets, names_clash, spelling }
 import ./scheme { Label, Scheme, has_clear_names }
-import ./selection { fulfills, is_about_request, name_causes, select }
+import ./selection { fulfills, is_about_request, is_blame_enough, select }
 
 pub data Part { code: Text, picks: List<Pick> }
 
@@ -65,7 +65,7 @@ pub fn build(scheme: Scheme, wanted: [Label], preferred: [Label] = []) -> Part {
 
   // A refusal names the choices that rule mine out.
   claim if has_clear_names(scheme.segments) and fails Refusal { problems, .. } {
-    name_causes(problems, scheme)
+    is_blame_enough(problems, scheme)
   }
 
   selection = select(scheme, wanted, preferred)

@@ -9,7 +9,7 @@ import ./rules {
   is_within, meets,
 }
 import ./scheme { Choice, Label, Scheme, Segment, has_clear_names }
-import ./selection { fulfills, name_causes }
+import ./selection { fulfills, is_blame_enough }
 
 // The two schemes, and what the user wants done differently on the way from one to the other.
 pub data Revision { old_scheme: Scheme, new_scheme: Scheme, plan: Plan }
@@ -236,7 +236,7 @@ pub fn Revision.convert(self, code: Str) -> Conversion {
 
   // Those other choices are enough to rule it out.
   claim if has_clear_names(@new_scheme.segments) and fails Refusal { problems, .. } {
-    name_causes(problems, @new_scheme)
+    is_blame_enough(problems, @new_scheme)
   }
 
   old_picks = decode(@old_scheme, code) catch refusal {
@@ -338,7 +338,7 @@ fn rebuild(scheme: Scheme, request: Request) -> Part {
   }
 
   claim if has_clear_names(scheme.segments) and fails Refusal { problems, .. } {
-    name_causes(problems, scheme)
+    is_blame_enough(problems, scheme)
   }
 
   build(scheme, request.wanted, request.preferred) catch refusal {

@@ -67,7 +67,7 @@ pub fn only_reading(scheme: Scheme, code: Str) -> List<Pick> {
     not problems.is_empty() and every problem in problems { is_true_of(scheme, code, problem) }
   }
 
-  var picks = List<Pick>(), readings = List<List<Pick>>(), furthest = Progress {}
+  var picks = List<Pick>(), readings = List<List<Pick>>(), furthest = Furthest {}
   search(scheme, code, 0, edit picks, edit readings, edit furthest)
   match readings {
     [] => fail Refusal { problems: [:unreadable(furthest.dead_end(scheme, code))] }
@@ -83,14 +83,14 @@ pub fn first_readings(scheme: Scheme, code: Str) -> List<List<Pick>> {
     if is_reading(scheme, code, picks) { result.has(picks) }
   }
 
-  var picks = List<Pick>(), readings = List<List<Pick>>(), furthest = Progress {}
+  var picks = List<Pick>(), readings = List<List<Pick>>(), furthest = Furthest {}
   search(scheme, code, 0, edit picks, edit readings, edit furthest)
   readings
 }
 
 // The most bytes of the code that any picks spell, and the menus that could follow them. A menu is
 // kept as its segment's position and its index there, since it may be long and is seldom shown.
-type Progress { at: Size = 0, menus: Set<(Size, Size)> = Set(), could_end: Bool = false }
+type Furthest { at: Size = 0, menus: Set<(Size, Size)> = Set(), could_end: Bool = false }
 
 // Tries each way to go on from the picks, which spell the code's first `at` bytes, until two
 // readings are known.
@@ -100,7 +100,7 @@ fn search(
   at: Size,
   edit picks: List<Pick>,
   edit readings: List<List<Pick>>,
-  edit furthest: Progress,
+  edit furthest: Furthest,
 ) {
   proved require at <= code.size and is_beginning(scheme, picks) and spelling(picks) == code[..at]
   proved require are_readings(scheme, code, readings)
@@ -167,17 +167,17 @@ pub spec fn are_readings(scheme: Scheme, code: [u8], readings: [List<Pick>]) -> 
   }
 }
 
-fn Progress.note_end(edit self, at: Size) {
-  if at > @at { self = Progress { at } }
+fn Furthest.note_end(edit self, at: Size) {
+  if at > @at { self = Furthest { at } }
   if at == @at { @could_end = true }
 }
 
-fn Progress.note_menu(edit self, at: Size, position: Size, index: Size) {
-  if at > @at { self = Progress { at } }
+fn Furthest.note_menu(edit self, at: Size, position: Size, index: Size) {
+  if at > @at { self = Furthest { at } }
   if at == @at { @menus.add((position, index)) }
 }
 
-fn Progress.dead_end(self, scheme: Scheme, code: Str) -> DeadEnd {
+fn Furthest.dead_end(self, scheme: Scheme, code: Str) -> DeadEnd {
   expected = @menus.keys().sorted_by(((position, _)) => position).flat_map(((position, index)) => {
     scheme.segments[position].menus[index].choices.filter(choice => not choice.code.is_empty())
   })

@@ -1,7 +1,7 @@
 // Decides what becomes of a code, where `--mixed` says that it may already be in the new scheme.
 import ./conversion { Conversion, Revision }
 import ./decoding { decode, desk_with }
-import ./refusal { Overlap, Problem, Refusal }
+import ./refusal { Problem, Refusal, RivalDesks }
 import ./rules { Pick, chosen, is_allowed, is_only_reading, is_reading, is_same_desk, is_within }
 import ./scheme { Choice, Scheme }
 
@@ -84,16 +84,16 @@ pub fn Job.update(self, code: Str) -> Outcome {
 
   if not @mixed { return :converted(@revision.convert(code)) }
 
-  new_picks =
-    desk_with(@revision.new_scheme, code) else return :converted(convert_old(@revision, code))
+  new_picks = desk_with(@revision.new_scheme, code)
+    else return :converted(convert_or_give_both_reasons(@revision, code))
 
-  overlap = overlap_with(@revision.old_scheme, code, new_picks) else return :current
-  :converted(convert_in_place(@revision, overlap))
+  rivals = rival_desks(@revision.old_scheme, code, new_picks) else return :current
+  :converted(convert_if_code_is_kept(@revision, rivals))
 }
 
 // Returns none if the code can't have stood for another desk. The old scheme's bans play no part,
 // since an order may have been taken before its desk was banned.
-fn overlap_with(old_scheme: Scheme, code: Str, new_picks: [Pick]) -> Overlap? {
+fn rival_desks(old_scheme: Scheme, code: Str, new_picks: [Pick]) -> RivalDesks? {
   claim (result is none) == every old_picks: List<Pick> {
     if is_reading(old_scheme, code, old_picks) {
       is_only_reading(old_scheme, code, old_picks) and is_same_desk(old_picks, new_picks)
@@ -101,13 +101,13 @@ fn overlap_with(old_scheme: Scheme, code: Str, new_picks: [Pick]) -> Overlap? {
   }
 
   readings = decoding.first_readings(old_scheme, code)
-  overlap = compared(code, try readings.first(), new_picks)
-  if not (overlap.only_old.is_empty() and overlap.only_new.is_empty()) { return overlap }
-  compared(code, try readings.get(1), new_picks)
+  rivals = differences_between(code, try readings.first(), new_picks)
+  if not (rivals.only_old.is_empty() and rivals.only_new.is_empty()) { return rivals }
+  differences_between(code, try readings.get(1), new_picks)
 }
 
-fn compared(code: Str, old_picks: [Pick], new_picks: [Pick]) -> Overlap {
-  Overlap {
+fn differences_between(code: Str, old_picks: [Pick], new_picks: [Pick]) -> RivalDesks {
+  RivalDesks {
     code,
     only_old: missing_from(new_picks, old_picks),
     only_new: missing_from(old_picks, new_picks),
@@ -115,7 +115,7 @@ fn compared(code: Str, old_picks: [Pick], new_picks: [Pick]) -> Overlap {
 }
 
 // Converts a code that isn't a new one. If it isn't an old one either, both schemes say why.
-fn convert_old(revision: Revision, code: Str) -> Conversion {
+fn convert_or_give_both_reasons(revision: Revision, code: Str) -> Conversion {
   revision.convert(code) catch refusal {
     if desk_with(revision.old_scheme, code) is not none { fail refusal }
     more: List<Problem> =
@@ -132,13 +132,13 @@ fn problems_with(scheme: Scheme, code: Str) -> List<Problem> {
 // Nothing says which of the two desks was meant. Passing the code through would silently change an
 // old order, and giving it another code would change a new one. That leaves a conversion that keeps
 // the code, and reports what differs.
-fn convert_in_place(revision: Revision, overlap: Overlap) -> Conversion {
-  doubt: List<Problem> = [:old_or_new(overlap)]
-  converted = revision.convert(overlap.code) catch refusal {
+fn convert_if_code_is_kept(revision: Revision, rivals: RivalDesks) -> Conversion {
+  doubt: List<Problem> = [:old_or_new(rivals)]
+  converted = revision.convert(rivals.code) catch refusal {
     fail Refusal { ..refusal, problems: refusal.problems + doubt }
   }
 
-  if converted.part.code != overlap.code { fail Refusal { problems: doubt } }
+  if converted.part.code != rivals.code { fail Refusal { problems: doubt } }
   converted
 }
 

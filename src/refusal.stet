@@ -14,9 +14,9 @@ pub fn Ambiguity.agrees_at(self, position: Size) -> Bool { @first[position] == @
 // A choice that isn't offered with these earlier choices, which are in the scheme's order.
 pub data Mismatch { label: Label, clashing: List<Label>, offered: List<Text> }
 
-// A good new code that the old scheme can also read, and the choices that only one of its two desks
-// has. A choice whose description changed is in both lists.
-pub data Overlap { code: Text, only_old: List<Choice>, only_new: List<Choice> }
+// The old desk and the new one that a code could stand for, given by the choices that only one of
+// them has. A choice whose description changed is in both lists.
+pub data RivalDesks { code: Text, only_old: List<Choice>, only_new: List<Choice> }
 
 pub type Problem =
   | unreadable(DeadEnd)
@@ -30,7 +30,7 @@ pub type Problem =
   | discontinued_with(Mismatch)  // It has it only with other earlier choices.
   | in_old_scheme(Problem)  // The code to convert was never a good one.
   | in_new_scheme(Problem)  // Nor is it a good one in the revised scheme.
-  | old_or_new(Overlap)
+  | old_or_new(RivalDesks)
 
 // `defaults` are the choices that nobody named, so that a clash with one of them can say so.
 pub data Refusal { problems: List<Problem>, defaults: List<Label> = [] }

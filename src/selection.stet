@@ -74,7 +74,7 @@ pub spec fn is_ruled_out(scheme: Scheme, mismatch: Mismatch) -> Bool {
 }
 
 // Whether each choice that's refused for other choices is ruled out by the ones that are named.
-pub spec fn name_causes(problems: [Problem], scheme: Scheme) -> Bool {
+pub spec fn is_blame_enough(problems: [Problem], scheme: Scheme) -> Bool {
   every problem in problems {
     match problem {
       :not_offered(mismatch) | :discontinued_with(mismatch) => is_ruled_out(scheme, mismatch)
@@ -93,7 +93,7 @@ pub fn select(scheme: Scheme, wanted: [Label], preferred: [Label] = []) -> Selec
 
   claim every problem in result.problems { is_about_request(scheme, wanted, preferred, problem) }
 
-  claim if has_clear_names(scheme.segments) { name_causes(result.problems, scheme) }
+  claim if has_clear_names(scheme.segments) { is_blame_enough(result.problems, scheme) }
 
   // Only choices that this desk has are blamed.
   claim every problem in result.problems {
@@ -121,7 +121,7 @@ pub fn select(scheme: Scheme, wanted: [Label], preferred: [Label] = []) -> Selec
   for position, segment in scheme.segments {
     invariant picks.size == position
     invariant if has_clear_names(scheme.segments) {
-      is_progress(scheme, picks, unsettled) and name_causes(problems, scheme)
+      is_consistent(scheme, picks, unsettled) and is_blame_enough(problems, scheme)
     }
 
     invariant every problem in problems {
@@ -316,13 +316,14 @@ fn with_causes(
   unsettled: [Size],
 ) -> Set<Size> {
   spec is_sound =
-    is_progress(scheme, before, unsettled) and are_settled(old positions, before, unsettled)
+    is_consistent(scheme, before, unsettled) and are_settled(old positions, before, unsettled)
   claim every at in old positions { result.has(at) }
-  claim if is_sound { explain_gaps(scheme, before, result, 0) }
+  claim if is_sound { are_gaps_explained(scheme, before, result, 0) }
 
   for at in reverse 0..before.size {
     invariant if is_sound {
-      are_settled(positions, before, unsettled) and explain_gaps(scheme, before, positions, at)
+      are_settled(positions, before, unsettled)
+        and are_gaps_explained(scheme, before, positions, at)
     }
 
     if not positions.has(at) or before[at] is not none { continue }

@@ -1,7 +1,7 @@
 // Puts the other modules' answers into words, as lines for a person to read.
 import unicode
 import ./conversion { Change }
-import ./refusal { Ambiguity, DeadEnd, Mismatch, Overlap, Problem, Refusal }
+import ./refusal { Ambiguity, DeadEnd, Mismatch, Problem, Refusal, RivalDesks }
 import ./rules { Pick, chosen, spell }
 import ./scheme { Choice, Label, shown_code }
 
@@ -37,7 +37,7 @@ fn reason(problem: Problem, defaults: [Label]) -> Text {
       "{mismatch.label} is discontinued with {circumstances(mismatch, defaults)}"
     :in_old_scheme(inner) => "in the old scheme, {reason(inner, defaults)}"
     :in_new_scheme(inner) => "in the new scheme, {reason(inner, defaults)}"
-    :old_or_new(overlap) => old_or_new(overlap)
+    :old_or_new(rivals) => old_or_new(rivals)
   }
 }
 
@@ -76,14 +76,14 @@ fn split_code(picks: [Pick], other: [Pick]) -> Text {
   "{shown_code(pieces.join("|"))} ({own.join(" ")})"
 }
 
-fn old_or_new(overlap: Overlap) -> Text {
+fn old_or_new(rivals: RivalDesks) -> Text {
   var differences = List<Text>()
-  for (age, choices) in [("old", overlap.only_old), ("new", overlap.only_new)] {
+  for (age, choices) in [("old", rivals.only_old), ("new", rivals.only_new)] {
     if choices.is_empty() { continue }
     differences.push("only the {age} desk has {choices.map(described).join(" and ")}")
   }
 
-  "{shown_code(overlap.code)} could be old or new: {differences.join(", and ")}"
+  "{shown_code(rivals.code)} could be old or new: {differences.join(", and ")}"
 }
 
 fn unreadable(dead_end: DeadEnd) -> Text {

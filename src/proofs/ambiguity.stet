@@ -346,7 +346,7 @@ spec fn has_every_code(loose: Segment, segment: Segment) -> Bool {
 }
 
 // Whether the segments at these positions, from `start` on, depend on no others.
-spec fn are_closed(scheme: Scheme, positions: Set<Size>, start: Int) -> Bool {
+spec fn is_self_contained(scheme: Scheme, positions: Set<Size>, start: Int) -> Bool {
   every at, segment in scheme.segments {
     if at >= start and positions.has(at) {
       every menu in segment.menus {
@@ -388,7 +388,7 @@ proof fn loose_step(
   others: [Pick],
   pick: Pick,
 ) {
-  require is_looser(loose, scheme, exact), are_closed(scheme, exact, 0)
+  require is_looser(loose, scheme, exact), is_self_contained(scheme, exact, 0)
   require stand_in(others, picks, exact), picks.size < scheme.segments.size
   require is_offered(scheme.segments[picks.size], picks, pick)
   claim is_offered(loose.segments[picks.size], others, twin(loose, exact, picks.size, pick))
@@ -406,7 +406,7 @@ proof fn loose_end(
   others: [Pick],
   tail: [u8],
 ) {
-  require is_looser(loose, scheme, exact), are_closed(scheme, exact, 0)
+  require is_looser(loose, scheme, exact), is_self_contained(scheme, exact, 0)
   require stand_in(others, picks, exact)
   claim if can_end(scheme, picks, tail) { can_end(loose, others, tail) }
   decreases scheme.segments.size - picks.size
@@ -427,7 +427,9 @@ proof fn loose_end(
 
 // Each beginning has one in the loose scheme that stands in for it.
 proof fn loose_beginning(scheme: Scheme, loose: Scheme, exact: Set<Size>, picks: [Pick]) {
-  require is_looser(loose, scheme, exact), are_closed(scheme, exact, 0), is_beginning(scheme, picks)
+  require is_looser(loose, scheme, exact),
+    is_self_contained(scheme, exact, 0),
+    is_beginning(scheme, picks)
   claim is_beginning(loose, twins(loose, exact, picks))
   claim stand_in(twins(loose, exact, picks), picks, exact)
 
@@ -450,7 +452,7 @@ proof fn loose_fork(
   before: [Pick],
   others: [Pick],
 ) {
-  require is_looser(loose, scheme, exact), are_closed(scheme, exact, 0)
+  require is_looser(loose, scheme, exact), is_self_contained(scheme, exact, 0)
   require stand_in(others, before, exact),
     before.size < scheme.segments.size,
     exact.has(before.size)
@@ -473,7 +475,7 @@ proof fn loose_fork(
 }
 
 proof fn no_exact_fork(scheme: Scheme, loose: Scheme, exact: Set<Size>, position: Size) {
-  require is_looser(loose, scheme, exact), are_closed(scheme, exact, 0)
+  require is_looser(loose, scheme, exact), is_self_contained(scheme, exact, 0)
   require position < scheme.segments.size, exact.has(position), never_forks_at(loose, position)
   claim never_forks_at(scheme, position)
 

@@ -5,7 +5,7 @@
 part of selection
 
 // Whether one of the menu's conditions is known not to hold, or is on no earlier segment.
-spec fn is_closed(menu: Menu, at: Int, picks: [Pick], unsettled: [Size]) -> Bool {
+spec fn cannot_apply(menu: Menu, at: Int, picks: [Pick], unsettled: [Size]) -> Bool {
   any condition in menu.conditions {
     condition.position >= at
       or (not unsettled.has(condition.position) and not rules.holds(condition, picks))
@@ -13,14 +13,14 @@ spec fn is_closed(menu: Menu, at: Int, picks: [Pick], unsettled: [Size]) -> Bool
 }
 
 // What's known of the picks so far, whether or not there have been problems.
-spec fn is_progress(scheme: Scheme, picks: [Pick], unsettled: [Size]) -> Bool {
+spec fn is_consistent(scheme: Scheme, picks: [Pick], unsettled: [Size]) -> Bool {
   picks.size <= scheme.segments.size
     and (every at in unsettled { at < picks.size })
     and every at, pick in picks {
       match pick {
         some(choice) => choice.label.segment == scheme.segments[at].name
         none => unsettled.has(at)
-          or every menu in scheme.segments[at].menus { is_closed(menu, at, picks, unsettled) }
+          or every menu in scheme.segments[at].menus { cannot_apply(menu, at, picks, unsettled) }
       }
     }
 }
@@ -34,7 +34,7 @@ spec fn is_stuck(
   unsettled: [Size],
 ) -> Bool {
   has_clear_names(scheme.segments)
-    and is_progress(scheme, before, unsettled)
+    and is_consistent(scheme, before, unsettled)
     and scheme.segments.get(before.size) == segment
     and label.segment == segment.name
     and not is_in_doubt(segment, before, unsettled)
@@ -48,7 +48,7 @@ spec fn are_settled(positions: Set<Size>, before: [Pick], unsettled: [Size]) -> 
 }
 
 // Whether the picks at these positions are enough to keep the menu from applying at `at`.
-spec fn is_closed_by(menu: Menu, at: Int, picks: [Pick], positions: Set<Size>) -> Bool {
+spec fn is_blocked_by(menu: Menu, at: Int, picks: [Pick], positions: Set<Size>) -> Bool {
   any condition in menu.conditions {
     condition.position >= at
       or (positions.has(condition.position) and not rules.holds(condition, picks))
@@ -56,10 +56,15 @@ spec fn is_closed_by(menu: Menu, at: Int, picks: [Pick], positions: Set<Size>) -
 }
 
 // Whether each of the positions from `start` on has a choice, or is left out by the others.
-spec fn explain_gaps(scheme: Scheme, picks: [Pick], positions: Set<Size>, start: Int) -> Bool {
+spec fn are_gaps_explained(
+  scheme: Scheme,
+  picks: [Pick],
+  positions: Set<Size>,
+  start: Int,
+) -> Bool {
   picks.size <= scheme.segments.size and every at in 0..picks.size {
     if at >= start and positions.has(at) and picks[at] is none {
-      every menu in scheme.segments[at].menus { is_closed_by(menu, at, picks, positions) }
+      every menu in scheme.segments[at].menus { is_blocked_by(menu, at, picks, positions) }
     }
   }
 }
@@ -74,7 +79,7 @@ spec fn is_barred(
 ) -> Bool {
   0 <= index < segment.menus.size
     and ((every choice in segment.menus[index].choices { choice.label != label })
-      or is_closed_by(segment.menus[index], before.size, before, positions)
+      or is_blocked_by(segment.menus[index], before.size, before, positions)
       or any above in 0..index {
         meets(before, segment.menus[above].conditions)
           and every condition in segment.menus[above].conditions {
@@ -93,7 +98,8 @@ spec fn has_blamed(whole: [Pick], scheme: Scheme, before: [Pick], positions: Set
 
 proof fn agrees(scheme: Scheme, before: [Pick], positions: Set<Size>, whole: [Pick], size: Int) {
   require has_clear_names(scheme.segments), is_combination(scheme, whole), 0 <= size <= before.size
-  require explain_gaps(scheme, before, positions, 0), has_blamed(whole, scheme, before, positions)
+  require are_gaps_explained(scheme, before, positions, 0),
+    has_blamed(whole, scheme, before, positions)
   claim every at in 0..size {
     if positions.has(at) { whole[at]?.label == before[at]?.label }
   }
@@ -109,7 +115,7 @@ proof fn rules_out(
   positions: Set<Size>,
 ) {
   require has_clear_names(scheme.segments), scheme.segments.get(before.size) == segment
-  require found.label.segment == segment.name, explain_gaps(scheme, before, positions, 0)
+  require found.label.segment == segment.name, are_gaps_explained(scheme, before, positions, 0)
   require every index in 0..segment.menus.size {
     is_barred(segment, index, found.label, before, positions)
   }
