@@ -2,11 +2,12 @@
 // bans.
 part proofs/selection
 
+import ./draft { Draft, is_consistent }
 import ./refusal { Mismatch, Problem }
 import ./rules {
   Pick, applies, includes, is_beginning, is_combination, is_default, is_offered, meets,
 }
-import ./scheme { Choice, Condition, Label, Menu, Scheme, Segment, are_named_for, has_clear_names }
+import ./scheme { Choice, Label, Menu, Scheme, Segment, are_named_for, has_clear_names }
 
 // A segment that has a problem, or depends on one that has, is none in `picks`.
 pub data Selection { picks: List<Pick>, problems: List<Problem> }
@@ -115,64 +116,63 @@ pub fn select(scheme: Scheme, wanted: [Label], preferred: [Label] = []) -> Selec
     }
   }
 
-  var picks = List<Pick>(), unsettled = List<Size>()
+  var draft = Draft {}
   var problems: List<Problem> =
     wanted.filter(label => not scheme.lists(label)).map(label => :unknown(label))
   for position, segment in scheme.segments {
-    invariant picks.size == position
+    invariant draft.picks.size == position
     invariant if has_clear_names(scheme.segments) {
-      is_consistent(scheme, picks, unsettled) and is_blame_enough(problems, scheme)
+      is_consistent(scheme, draft) and is_blame_enough(problems, scheme)
     }
 
     invariant every problem in problems {
       if problem is :not_offered(refused) {
-        every label in refused.clashing { includes(picks, label) }
+        every label in refused.clashing { includes(draft.picks, label) }
       }
     }
 
     invariant if problems.is_empty() {
-      unsettled.is_empty()
-        and is_beginning(scheme, picks)
-        and adds_only_fallbacks(scheme, wanted, preferred, picks)
+      draft.unsettled.is_empty()
+        and is_beginning(scheme, draft.picks)
+        and adds_only_fallbacks(scheme, wanted, preferred, draft.picks)
         and every label in wanted {
           if scheme.segments[..position].any(done => done.name == label.segment) {
-            includes(picks, label)
+            includes(draft.picks, label)
           }
         }
     }
 
     invariant every whole: List<Pick> {
       if has_clear_names(scheme.segments) and fulfills(scheme, wanted, preferred, whole) {
-        problems.is_empty() and picks == whole[..position]
+        problems.is_empty() and draft.picks == whole[..position]
       }
     }
 
-    asked = asked_of(segment, wanted, preferred, picks)
+    asked = asked_of(segment, wanted, preferred, draft.picks)
     prove every whole: List<Pick> {
       if has_clear_names(scheme.segments) and fulfills(scheme, wanted, preferred, whole) {
-        answers(segment, asked, picks, whole[position])
+        answers(segment, asked, draft.picks, whole[position])
       }
     } by {
       each_pick_answers(scheme, wanted, preferred, whole, position, asked)
     }
 
     if asked.any(label => not scheme.lists(label) and wanted.has(label))
-        or is_in_doubt(segment, picks, unsettled) {
-      unsettled.push(position)
-      picks.push(none)
+        or draft.is_in_doubt(segment) {
+      draft.leave_unsettled()
       continue
     }
 
-    pick = pick_for(scheme, segment, asked, picks, unsettled) catch problem {
+    pick = pick_for(scheme, segment, asked, draft) catch problem {
       problems.push(problem)
-      unsettled.push(position)
-      none
+      draft.leave_unsettled()
+      continue
     }
 
-    picks.push(pick)
+    draft.picks.push(pick)
   }
 
-  Selection { picks, problems }
+  Selection { picks: draft.picks, problems }
 }
 
 spec fn is_asked(
@@ -208,26 +208,18 @@ spec fn answers(segment: Segment, asked: [Label], before: [Pick], pick: Pick) ->
     }
 }
 
-fn pick_for(
-  scheme: Scheme,
-  segment: Segment,
-  asked: [Label],
-  before: [Pick],
-  unsettled: [Size],
-) -> Pick {
-  claim if succeeds { answers(segment, asked, before, result) }
+fn pick_for(scheme: Scheme, segment: Segment, asked: [Label], draft: Draft) -> Pick {
+  claim if succeeds { answers(segment, asked, draft.picks, result) }
   claim every pick: Pick {
-    if answers(segment, asked, before, pick)
+    if answers(segment, asked, draft.picks, pick)
         and every menu in segment.menus { are_named_for(segment.name, menu.choices) } {
       succeeds and result == pick
     }
   }
 
   claim if fails Problem(:not_offered(refused)) {
-    (every blamed in refused.clashing { includes(before, blamed) })
-      and if is_stuck(scheme, segment, refused.label, before, unsettled) {
-        is_ruled_out(scheme, refused)
-      }
+    (every blamed in refused.clashing { includes(draft.picks, blamed) })
+      and if is_stuck(scheme, segment, refused.label, draft) { is_ruled_out(scheme, refused) }
   }
 
   claim if fails Problem(problem) {
@@ -239,11 +231,11 @@ fn pick_for(
     }
   }
 
-  menu = rules.menu_for(segment, before)
+  menu = rules.menu_for(segment, draft.picks)
   if asked.first() is some(label) {
     if asked.first_where(other => other != label) is some(other) { fail Problem.both(label, other) }
     if menu is some(offered) and offered.find(label) is some(choice) { return choice }
-    fail Problem.not_offered(mismatch(scheme, segment, label, before, unsettled))
+    fail Problem.not_offered(mismatch(scheme, segment, label, draft))
   }
 
   offered = try menu
@@ -251,83 +243,54 @@ fn pick_for(
   offered.find(label) else panic("a menu lists its default")
 }
 
-// Whether the menu that applies could depend on a segment that's unsettled.
-fn is_in_doubt(segment: Segment, before: [Pick], unsettled: [Size]) -> Bool {
-  claim if unsettled.is_empty() { not result }
-
-  possible =
-    segment.menus.first_where(menu => unmet(menu, before, unsettled).is_empty()) else return false
-  possible.conditions.any(condition => unsettled.has(condition.position))
-}
-
-// Returns the menu's conditions that are known not to hold.
-fn unmet(menu: Menu, before: [Pick], unsettled: [Size]) -> List<Condition> {
-  menu.conditions.filter(condition => {
-    not unsettled.has(condition.position) and not rules.holds(condition, before)
-  })
-}
-
 // Finds the earlier choices that rule a label out. Each menu that lists it either has a condition
 // that isn't met, or loses to a menu above it.
-fn mismatch(
-  scheme: Scheme,
-  segment: Segment,
-  label: Label,
-  before: [Pick],
-  unsettled: [Size],
-) -> Mismatch {
+fn mismatch(scheme: Scheme, segment: Segment, label: Label, draft: Draft) -> Mismatch {
   claim result.label == label
-  claim every blamed in result.clashing { includes(before, blamed) }
-  claim if is_stuck(scheme, segment, label, before, unsettled) { is_ruled_out(scheme, result) }
+  claim every blamed in result.clashing { includes(draft.picks, blamed) }
+  claim if is_stuck(scheme, segment, label, draft) { is_ruled_out(scheme, result) }
 
-  applying = rules.menu_for(segment, before)
+  applying = rules.menu_for(segment, draft.picks)
   var direct = Set<Size>()
   for index, menu in segment.menus {
-    invariant if is_stuck(scheme, segment, label, before, unsettled) {
-      are_settled(direct, before, unsettled)
-        and every done in 0..index { is_barred(segment, done, label, before, direct) }
+    invariant if is_stuck(scheme, segment, label, draft) {
+      are_settled(direct, draft)
+        and every done in 0..index { is_barred(segment, done, label, draft.picks, direct) }
     }
 
     if menu.find(label) is none { continue }
-    var causes = unmet(menu, before, unsettled)
+    var causes = draft.unmet(menu)
     if causes.is_empty() and applying is some(winner) { causes = winner.conditions }
     direct.extend(causes.map(cause => cause.position))
   }
 
-  positions = with_causes(scheme, direct, before, unsettled)
+  positions = with_causes(scheme, direct, draft)
   found = Mismatch {
     label,
-    clashing: positions.keys().sorted().filter_map(position => before[position]?.label),
+    clashing: positions.keys().sorted().filter_map(position => draft.picks[position]?.label),
     offered: if applying is some(menu) { names(menu) } else { [] },
   }
 
-  prove if is_stuck(scheme, segment, label, before, unsettled) { is_ruled_out(scheme, found) } by {
-    rules_out(scheme, segment, found, before, positions)
+  prove if is_stuck(scheme, segment, label, draft) { is_ruled_out(scheme, found) } by {
+    rules_out(scheme, segment, found, draft.picks, positions)
   }
 
   found
 }
 
 // Adds the positions of the segments that leave out any of these, however far back they are.
-fn with_causes(
-  scheme: Scheme,
-  take positions: Set<Size>,
-  before: [Pick],
-  unsettled: [Size],
-) -> Set<Size> {
-  spec is_sound =
-    is_consistent(scheme, before, unsettled) and are_settled(old positions, before, unsettled)
+fn with_causes(scheme: Scheme, take positions: Set<Size>, draft: Draft) -> Set<Size> {
+  spec is_sound = is_consistent(scheme, draft) and are_settled(old positions, draft)
   claim every at in old positions { result.has(at) }
-  claim if is_sound { are_gaps_explained(scheme, before, result, 0) }
+  claim if is_sound { are_gaps_explained(scheme, draft.picks, result, 0) }
 
-  for at in reverse 0..before.size {
+  for at in reverse 0..draft.picks.size {
     invariant if is_sound {
-      are_settled(positions, before, unsettled)
-        and are_gaps_explained(scheme, before, positions, at)
+      are_settled(positions, draft) and are_gaps_explained(scheme, draft.picks, positions, at)
     }
 
-    if not positions.has(at) or before[at] is not none { continue }
-    causes = scheme.segments[at].menus.flat_map(menu => unmet(menu, before, unsettled))
+    if not positions.has(at) or draft.picks[at] is not none { continue }
+    causes = scheme.segments[at].menus.flat_map(menu => draft.unmet(menu))
     positions.extend(causes.map(cause => cause.position).filter(position => position < at))
   }
 

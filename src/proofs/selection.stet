@@ -4,47 +4,22 @@
 // (`agrees`). So on that desk too, no menu that lists the refused choice applies (`rules_out`).
 part of selection
 
-// Whether one of the menu's conditions is known not to hold, or is on no earlier segment.
-spec fn cannot_apply(menu: Menu, at: Int, picks: [Pick], unsettled: [Size]) -> Bool {
-  any condition in menu.conditions {
-    condition.position >= at
-      or (not unsettled.has(condition.position) and not rules.holds(condition, picks))
-  }
-}
-
-// What's known of the picks so far, whether or not there have been problems.
-spec fn is_consistent(scheme: Scheme, picks: [Pick], unsettled: [Size]) -> Bool {
-  picks.size <= scheme.segments.size
-    and (every at in unsettled { at < picks.size })
-    and every at, pick in picks {
-      match pick {
-        some(choice) => choice.label.segment == scheme.segments[at].name
-        none => unsettled.has(at)
-          or every menu in scheme.segments[at].menus { cannot_apply(menu, at, picks, unsettled) }
-      }
-    }
-}
-
 // Whether the segment comes next, and is sure not to offer this choice.
-spec fn is_stuck(
-  scheme: Scheme,
-  segment: Segment,
-  label: Label,
-  before: [Pick],
-  unsettled: [Size],
-) -> Bool {
+spec fn is_stuck(scheme: Scheme, segment: Segment, label: Label, draft: Draft) -> Bool {
   has_clear_names(scheme.segments)
-    and is_consistent(scheme, before, unsettled)
-    and scheme.segments.get(before.size) == segment
+    and is_consistent(scheme, draft)
+    and scheme.segments.get(draft.picks.size) == segment
     and label.segment == segment.name
-    and not is_in_doubt(segment, before, unsettled)
+    and not draft.is_in_doubt(segment)
     and every choice: Choice {
-      if is_offered(segment, before, choice) { choice.label != label }
+      if is_offered(segment, draft.picks, choice) { choice.label != label }
     }
 }
 
-spec fn are_settled(positions: Set<Size>, before: [Pick], unsettled: [Size]) -> Bool {
-  every at in positions { not unsettled.has(at) or before.get(at) is some(some(_)) }
+spec fn are_settled(positions: Set<Size>, draft: Draft) -> Bool {
+  every at in positions {
+    not draft.unsettled.has(at) or draft.picks.get(at) is some(some(_))
+  }
 }
 
 // Whether the picks at these positions are enough to keep the menu from applying at `at`.
