@@ -1,9 +1,10 @@
 // Issues codes. Every code that the program hands out comes from `build`.
+import ./blame { is_blame_enough }
 import ./decoding
 import ./refusal { Problem, Refusal, names_broken_bans }
 import ./rules { Pick, is_allowed, is_only_reading, meets, names_clash, spelling }
 import ./scheme { Label, Scheme, has_clear_names }
-import ./selection { fulfills, is_about_request, is_blame_enough, select }
+import ./selection { fulfills, is_about_request, select }
 
 pub data Part { code: Text, picks: List<Pick> }
 

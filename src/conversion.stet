@@ -1,5 +1,6 @@
 // Carries a code over to a revised scheme. Choices are matched by their labels and never by their
 // codes, since a revision may give an old code to a different size or finish.
+import ./blame { is_blame_enough }
 import ./building { Part, build, can_be_issued }
 import ./decoding { decode }
 import ./plan { Plan, Replacement, is_preferred, is_used, leave_alone }
@@ -9,7 +10,7 @@ import ./rules {
   is_within, meets,
 }
 import ./scheme { Choice, Label, Scheme, Segment, has_clear_names }
-import ./selection { fulfills, is_blame_enough }
+import ./selection { fulfills }
 
 // The two schemes, and what the user wants done differently on the way from one to the other.
 pub data Revision { old_scheme: Scheme, new_scheme: Scheme, plan: Plan }

@@ -113,6 +113,8 @@ pub fn Menu.find(self, label: Label) -> read Choice? {
   @choices.first_where(choice => choice.label == label)
 }
 
+pub fn Menu.names(self) -> List<Text> { @choices.map(choice => choice.label.choice) }
+
 // Whether any menu has this choice, under any conditions.
 pub fn Segment.lists(self, label: Label) -> Bool {
   @menus.any(menu => menu.choices.any(choice => choice.label == label))

@@ -1,13 +1,10 @@
 // Turns named choices into a pick for each segment, filling in the defaults. It knows nothing of
 // bans.
-part proofs/selection
-
+import ./blame { is_blame_enough, is_ruled_out, is_stuck }
 import ./draft { Draft, is_consistent }
-import ./refusal { Mismatch, Problem }
-import ./rules {
-  Pick, applies, includes, is_beginning, is_combination, is_default, is_offered, meets,
-}
-import ./scheme { Choice, Label, Menu, Scheme, Segment, are_named_for, has_clear_names }
+import ./refusal { Problem }
+import ./rules { Pick, includes, is_beginning, is_combination, is_default, is_offered }
+import ./scheme { Label, Scheme, Segment, are_named_for, has_clear_names }
 
 // A segment that has a problem, or depends on one that has, is none in `picks`.
 pub data Selection { picks: List<Pick>, problems: List<Problem> }
@@ -61,26 +58,6 @@ pub spec fn is_about_request(
     :not_offered(mismatch) => wanted.has(mismatch.label) or preferred.has(mismatch.label)
     :undecided(segment, _) => every label in wanted + preferred { label.segment != segment }
     else => false
-  }
-}
-
-// Whether no desk has the refused choice together with all the ones that are blamed for it.
-pub spec fn is_ruled_out(scheme: Scheme, mismatch: Mismatch) -> Bool {
-  every whole: List<Pick> {
-    if is_combination(scheme, whole)
-        and every label in mismatch.clashing { includes(whole, label) } {
-      not includes(whole, mismatch.label)
-    }
-  }
-}
-
-// Whether each choice that's refused for other choices is ruled out by the ones that are named.
-pub spec fn is_blame_enough(problems: [Problem], scheme: Scheme) -> Bool {
-  every problem in problems {
-    match problem {
-      :not_offered(mismatch) | :discontinued_with(mismatch) => is_ruled_out(scheme, mismatch)
-      else => true
-    }
   }
 }
 
@@ -235,69 +212,13 @@ fn pick_for(scheme: Scheme, segment: Segment, asked: [Label], draft: Draft) -> P
   if asked.first() is some(label) {
     if asked.first_where(other => other != label) is some(other) { fail Problem.both(label, other) }
     if menu is some(offered) and offered.find(label) is some(choice) { return choice }
-    fail Problem.not_offered(mismatch(scheme, segment, label, draft))
+    fail Problem.not_offered(blame.mismatch(scheme, segment, label, draft))
   }
 
   offered = try menu
-  label = offered.default else fail Problem.undecided(segment.name, names(offered))
+  label = offered.default else fail Problem.undecided(segment.name, offered.names())
   offered.find(label) else panic("a menu lists its default")
 }
-
-// Finds the earlier choices that rule a label out. Each menu that lists it either has a condition
-// that isn't met, or loses to a menu above it.
-fn mismatch(scheme: Scheme, segment: Segment, label: Label, draft: Draft) -> Mismatch {
-  claim result.label == label
-  claim every blamed in result.clashing { includes(draft.picks, blamed) }
-  claim if is_stuck(scheme, segment, label, draft) { is_ruled_out(scheme, result) }
-
-  applying = rules.menu_for(segment, draft.picks)
-  var direct = Set<Size>()
-  for index, menu in segment.menus {
-    invariant if is_stuck(scheme, segment, label, draft) {
-      are_settled(direct, draft)
-        and every done in 0..index { is_barred(segment, done, label, draft.picks, direct) }
-    }
-
-    if menu.find(label) is none { continue }
-    var causes = draft.unmet(menu)
-    if causes.is_empty() and applying is some(winner) { causes = winner.conditions }
-    direct.extend(causes.map(cause => cause.position))
-  }
-
-  positions = with_causes(scheme, direct, draft)
-  found = Mismatch {
-    label,
-    clashing: positions.keys().sorted().filter_map(position => draft.picks[position]?.label),
-    offered: if applying is some(menu) { names(menu) } else { [] },
-  }
-
-  prove if is_stuck(scheme, segment, label, draft) { is_ruled_out(scheme, found) } by {
-    rules_out(scheme, segment, found, draft.picks, positions)
-  }
-
-  found
-}
-
-// Adds the positions of the segments that leave out any of these, however far back they are.
-fn with_causes(scheme: Scheme, take positions: Set<Size>, draft: Draft) -> Set<Size> {
-  spec is_sound = is_consistent(scheme, draft) and are_settled(old positions, draft)
-  claim every at in old positions { result.has(at) }
-  claim if is_sound { are_gaps_explained(scheme, draft.picks, result, 0) }
-
-  for at in reverse 0..draft.picks.size {
-    invariant if is_sound {
-      are_settled(positions, draft) and are_gaps_explained(scheme, draft.picks, positions, at)
-    }
-
-    if not positions.has(at) or draft.picks[at] is not none { continue }
-    causes = scheme.segments[at].menus.flat_map(menu => draft.unmet(menu))
-    positions.extend(causes.map(cause => cause.position).filter(position => position < at))
-  }
-
-  positions
-}
-
-fn names(menu: Menu) -> List<Text> { menu.choices.map(choice => choice.label.choice) }
 
 proof fn each_pick_answers(
   scheme: Scheme,

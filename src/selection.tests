@@ -1,4 +1,5 @@
 import ./label_helpers { as_label }
+import ./refusal { Mismatch }
 import ./scheme_file
 
 const text = """

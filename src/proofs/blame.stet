@@ -2,19 +2,7 @@
 //
 // A desk that has them all agrees with the request in each blamed segment, even one that's left out
 // (`agrees`). So on that desk too, no menu that lists the refused choice applies (`rules_out`).
-part of selection
-
-// Whether the segment comes next, and is sure not to offer this choice.
-spec fn is_stuck(scheme: Scheme, segment: Segment, label: Label, draft: Draft) -> Bool {
-  has_clear_names(scheme.segments)
-    and is_consistent(scheme, draft)
-    and scheme.segments.get(draft.picks.size) == segment
-    and label.segment == segment.name
-    and not draft.is_in_doubt(segment)
-    and every choice: Choice {
-      if is_offered(segment, draft.picks, choice) { choice.label != label }
-    }
-}
+part of blame
 
 spec fn are_settled(positions: Set<Size>, draft: Draft) -> Bool {
   every at in positions {
