@@ -1,5 +1,7 @@
 // Turns named choices into a pick for each segment, filling in the defaults. It knows nothing of
 // bans.
+part proofs/selection
+
 import ./blame { is_blame_enough, is_ruled_out, is_stuck }
 import ./draft { Draft, is_consistent }
 import ./refusal { Problem }
@@ -218,22 +220,4 @@ fn pick_for(scheme: Scheme, segment: Segment, asked: [Label], draft: Draft) -> P
   offered = try menu
   label = offered.default else fail Problem.undecided(segment.name, offered.names())
   offered.find(label) else panic("a menu lists its default")
-}
-
-proof fn each_pick_answers(
-  scheme: Scheme,
-  wanted: [Label],
-  preferred: [Label],
-  whole: [Pick],
-  at: Int,
-  asked: [Label],
-) {
-  require has_clear_names(scheme.segments),
-    fulfills(scheme, wanted, preferred, whole),
-    0 <= at < whole.size
-  require every label: Label {
-    asked.has(label) == is_asked(label, scheme.segments[at], wanted, preferred, whole[..at])
-  }
-
-  claim answers(scheme.segments[at], asked, whole[..at], whole[at])
 }
