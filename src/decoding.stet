@@ -52,7 +52,7 @@ pub fn desk_with(scheme: Scheme, code: Str) -> List<Pick>? {
   claim if decode(scheme, code) returns picks { result == picks }
   claim if decode(scheme, code) fails { result is none }
 
-  [picks] = first_readings(scheme, code) else return none
+  [picks] = search(scheme, code).readings else return none
   if rules.clashes(scheme, picks).is_empty() { picks } else { none }
 }
 
@@ -67,8 +67,7 @@ pub fn only_reading(scheme: Scheme, code: Str) -> List<Pick> {
     not problems.is_empty() and every problem in problems { is_true_of(scheme, code, problem) }
   }
 
-  var picks = List<Pick>(), readings = List<List<Pick>>(), furthest = Furthest {}
-  search(scheme, code, 0, edit picks, edit readings, edit furthest)
+  Findings { readings, furthest } = take search(scheme, code)
   match readings {
     [] => fail Refusal { problems: [:unreadable(furthest.dead_end(scheme, code))] }
     [only] => only
@@ -76,25 +75,31 @@ pub fn only_reading(scheme: Scheme, code: Str) -> List<Pick> {
   }
 }
 
-// Returns the code's readings, even those that are banned, or the first two if there are more.
-pub fn first_readings(scheme: Scheme, code: Str) -> List<List<Pick>> {
-  claim are_readings(scheme, code, result)
-  claim result.size >= 2 or every picks: List<Pick> {
-    if is_reading(scheme, code, picks) { result.has(picks) }
+pub type Findings {
+  pub readings: List<List<Pick>>,  // These may be banned, and are the first two if there are more.
+  furthest: Furthest,              // This says where the code goes wrong, if it has no reading.
+}
+
+// The most bytes of the code that any picks spell, and what could follow them.
+type Furthest { at: Size = 0, menus: Set<MenuPlace> = Set(), could_end: Bool = false }
+
+// A menu is kept as its place in the scheme, since it may be long and is seldom shown.
+type MenuPlace { segment: Size, menu: Size }
+
+pub fn search(scheme: Scheme, code: Str) -> Findings {
+  claim are_readings(scheme, code, result.readings)
+  claim result.readings.size >= 2 or every picks: List<Pick> {
+    if is_reading(scheme, code, picks) { result.readings.has(picks) }
   }
 
   var picks = List<Pick>(), readings = List<List<Pick>>(), furthest = Furthest {}
-  search(scheme, code, 0, edit picks, edit readings, edit furthest)
-  readings
+  search_from(scheme, code, 0, edit picks, edit readings, edit furthest)
+  Findings { readings, furthest }
 }
-
-// The most bytes of the code that any picks spell, and the menus that could follow them. A menu is
-// kept as its segment's position and its index there, since it may be long and is seldom shown.
-type Furthest { at: Size = 0, menus: Set<(Size, Size)> = Set(), could_end: Bool = false }
 
 // Tries each way to go on from the picks, which spell the code's first `at` bytes, until two
 // readings are known.
-fn search(
+fn search_from(
   scheme: Scheme,
   code: [u8],
   at: Size,
@@ -119,7 +124,7 @@ fn search(
 
   menu_index = rules.find_menu(segment, picks) else {
     picks.push(none)
-    search(scheme, code, at, edit picks, edit readings, edit furthest)
+    search_from(scheme, code, at, edit picks, edit readings, edit furthest)
     _ = picks.pop()
     return
   }
@@ -148,11 +153,13 @@ fn search(
 
     choice = menu.choices[index]
     picks.push(choice)
-    search(scheme, code, at + choice.code.size, edit picks, edit readings, edit furthest)
+    search_from(scheme, code, at + choice.code.size, edit picks, edit readings, edit furthest)
     _ = picks.pop()
   }
 
-  if readings.is_empty() { furthest.note_menu(at, picks.size, menu_index) }
+  if readings.is_empty() {
+    furthest.note_menu(at, MenuPlace { segment: picks.size, menu: menu_index })
+  }
 }
 
 // Whether `whole` is a reading that begins with the picks.
@@ -172,14 +179,16 @@ fn Furthest.note_end(edit self, at: Size) {
   if at == @at { @could_end = true }
 }
 
-fn Furthest.note_menu(edit self, at: Size, position: Size, index: Size) {
+fn Furthest.note_menu(edit self, at: Size, place: MenuPlace) {
   if at > @at { self = Furthest { at } }
-  if at == @at { @menus.add((position, index)) }
+  if at == @at { @menus.add(place) }
 }
 
 fn Furthest.dead_end(self, scheme: Scheme, code: Str) -> DeadEnd {
-  expected = @menus.keys().sorted_by(((position, _)) => position).flat_map(((position, index)) => {
-    scheme.segments[position].menus[index].choices.filter(choice => not choice.code.is_empty())
+  expected = @menus.keys().sorted_by(place => place.segment).flat_map(place => {
+    scheme.segments[place.segment].menus[place.menu].choices.filter(
+      choice => not choice.code.is_empty()
+    )
   })
 
   DeadEnd { done: code[..@at], rest: code[@at..], expected, could_end: @could_end }

@@ -100,7 +100,7 @@ fn rival_desks(old_scheme: Scheme, code: Str, new_picks: [Pick]) -> RivalDesks? 
     }
   }
 
-  readings = decoding.first_readings(old_scheme, code)
+  readings = decoding.search(old_scheme, code).readings
   rivals = differences_between(code, try readings.first(), new_picks)
   if not (rivals.only_old.is_empty() and rivals.only_new.is_empty()) { return rivals }
   differences_between(code, try readings.get(1), new_picks)
