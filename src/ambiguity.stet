@@ -3,6 +3,22 @@
 // Two readings of one code agree up to some segment, and there take two choices from one menu,
 // where one's code begins with the other's. That's only a fault if the later segments can make up
 // the difference, so E and E2 are fine unless something after E can begin with 2.
+//
+// Two such readings are a fork, and the picks that they share are its beginning. `fork_at` looks
+// for a fork at one segment, after each beginning that it's given. There are far too many
+// beginnings to give it them all, so `find` takes each segment through these searches, until one
+// settles it:
+//
+// 1. `segments_at_risk` clears the segments that couldn't fork even if all later conditions were
+//    ignored.
+// 2. `quick_fork` tries the few `ways_to_reach` the segment's menus. It may find a fork, but it
+//    can't show that there's none.
+// 3. `thorough_fork` tries one beginning for each outlook, if there are only `few_outlooks`.
+// 4. Otherwise `fork_by_guessing` finds what the third would, by way of simpler schemes.
+//
+// The third would be right by itself, with no limit on the outlooks, and the others are there only
+// for speed. They change nothing that's found, except that the second may show another example of
+// the same fault.
 part proofs/ambiguity
 
 import ./refusal { Ambiguity }
@@ -20,6 +36,10 @@ type Outlook { size: Size, open: List<Bool> }
 type PairKey = (Outlook, Outlook, List<u8>)
 
 type Visited = Set<PairKey>
+
+// One beginning for each outlook after this many segments. It's kept from one segment's search to
+// the next, and only extended when it's needed.
+type Frontier { size: Size, beginnings: List<List<Pick>> }
 
 // With up to this many, it's quickest to search them all. No answer depends on it.
 const few_outlooks = 256
@@ -48,80 +68,20 @@ pub fn find(scheme: Scheme) -> List<Ambiguity> {
   claim if result.is_empty() { is_unambiguous(scheme) }
 
   at_risk = segments_at_risk(scheme)
-  var found = List<Ambiguity>(), beginnings: List<List<Pick>> = [[]], size: Size = 0
+  var found = List<Ambiguity>(), frontier = Frontier { size: 0, beginnings: [[]] }
   for position in 0..scheme.segments.size {
-    // Every beginning of this size has the outlook of one that's kept.
-    invariant size <= position and cover(scheme, size, beginnings)
-    invariant are_beginnings(scheme, size, beginnings)
+    invariant frontier.size <= position and is_complete(scheme, frontier)
     invariant if found.is_empty() {
       every done in 0..position { never_forks_at(scheme, done) }
     }
 
     if not at_risk.has(position) { continue }
-
-    // Most faults show however their menu is reached, so there's seldom a need for every outlook.
-    if fork_at(scheme, position, ways_to_reach(scheme, position)) is some(example) {
-      found.push(example)
-      continue
-    }
-
-    while size < position and beginnings.size <= few_outlooks {
-      beginnings = extended(scheme, size, beginnings)
-      size += 1
-    }
-
-    if size < position {
-      if fork_by_guessing(scheme, position) is some(example) { found.push(example) }
-    } else if fork_at(scheme, position, beginnings) is some(example) {
-      found.push(example)
-    } else {
-      proof none_forks(scheme, position, beginnings)
-    }
+    outcome = quick_fork(scheme, position) else thorough_fork(scheme, position, edit frontier)
+    if outcome is some(example) { found.push(example) }
   }
 
   prove if found.is_empty() { is_unambiguous(scheme) } by { one_reading_each(scheme) }
   found
-}
-
-// Finds what a search of every outlook would. Each segment that has conditions can multiply the
-// outlooks, so this ignores all that it can, and heeds one more whenever it finds a false example.
-fn fork_by_guessing(scheme: Scheme, position: Size) -> Ambiguity? {
-  proved require position < scheme.segments.size
-  claim if result is some(example) { is_real(scheme, example) }
-  claim if result is none { never_forks_at(scheme, position) }
-
-  var exact = Set.of([position])
-  loop {
-    invariant exact.has(position)
-
-    exact = with_dependencies(scheme, exact)
-    loose = loosened(scheme, exact)
-    beginnings = every_beginning(loose, position)
-    guess = fork_at(loose, position, beginnings) else {
-      proof none_forks(loose, position, beginnings)
-      proof no_exact_fork(scheme, loose, exact, position)
-      return none
-    }
-
-    before = beginning_like(scheme, position, guess.first)
-    if fork_at(scheme, position, [before]) is some(example) { return example }
-    exact.add(suspect(scheme, position, exact, guess))
-  }
-}
-
-// Returns the later segment whose conditions are the likeliest to rule the guess out. The choice
-// affects only the speed.
-fn suspect(scheme: Scheme, position: Size, exact: Set<Size>, guess: Ambiguity) -> Size {
-  var suspects = List<(Bool, Bool, Size)>()
-  for at in position + 1..scheme.segments.size {
-    conditions = scheme.segments[at].menus.flat_map(menu => menu.conditions)
-    if exact.has(at) or conditions.is_empty() { continue }
-    suspects.push(
-      (guess.agrees_at(at), conditions.all(condition => guess.agrees_at(condition.position)), at)
-    )
-  }
-
-  suspects.min()?.2 else panic("a guess that ignores no later condition is real")
 }
 
 // Returns the positions of the segments that have to be searched. This rules out the forks that
@@ -164,6 +124,14 @@ fn any_forks(scheme: Scheme, before: [Pick], menus: [Menu], edit visited: Visite
   false
 }
 
+// Most faults show however their menu is reached, so there's seldom a need for every outlook.
+fn quick_fork(scheme: Scheme, position: Size) -> Ambiguity? {
+  proved require position < scheme.segments.size
+  claim if result is some(example) { is_real(scheme, example) }
+
+  fork_at(scheme, position, ways_to_reach(scheme, position))
+}
+
 // Returns enough beginnings to reach each of the segment's menus that can apply. They take the
 // first choice wherever it has no bearing on that.
 fn ways_to_reach(scheme: Scheme, position: Size) -> List<List<Pick>> {
@@ -181,6 +149,78 @@ fn ways_to_reach(scheme: Scheme, position: Size) -> List<List<Pick>> {
   }
 
   beginnings
+}
+
+// Returns none only if there's no fork at this segment.
+fn thorough_fork(scheme: Scheme, position: Size, edit frontier: Frontier) -> Ambiguity? {
+  proved require frontier.size <= position < scheme.segments.size and is_complete(scheme, frontier)
+  claim frontier.size <= position and is_complete(scheme, frontier)
+  claim if result is some(example) { is_real(scheme, example) }
+  claim if result is none { never_forks_at(scheme, position) }
+
+  while frontier.size < position and frontier.beginnings.size <= few_outlooks {
+    frontier.beginnings = extended(scheme, frontier.size, frontier.beginnings)
+    frontier.size += 1
+  }
+
+  if frontier.size < position { return fork_by_guessing(scheme, position) }
+  if fork_at(scheme, position, frontier.beginnings) is some(example) { return example }
+  proof none_forks(scheme, position, frontier.beginnings)
+  none
+}
+
+// Finds what a search of every outlook would. Each segment that has conditions can multiply the
+// outlooks, so this ignores all that it can, and heeds one more whenever it finds a false example.
+fn fork_by_guessing(scheme: Scheme, position: Size) -> Ambiguity? {
+  proved require position < scheme.segments.size
+  claim if result is some(example) { is_real(scheme, example) }
+  claim if result is none { never_forks_at(scheme, position) }
+
+  // These are the positions of the segments that keep their conditions. Each other segment is
+  // loosened to offer all of its codes on every desk, so a fork that's found is only a guess.
+  var exact = Set.of([position])
+  loop {
+    invariant exact.has(position)
+
+    exact = with_dependencies(scheme, exact)
+    loose = loosened(scheme, exact)
+    beginnings = every_beginning(loose, position)
+    guess = fork_at(loose, position, beginnings) else {
+      proof none_forks(loose, position, beginnings)
+      proof no_exact_fork(scheme, loose, exact, position)
+      return none
+    }
+
+    before = beginning_like(scheme, position, guess.first)
+    if fork_at(scheme, position, [before]) is some(example) { return example }
+    exact.add(suspect(scheme, position, exact, guess))
+  }
+}
+
+// A segment whose conditions a false guess ignored. Suspects are compared field by field, with
+// false before true, and the least is the likeliest to rule the guess out.
+type Suspect {
+  has_same_pick: Bool,    // If the two readings differ here, the guess may rely on this segment.
+  has_same_causes: Bool,  // If they differ in a segment that it depends on, their menus may too.
+  position: Size,         // Of those that are left, the nearest to the fork comes first.
+}
+
+Suspect is Ordered
+
+// Returns the position of the next segment to make exact. The choice affects only the speed.
+fn suspect(scheme: Scheme, position: Size, exact: Set<Size>, guess: Ambiguity) -> Size {
+  var suspects = List<Suspect>()
+  for at in position + 1..scheme.segments.size {
+    conditions = scheme.segments[at].menus.flat_map(menu => menu.conditions)
+    if exact.has(at) or conditions.is_empty() { continue }
+    suspects.push(Suspect {
+      has_same_pick: guess.agrees_at(at),
+      has_same_causes: conditions.all(condition => guess.agrees_at(condition.position)),
+      position: at,
+    })
+  }
+
+  suspects.min()?.position else panic("a guess that ignores no later condition is real")
 }
 
 // Returns a beginning of this size for each outlook.
@@ -224,7 +264,7 @@ fn with_dependencies(scheme: Scheme, take positions: Set<Size>) -> Set<Size> {
   positions
 }
 
-// Returns a scheme that can spell all that this one can, and has conditions only at these
+// Returns a scheme that can spell all that this one can, and has conditions only at the `exact`
 // positions.
 fn loosened(scheme: Scheme, exact: Set<Size>) -> Scheme {
   claim is_looser(result, scheme, exact)
@@ -494,6 +534,12 @@ fn with_pick(before: [Pick], pick: Pick) -> List<Pick> {
 
 spec fn are_beginnings(scheme: Scheme, size: Int, beginnings: [List<Pick>]) -> Bool {
   every picks in beginnings { picks.size == size and is_beginning(scheme, picks) }
+}
+
+// Whether every beginning of the frontier's size has the outlook of one that it keeps.
+spec fn is_complete(scheme: Scheme, frontier: Frontier) -> Bool {
+  are_beginnings(scheme, frontier.size, frontier.beginnings)
+    and cover(scheme, frontier.size, frontier.beginnings)
 }
 
 spec fn is_fork(scheme: Scheme, pair: Pair) -> Bool {
