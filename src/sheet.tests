@@ -64,7 +64,8 @@ fn add_line_ends(edit out: List<u8>, edit rng: random.Rng, count: Int) {
   }
 }
 
-// Writes the sheet in any of the ways that the ticket allows.
+// Writes the sheet in any way that `parse` should accept: with either line end, with empty lines,
+// and with or without quotes where a cell doesn't need them.
 fn some_spelling(edit rng: random.Rng, sheet: Sheet) -> List<u8> {
   var out: List<u8> = if sheet.has_mark { [0xef, 0xbb, 0xbf] } else { [] }
   for number, row in [sheet.headings] + sheet.rows {

@@ -1,29 +1,15 @@
 #!/bin/sh
-# Checks the time and the peak memory of the built program, $PROGRAM, on inputs that once cost too much.
+# Holds the built program to tight limits of time and memory, on inputs whose shape could make it
+# do needless work: many parts that decide later menus, a long menu, and a long reason for refusal.
+# This is skipped without GNU time, so a case that's only about a right answer belongs in large.sh.
 set -eu
+. "$(dirname "$0")/helpers.sh"
 
-if ! /usr/bin/time -f %M true 2> /dev/null; then
-  echo "GNU time is needed to measure memory" > "$SKIP_FILE"
-  exit 0
-fi
+limit_memory 195000  # This is 200 MB.
 
-# Runs the program, which has to exit with this code within this many seconds, and stay under 200 MB.
-# What it prints goes to the file `out`.
-run() {
-  expected=$1
-  seconds=$2
-  shift 2
-  status=0
-  /usr/bin/time -q -f %M -o peak timeout "$seconds" "$PROGRAM" "$@" > out || status=$?
-  if [ "$status" != "$expected" ] || [ "$(cat peak)" -ge 195000 ]; then
-    echo "$*: exited with $status, and took $(cat peak) KiB"
-    exit 1
-  fi
-}
-
-# Writes a scheme with this many parts and kinds, and these drawers. Each kind has its own menu of
+# Prints a scheme with this many parts and kinds, and these drawers. Each kind has its own menu of
 # finishes, and one has the legs -E and -E2.
-catalog() {
+scheme_of_parts() {
   awk -v parts="$1" -v kinds="$2" -v drawers="$3" 'BEGIN {
     for (p = 0; p < parts; p++) {
       print "segment part" p
@@ -33,14 +19,14 @@ catalog() {
     print "segment drawers when " drawers
     for (p = 0; p < parts; p++) for (k = 0; k < kinds; k++)
       print "segment finish" p " when part" p "=kind" k "\n/WH white\n/BK black"
-  }' > catalog
+  }'
 }
 
-catalog 9 5 'part0=kind1\n2 two\n3 three'
+scheme_of_parts 9 5 'part0=kind1\n2 two\n3 three' > catalog
 run 0 5 check catalog
-catalog 7 10 'part0=kind1\n2 two\n3 three'
+scheme_of_parts 7 10 'part0=kind1\n2 two\n3 three' > catalog
 run 0 5 check catalog
-catalog 7 10 'part6=kind9\n2 two\n"" none'
+scheme_of_parts 7 10 'part6=kind9\n2 two\n"" none' > catalog
 run 1 5 check catalog
 grep -q '^AAAAAAJ-E2/WH/WH/WH/WH/WH/WH/WH can be read two ways' out
 
@@ -77,9 +63,9 @@ some_codes() {
 
 # However the reading of a code strays into a long menu, that costs little unless the answer lists
 # it. The codes are good ones, a discontinued one (W41), and one that neither scheme has (W99).
-for catalog in old:DK graded:DKP graded:DK; do
-  before=${catalog%:*}
-  stem=${catalog#*:}
+for scheme_and_stem in old:DK graded:DKP graded:DK; do
+  before=${scheme_and_stem%:*}
+  stem=${scheme_and_stem#*:}
   sed -e 's/^[0-9]/-&/' -e '/^W41 /d' "$before" > after
   some_codes "$stem" W40
   run 0 6 convert "$before" after --mixed < codes
