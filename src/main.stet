@@ -164,12 +164,14 @@ fn read_sheet(heading: Str) -> Sheet {
 // The whole sheet is read first, so that a mistake in any row means no output.
 fn run_carry(job: Job, options: SheetOptions) -> u8 {
   orders = read_sheet(options.column)
-  (output, statuses) = if options.summary {
+  (statuses, output) = if options.summary {
     summary = carrying.summarize(job, orders)
-    (summary.report(job.mixed).into_bytes(), summary.statuses())
+    (summary.statuses(), summary.report(job.mixed).into_bytes())
   } else {
     answers = carrying.carry(job, orders)
-    (carrying.with_answers(orders, answers).csv(), answers.map(answer => answer.status))
+
+    // The statuses come first, so that the answers can be freed before the sheet is written.
+    (answers.map(answer => answer.status), carrying.with_answers(orders, answers).csv())
   }
 
   io.with_stdout(add => add(output)) catch e { fail BadInput { message: e.unquoted() } }
