@@ -1,9 +1,31 @@
 # partno
 
-Explains and builds furniture part numbers such as `DK6030LWN-E2`, checks that a scheme can't be read
-two ways, and converts old numbers, or a whole order book, to a revised scheme.
+`partno` is a command for a furniture maker whose part numbers, such as `DK6030LWN-E2`, pack a desk's
+family, size, top, finish and legs into one code.
 
-`stet build` writes the program to tmp/main. The examples below call it `partno`, and run in examples/.
+The design team writes a *scheme*, a text file that lists the code's segments, the choices in each, and
+the combinations that can't be built. They use `partno` to check that no code can be read two ways.
+The people who quote and take orders use it to explain a code, or to build one from named choices. When
+the scheme is revised, they use it to convert old codes, or a whole order book, to the new one.
+
+## Getting started
+
+You need the Stet toolchain, with `stet` on your PATH. From the top of a fresh checkout, these lines
+build the program, make it the `partno` command in this shell, and go to the example files.
+
+    $ stet build -o tmp/partno
+    $ export PATH="$PWD/tmp:$PATH"
+    $ cd examples
+
+Now you can build the code for a walnut desk with two motors, and convert it to the next year's scheme.
+
+    $ partno build desks-2026.scheme finish=walnut legs=electric2
+    DK6030LWN-E2
+    $ partno convert desks-2026.scheme desks-2027.scheme DK6030LWN-E2
+    DK6030LWN-E2 -> DK-60X30-LWA-E2B
+      added handset=basic (Up and down buttons), the new scheme's default
+
+Every `partno` example below runs in that same shell and folder.
 
 ## Commands
 
@@ -21,8 +43,8 @@ two ways, and converts old numbers, or a whole order book, to a revised scheme.
 
 `build SCHEME [SEGMENT=CHOICE...]` makes a code, with defaults for what you don't name.
 
-    $ partno build desks-2026.scheme finish=walnut legs=electric2
-    DK6030LWN-E2
+    $ partno build desks-2026.scheme top=glass
+    DK6030GC-F
     $ partno build desks-2026.scheme top=glass legs=crank
     partno: top=glass with legs=crank can't be built: a lifting frame can't be screwed to glass
 
@@ -37,9 +59,8 @@ two ways, and converts old numbers, or a whole order book, to a revised scheme.
 discontinued choice gets no code unless you give `--replace OLD:NEW`. NEW may be several choices with
 commas between them, or nothing, to drop the old one.
 
-    $ partno convert desks-2026.scheme desks-2027.scheme DK6030LWN-E2 DK4230LCH-F
-    DK6030LWN-E2 -> DK-60X30-LWA-E2B
-      added handset=basic (Up and down buttons), the new scheme's default
+    $ partno convert desks-2026.scheme desks-2027.scheme DK6030VCH-F DK4230LCH-F
+    DK6030VCH-F -> DK-60X30-VCH-F
     DK4230LCH-F is refused
       width=42in is discontinued
       finish=cherry is discontinued with top=laminate: choose from white, walnut, charcoal
@@ -66,6 +87,13 @@ commas between them, or nothing, to drop the old one.
 Your cells keep their bytes, even if they aren't UTF-8. If the code heading is missing or repeated, a
 row has the wrong width, a quoted cell doesn't end properly, or a CR outside quotes has no LF after it,
 you get that row's line and no output.
+
+Watch for two ways to overlook an order:
+
+- A stray opening quote, as in `"rush`, can be closed by an inch mark in a later row, as in `60"`. That's
+  good CSV for one long cell, so the rows between are hidden. Compare `--summary`'s count with your own.
+- A refused row has an empty `new_part`. So if you carry the output over a second revision with
+  `--column new_part`, the rows that the first run refused are counted as `blank`.
 
 With `--mixed`, `convert` and `carry` let a code that's already in the new scheme pass through, and the
 plan and `--replace` don't touch it. `carry` gives it the status `current`, and a summary counts those
@@ -116,6 +144,12 @@ or sheet.
 - `forbid` bans a combination of the choices above it, with an optional reason.
 - After `when` or `forbid`, every condition has to hold, and a comma means "or".
 
+`check` passes both of these mistakes, so look for them yourself:
+
+- A narrower menu below a wider one is ignored. Put `segment legs when family=corner` above
+  `segment legs when family=desk,corner`, and not below it.
+- A scheme that's cut short loses the `forbid` rules at its end, and then allows the desks that they ban.
+
 ## Writing a plan
 
     replace finish=cherry with finish=walnut when top=laminate
@@ -133,10 +167,23 @@ or sheet.
 
 ## What's proved, and what's only tested
 
-These are proved for every scheme, once it has been read, and for every call that finishes. A code is
-*good* in a scheme if it has just one reading there, and no `forbid` rule bans that desk.
+Stet's prover has shown that these promises hold for every scheme, and not just for those in the tests:
 
-Building, decoding and checking:
+- You only get a code for a desk that the scheme allows, and no other desk has that code.
+- Decoding a built code gives exactly the choices that it was built from.
+- A conversion reports each choice that it replaces, drops or adds. If the new scheme doesn't have one of
+  your choices, and you didn't replace it, you get no code.
+- If `check` passes a scheme, none of its codes can be read two ways.
+
+The proofs begin with the scheme and the plan as they were read, and end with the answer before it's
+put into words. So reading those files and the command line, and wording and printing the answers, are
+only tested. The proofs cover each call that finishes, and say nothing about time or memory.
+
+To run the proofs, use `stet prove`, and to run the tests, `stet test --scripts`. The full lists follow.
+In them, a code is *good* in a scheme if it has just one reading there, and no `forbid` rule bans that
+desk.
+
+### Proved of building, decoding and checking
 
 - A code is built or converted only for a desk that the scheme allows. A built code has every choice
   that you named, and only defaults besides.
@@ -152,8 +199,9 @@ Building, decoding and checking:
   checked on every call, by a search that's proved to miss no second reading.
 - If `check` passes a scheme, none of its codes can be read two ways. Each example that it finds
   really has two readings.
+- In a scheme that's been read, a name can't stand for two segments, or two choices in one menu.
 
-Converting:
+### Proved of converting
 
 - A good old code is converted if the desk that it becomes has a good new code.
 - A converted code keeps each choice that you didn't ask to replace. Each of the others gets the first
@@ -168,7 +216,9 @@ Converting:
 - A choice is only called "discontinued with" other choices if the old desk had them all. If it did,
   a kept choice is never just said to be "not offered" with them.
 
-With `--mixed`, the rules above have these exceptions and additions:
+### Proved of `--mixed`
+
+With `--mixed`, the rules above have these exceptions and additions.
 
 - A code is current just if it's good in the new scheme, and the old scheme either can't read it, or
   has one reading, with the same choices and descriptions. That reading may be forbidden there. No plan
@@ -180,7 +230,7 @@ With `--mixed`, the rules above have these exceptions and additions:
   in neither gets its usual reasons, and then those that `decode` gives for the new scheme.
 - A code that's refused both with and without `--mixed` keeps all of its usual reasons.
 
-Sheets, with or without `--mixed`:
+### Proved of sheets, with or without `--mixed`
 
 - If a sheet is accepted, every row is read, with its cells' exact bytes, and only empty lines are
   skipped. Each row is as wide as the headings, and just one of those is the code heading. Outside
@@ -192,11 +242,7 @@ Sheets, with or without `--mixed`:
   Otherwise it has `convert`'s code, and as many notes as `convert` has reports.
 - A row marked `same` has exactly its old choices and descriptions.
 
-The proofs begin with the scheme and the plan as they were read, and end with the answer before it's
-put into words. Of the scheme reader, they show only that a name can't stand for two segments, or two
-choices in one menu.
-
-Only tested:
+### Only tested
 
 - That `check` shows an example for every segment where an ambiguity begins, and not just for one.
   That's compared with a model that lists every combination of random schemes, with up to ten
@@ -220,7 +266,7 @@ Only tested:
 - Reading schemes, plans and the command line, trimming a typed code and putting it in capitals, and
   the wording and printing of every answer, including the code in `convert`'s "is current".
 
-## Speed
+## Speed and limits
 
 A scheme of 100,000 choices, in menus of 50, is checked in under a second. Some shapes take ten
 seconds or more: 1,000 optional segments, 50,000 segments or `forbid` rules, or two menus of 50,000
@@ -236,13 +282,45 @@ A refusal can list a whole menu, which for 5,000 choices is 30 KB and takes abou
 `--summary` keeps each reason just once. Without it, `carry` needs about three times the memory of what
 it prints.
 
-In two cases the work multiplies with each segment, and the command has no limit at which it gives up:
+No command gives up on a scheme for being too hard. It runs until it's done or stopped, and in two cases
+that can take very long.
 
-- `check`, where two codes are kept apart only by `when` conditions, or clash only under some. A segment
-  that decides later menus may then multiply the work by its number of kinds. That happens if the
-  segments that make or prevent the clash depend on it, even through others, or if it or its menus come
-  between the two codes and what keeps them apart. Five such segments of ten kinds take up to a few
-  seconds and 130 MB. Six of ten, nine of five or 18 of two can take over a gigabyte, and one or two
-  more can use up the memory. Parts that have no such bearing on the clash cost little.
-- `decode`, `build` and `convert`, even for a good code, where some 25 optional segments share one code.
-  Each of those doubles the work.
+### Many optional segments with the same code
+
+`decode`, `build` and `convert` become slow, even for a good code, where some 25 optional segments share
+one code. Each of those doubles the work.
+
+### A near clash that involves many parts
+
+`check` has real work to do only where one code in a menu begins with another. In this scheme, the legs
+`-E` followed by the drawers `2` spell the same as the legs `-E2` with no drawers.
+
+    segment legs
+      -E   electric
+      -E2  electric2
+    segment drawers
+      2    two
+      ""   none
+    segment shelf
+      A    open
+      B    closed
+    segment shelf-finish when shelf=open
+      /WH  white
+    segment shelf-finish when shelf=closed
+      /BK  black
+    segment handset when legs=electric2
+      -H   basic
+
+The scheme is sound, because only the second of those desks ends in `-H`. But to learn that, `check` has
+to follow both readings as far as the handset, once for each kind of shelf, since each kind has its own
+menu of finishes. With several such parts, it may have to try every combination of their kinds.
+
+A part that decides later menus can multiply the work in this way if either of these is true:
+
+- It, or a menu that it decides, comes between the two codes and what tells them apart, as the shelf does.
+- The segments that make or prevent the clash depend on it by `when`, even through other segments.
+
+Five such parts of ten kinds each take up to a few seconds and a few hundred megabytes. Six of ten kinds,
+nine of five or 18 of two can take over a gigabyte, and one or two more can use up the memory. Other parts
+cost little. To avoid the cost, choose codes that don't begin with one another, such as `-E1` and `-E2`,
+or move what tells them apart up next to them, as by putting the handset straight after the drawers.
