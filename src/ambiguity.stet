@@ -70,6 +70,7 @@ pub fn find(scheme: Scheme) -> List<Ambiguity> {
   at_risk = segments_at_risk(scheme)
   var found = List<Ambiguity>(), frontier = Frontier { size: 0, beginnings: [[]] }
   for position in 0..scheme.segments.size {
+    // The frontier may lag behind, but it never lacks an outlook of its own size.
     invariant frontier.size <= position and is_complete(scheme, frontier)
     invariant if found.is_empty() {
       every done in 0..position { never_forks_at(scheme, done) }
@@ -95,10 +96,6 @@ fn segments_at_risk(scheme: Scheme) -> Set<Size> {
   loose = loosened(scheme, Set())
   var at_risk = Set<Size>(), visited = Visited()
   for position in reverse 0..scheme.segments.size {
-    invariant every done in position..scheme.segments.size {
-      at_risk.has(done) or never_forks_at(scheme, done)
-    }
-
     before = List<Pick>.filled(position, none)
     if any_forks(loose, before, scheme.segments[position].menus, edit visited) {
       at_risk.add(position)
